@@ -1,0 +1,72 @@
+// A chart that can really be knitted: each row uses up exactly the loops that the last one made.
+import ./span { Span }
+import ./stitch { Stitch, Symbol, makes, takes }
+
+// Rows are counted up from the hem and stitches from the right edge, both from 0.
+pub data Place { row: Int, index: Int }
+
+pub data Miscounted { row: Int }
+
+// The stitches are in the order that they're worked from the right side, which is right to left.
+pub type Row {
+  pub readonly stitches: List<Stitch> = [],
+  pub readonly takes: Int = 0,
+  pub readonly makes: Int = 0,
+}
+  claim @takes == @stitches.sum(takes) and @makes == @stitches.sum(makes)
+
+  // Each stitch starts where the one before it left off, in the row below and in its own.
+  claim every i, stitch in @stitches {
+    stitch.below.from == @stitches[..i].sum(takes)
+      and stitch.above.from == @stitches[..i].sum(makes)
+      and stitch.below.to == stitch.below.from + takes(stitch)
+      and stitch.above.to == stitch.above.from + makes(stitch)
+  }
+
+pub fn Row.new() -> Row { Row {} }
+
+pub fn Row.add(edit self, symbol: Symbol) {
+  below = Span { from: @takes, to: @takes + symbol.kind.takes }
+  above = Span { from: @makes, to: @makes + symbol.kind.makes }
+  @stitches.push(Stitch {
+    kind: symbol.kind,
+    yarn: symbol.yarn,
+    column: symbol.column,
+    below,
+    above,
+  })
+
+  @takes = below.to
+  @makes = above.to
+}
+
+pub type Chart { pub readonly rows: List<Row> = [] }
+  claim every row in 1..@rows.size { @rows[row].takes == @rows[row - 1].makes }
+
+pub fn Chart.new() -> Chart { Chart {} }
+
+pub fn Chart.add(edit self, take row: Row) {
+  if @rows.last() is some(last) and last.makes != row.takes { fail Miscounted { row: @rows.size } }
+  @rows.push(row)
+}
+
+// The part that has been knitted, when the needle holds the last of so many rows.
+pub fn Chart.first_rows(self, count: Int) -> Chart { Chart { rows: @rows[..count] } }
+
+// The chart's number of stitches for the needle, which is what its top row makes.
+pub fn Chart.needle_count(self) -> Int { @rows[@rows.size - 1].makes }
+
+pub fn Chart.has(self, place: Place) -> Bool {
+  0 <= place.row < @rows.size and 0 <= place.index < @rows[place.row].stitches.size
+}
+
+pub fn Chart.at(self, place: Place) -> Stitch { @rows[place.row].stitches[place.index] }
+
+pub fn Chart.places(self) -> List<Place> {
+  var places = List<Place>()
+  for row in 0..@rows.size {
+    for index in 0..@rows[row].stitches.size { places.push(Place { row, index }) }
+  }
+
+  places
+}
