@@ -40,6 +40,25 @@ pub fn Row.add(edit self, symbol: Symbol) {
   @makes = above.to
 }
 
+// Returns the position of the stitch that's worked through a loop of the row below.
+pub fn Row.taker_of(self, loop_below: Int) -> Int {
+  require 0 <= loop_below < @takes
+  claim 0 <= result < @stitches.size and @stitches[result].below.has(loop_below)
+
+  @stitches.find_where(stitch => stitch.below.has(loop_below))
+    else panic("a row takes every loop below it")
+}
+
+// The loops that a run of stitches makes.
+pub fn Row.made_by(self, run: Span) -> Span {
+  Span { from: @stitches[run.from].above.from, to: @stitches[run.to - 1].above.to }
+}
+
+// The loops of the row below that a run of stitches is worked through.
+pub fn Row.taken_by(self, run: Span) -> Span {
+  Span { from: @stitches[run.from].below.from, to: @stitches[run.to - 1].below.to }
+}
+
 pub type Chart { pub readonly rows: List<Row> = [] }
   claim every row in 1..@rows.size { @rows[row].takes == @rows[row - 1].makes }
 
@@ -69,4 +88,20 @@ pub fn Chart.places(self) -> List<Place> {
   }
 
   places
+}
+
+// Stitches stay within their row, and never pass each other.
+pub proof fn is_in_order(row: Row) {
+  claim every stitch in row.stitches {
+    0 <= stitch.above.from < stitch.above.to <= row.makes
+      and 0 <= stitch.below.from <= stitch.below.to <= row.takes
+  }
+
+  claim every i, first in row.stitches {
+    every j, second in row.stitches {
+      if i < j {
+        first.above.to <= second.above.from and first.below.to <= second.below.from
+      }
+    }
+  }
 }

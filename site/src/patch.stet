@@ -1,0 +1,121 @@
+// Follows a faulty stitch upward, to find the smallest patch that must be undone to reach it.
+import ./chart { Chart, Place, Row, is_in_order }
+import ./span { Span, only }
+import ./stitch { Stitch }
+
+// `runs` has the stitches to undo in each row of the chart, and is empty below the fault. A run has
+// no gaps, since it's reknitted from one loose strand.
+pub data Patch { fault: Place, runs: List<Span> }
+
+pub fn Patch.has(self, place: Place) -> Bool { @runs[place.row].has(place.index) }
+
+pub fn Patch.rows(self) -> Span { Span { from: @fault.row, to: @runs.size } }
+
+// The loops of one row that come undone.
+pub fn Patch.loops(self, chart: Chart, row: Int) -> Span { chart.rows[row].made_by(@runs[row]) }
+
+// The number of columns at the patch's widest.
+pub fn Patch.width(self, chart: Chart) -> Int {
+  var widest = 0
+  for row in @fault.row..@runs.size { widest = max(widest, @loops(chart, row).size()) }
+  widest
+}
+
+pub spec fn is_worked_through(upper: Stitch, lower: Stitch) -> Bool {
+  any shared in lower.above.from..lower.above.to { upper.below.has(shared) }
+}
+
+// Whether undoing these runs reaches the fault and leaves nothing hanging: every stitch that's
+// worked through an undone one is undone too.
+pub spec fn frees(runs: [Span], chart: Chart, fault: Place) -> Bool {
+  runs.size == chart.rows.size
+    and runs[fault.row].has(fault.index)
+    and every row in fault.row + 1..runs.size {
+      leaves_nothing_hanging(chart.rows[row - 1], runs[row - 1], chart.rows[row], runs[row])
+    }
+}
+
+pub spec fn leaves_nothing_hanging(lower: Row, undone: Span, upper: Row, run: Span) -> Bool {
+  every i, below in lower.stitches {
+    every j, above in upper.stitches {
+      if undone.has(i) and is_worked_through(above, below) { run.has(j) }
+    }
+  }
+}
+
+pub fn find_patch(chart: Chart, fault: Place) -> Patch {
+  require chart.has(fault)
+  claim result.fault == fault and frees(result.runs, chart, fault)
+  claim is_traced(result, chart)
+  claim never panics
+
+  var runs = List.filled(fault.row, Span { from: 0, to: 0 })
+  runs.push(only(fault.index))
+  for row in fault.row + 1..chart.rows.size {
+    invariant runs.size == row and runs[fault.row] == only(fault.index)
+    invariant every below in 0..fault.row { runs[below].size() == 0 }
+    invariant every done in fault.row..row { is_run_of(runs[done], chart.rows[done]) }
+    invariant every done in fault.row + 1..row {
+      follows(chart.rows[done - 1], runs[done - 1], chart.rows[done], runs[done])
+        and leaves_nothing_hanging(
+          chart.rows[done - 1],
+          runs[done - 1],
+          chart.rows[done],
+          runs[done],
+        )
+    }
+
+    runs.push(hanging_on(chart.rows[row - 1], runs[row - 1], chart.rows[row]))
+  }
+
+  Patch { fault, runs }
+}
+
+// Stitches keep their order from row to row, so it's enough to follow the two outermost loops.
+fn hanging_on(lower: Row, undone: Span, upper: Row) -> Span {
+  proved require upper.takes == lower.makes and is_run_of(undone, lower)
+  claim is_run_of(result, upper) and follows(lower, undone, upper, result)
+  claim leaves_nothing_hanging(lower, undone, upper, result)
+
+  loose = lower.made_by(undone)
+  proof is_in_order(lower)
+  proof is_in_order(upper)
+  Span { from: upper.taker_of(loose.from), to: upper.taker_of(loose.to - 1) + 1 }
+}
+
+pub spec fn is_run_of(run: Span, row: Row) -> Bool { 0 <= run.from < run.to <= row.stitches.size }
+
+// Whether a run begins and ends with the stitches that hold the outermost undone loops.
+pub spec fn follows(lower: Row, undone: Span, upper: Row, run: Span) -> Bool {
+  upper.stitches[run.from].below.has(lower.stitches[undone.from].above.from)
+    and upper.stitches[run.to - 1].below.has(lower.stitches[undone.to - 1].above.to - 1)
+}
+
+// Whether a patch starts from its fault alone, and follows it all the way up to the needle.
+pub spec fn is_traced(patch: Patch, chart: Chart) -> Bool {
+  (fault, runs) = (patch.fault, patch.runs)
+  chart.has(fault)
+    and runs.size == chart.rows.size
+    and runs[fault.row] == only(fault.index)
+    and (every row in 0..fault.row { runs[row].size() == 0 })
+    and (every row in fault.row..runs.size { is_run_of(runs[row], chart.rows[row]) })
+    and every row in fault.row + 1..runs.size {
+      follows(chart.rows[row - 1], runs[row - 1], chart.rows[row], runs[row])
+    }
+}
+
+// No smaller patch would do: any runs that free the fault include all of the patch that's found.
+pub proof fn is_smallest(chart: Chart, fault: Place, other: [Span], place: Place) {
+  require chart.has(fault) and chart.has(place) and frees(other, chart, fault)
+  claim if find_patch(chart, fault).has(place) { other[place.row].has(place.index) }
+
+  if place.row >= fault.row { is_within(find_patch(chart, fault), chart, other, place.row) }
+}
+
+proof fn is_within(patch: Patch, chart: Chart, other: [Span], row: Int) {
+  require is_traced(patch, chart) and frees(other, chart, patch.fault)
+  require patch.fault.row <= row < chart.rows.size
+  claim other[row].has(patch.runs[row].from) and other[row].has(patch.runs[row].to - 1)
+
+  if row > patch.fault.row { is_within(patch, chart, other, row - 1) }
+}
