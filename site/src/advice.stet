@@ -1,0 +1,104 @@
+// Decides which remedies are open to a knitter, and which one to advise.
+import ./chart { Chart, Place }
+import ./mistake { Look }
+import ./patch { Patch, find_patch, is_traced }
+import ./stitch { Stitch }
+
+// Past this many columns, the loose strands are too long to reknit evenly.
+pub const most_columns_to_drop = 8
+
+pub type Remedy = cover | drop | unravel
+pub type Obstacle = not_a_color_mistake | count_is_off | too_wide
+
+// All that's known about one mistake. `chart` is the rows that have been knitted, and `counted` is
+// the number of stitches that the knitter has on her needle.
+pub type Diagnosis {
+  pub readonly chart: Chart,
+  pub readonly patch: Patch,
+  pub readonly look: Look,
+  pub readonly counted: Int,
+}
+  claim is_traced(@patch, @chart)
+
+// If she hasn't counted, the needle is taken to be out by this mistake alone.
+pub fn Diagnosis.new(take chart: Chart, fault: Place, look: Look, counted: Int?) -> Diagnosis {
+  require chart.has(fault)
+  claim result.patch == find_patch(chart, fault) and result.chart == chart and result.look == look
+
+  patch = find_patch(chart, fault)
+  expected = chart.needle_count() + look.surplus(chart.at(fault))
+  Diagnosis { chart, patch, look, counted: counted else expected }
+}
+
+pub fn Diagnosis.stitch(self) -> Stitch { @chart.at(@patch.fault) }
+
+pub fn Diagnosis.rows_to_redo(self) -> Int { @patch.rows().size() }
+
+pub fn Diagnosis.expected_count(self) -> Int { @chart.needle_count() + @look.surplus(@stitch()) }
+
+// The numbers of stitches on the needle to the right of the patch, in it and to the left of it. Any
+// that the mistake has added or lost are in the patch.
+pub fn Diagnosis.split_needle(self) -> (Int, Int, Int) {
+  top = @patch.loops(@chart, @chart.rows.size - 1)
+  (right, left) = (top.from, @chart.needle_count() - top.to)
+  (right, @counted - right - left, left)
+}
+
+// If the mistake doesn't account for the count, there's another that only unraveling will find.
+pub fn Diagnosis.explains_count(self) -> Bool {
+  @counted == @expected_count() and @split_needle().1 >= 0
+}
+
+pub fn Diagnosis.obstacle(self, remedy: Remedy) -> Obstacle? {
+  // Embroidery is offered only for a color mistake, and never hides a wrong count.
+  claim if remedy == :cover and result is none {
+    @look == :wrong_color and @counted == @chart.needle_count()
+  }
+
+  // There's always a way out.
+  claim if remedy == :unravel { result is none }
+
+  match remedy {
+    :cover if @look != :wrong_color => :not_a_color_mistake
+    :cover | :drop if not @explains_count() => :count_is_off
+    :drop if @patch.width(@chart) > most_columns_to_drop => :too_wide
+    else => none
+  }
+}
+
+pub fn Diagnosis.offers(self, remedy: Remedy) -> Bool { @obstacle(remedy) is none }
+
+// The loops that have to be made again, or embroidered.
+pub fn Diagnosis.loops_to_redo(self, remedy: Remedy) -> Int {
+  var loops = 0
+  for row in @patch.fault.row..@chart.rows.size {
+    loops += if remedy == :drop { @patch.loops(@chart, row).size() } else { @chart.rows[row].makes }
+  }
+
+  if remedy == :cover { 1 } else { loops }
+}
+
+// These are rough guesses for a steady knitter. A stitch from a loose strand is slow work.
+table pace(remedy: Remedy) -> (Duration, Duration) {
+  :cover   => (4m, 1m)
+  :drop    => (2m, 20s)
+  :unravel => (3m, 4s)
+}
+
+pub fn Diagnosis.time_for(self, remedy: Remedy) -> Duration {
+  (setting_up, each_loop) = pace(remedy)
+  setting_up + each_loop * @loops_to_redo(remedy)
+}
+
+// The quickest remedy on offer. In a tie, a true repair wins over a disguise.
+pub fn Diagnosis.advice(self) -> Remedy {
+  claim @offers(result)
+  claim every other: Remedy {
+    if @offers(other) { @time_for(result) <= @time_for(other) }
+  }
+
+  var best = Remedy.unravel
+  if @offers(:drop) and @time_for(:drop) <= @time_for(best) { best = :drop }
+  if @offers(:cover) and @time_for(:cover) < @time_for(best) { best = :cover }
+  best
+}

@@ -1,0 +1,52 @@
+import ./notation { read_chart }
+
+// The mistake is in the bottom row of a striped piece that's 40 stitches wide.
+fn striped(rows: Int, look: Look, counted: Int? = none) -> Diagnosis {
+  chart = read_chart(List.filled(rows, "#.".repeat(20)).join("\n"))
+  Diagnosis(chart, Place { row: 0, index: 5 }, look, counted)
+}
+
+fn offered(diagnosis: Diagnosis) -> List<Remedy> {
+  Remedy.all.filter(remedy => diagnosis.offers(remedy))
+}
+
+test "a wrong color is dropped if it's near the needle, and covered if it's far below" {
+  expect offered(striped(9, :wrong_color)) == [:cover, :drop, :unravel]
+  expect striped(9, :wrong_color).advice() == :drop
+  expect striped(10, :wrong_color).advice() == :cover
+}
+
+test "nothing else is ever covered" (look: Look) {
+  expect striped(30, look).offers(:cover) == (look == :wrong_color)
+}
+
+test "a count that the mistake doesn't explain leaves only unraveling" {
+  expect offered(striped(9, :wrong_color, counted: 39)) == [:unravel]
+  expect offered(striped(9, :dropped, counted: 39)) == [:drop, :unravel]
+  expect striped(9, :dropped, counted: 40).obstacle(:drop) == :count_is_off
+}
+
+test "the stitches that a mistake adds or loses are in the patch" {
+  expect striped(3, :bump).split_needle() == (5, 1, 34)
+  expect striped(3, :dropped).split_needle() == (5, 0, 34)
+  expect striped(3, :doubled).split_needle() == (5, 2, 34)
+}
+
+test "a patch can't be short of more stitches than it has" {
+  chart = read_chart(" .^.\n.WWW.\n ...")
+  diagnosis = Diagnosis(chart, Place { row: 1, index: 1 }, :missed_increase, none)
+  expect diagnosis.obstacle(:drop) == :count_is_off
+}
+
+test "eight columns can be dropped, but nine can't" {
+  fault = Place { row: 0, index: 3 }
+  eight = read_chart("RRRRRRRR\n..LLLL..\n........")
+  expect Diagnosis(eight, fault, :bump, none).offers(:drop)
+  nine = read_chart("kk.......\n RRRRRRRR\n ..LLLL..\n ........")
+  expect Diagnosis(nine, fault, :bump, none).obstacle(:drop) == :too_wide
+}
+
+test "the time goes by the loops that have to be redone" {
+  expect striped(6, :bump).time_for(:drop) == 4m
+  expect striped(6, :bump).time_for(:unravel) == 19m
+}

@@ -1,0 +1,43 @@
+// What can go wrong with a stitch, by how it looks to the knitter.
+import ./chart { Chart, Place }
+import ./stitch { Stitch }
+
+pub table Look    | label: Str           | hint: Str {
+  wrong_color     | "Wrong color"        | "A well-made stitch, in the wrong yarn"
+  bump            | "A stray bump"       | "A purl where there should be a smooth V"
+  smooth          | "A missing bump"     | "A smooth V where there should be a purl"
+  twisted         | "A twisted stitch"   | "Its legs cross, and it looks pinched"
+  dropped         | "A ladder"           | "Bare rungs above a loose loop"
+  doubled         | "An extra column"    | "One stitch has split into two"
+  miscrossed      | "A backward cable"   | "The wrong strand crosses on top"
+  missed_increase | "A missing hole"     | "No eyelet or increase where one belongs"
+  wrong_lean      | "A broken slant"     | "A decrease that leans the wrong way"
+  missed_decrease | "A missing decrease" | "Columns that should join run on apart"
+  other           | "Something else"     | "Snagged, split or just not right"
+}
+
+// Whether the stitch that the chart has at a place could have gone wrong in this way.
+pub fn Look.can_be_at(self, chart: Chart, place: Place) -> Bool {
+  stitch = chart.at(place)
+  match self {
+    :wrong_color => chart.rows[place.row].stitches.any(other => other.yarn != stitch.yarn)
+    :bump | :twisted => stitch.kind == :knit
+    :smooth => stitch.kind == :purl
+    :dropped | :doubled => stitch.kind.family == :plain
+    :miscrossed => stitch.kind.family == :cable
+    :missed_increase => stitch.kind.makes > stitch.kind.takes
+    :wrong_lean => stitch.kind is :k2tog | :ssk | :cdd
+    :missed_decrease => stitch.kind.family == :decrease
+    :other => true
+  }
+}
+
+// How many stitches too many this leaves on the needle, which is negative if it leaves too few.
+pub fn Look.surplus(self, stitch: Stitch) -> Int {
+  match self {
+    :dropped => -1
+    :doubled => 1
+    :missed_increase | :missed_decrease => stitch.kind.takes - stitch.kind.makes
+    else => 0
+  }
+}

@@ -1,0 +1,29 @@
+import ./notation { read_chart }
+
+fn looks_at(picture: Str, row: Int, index: Int) -> Text {
+  chart = read_chart(picture)
+  Look.all
+    .filter(look => look.can_be_at(chart, Place { row, index }))
+    .map(look => look.name)
+    .join(" ")
+}
+
+test "only a row with a second yarn can have a stitch in the wrong color" {
+  expect looks_at("#.\n..", 1, 0) == "wrong_color bump twisted dropped doubled other"
+  expect looks_at("#.\n..", 0, 0) == "bump twisted dropped doubled other"
+}
+
+test "each kind of stitch goes wrong in its own ways" {
+  expect looks_at("-", 0, 0) == "smooth dropped doubled other"
+  expect looks_at("RRRR", 0, 0) == "miscrossed other"
+  expect looks_at("/o", 0, 0) == "missed_increase other"
+  expect looks_at("/o", 0, 1) == "wrong_lean missed_decrease other"
+}
+
+test "a missed increase leaves too few stitches, and a missed decrease too many" {
+  [eyelet, fan, double_decrease] = read_chart("^WWWo").rows[0].stitches else panic("three stitches")
+  expect Look.missed_increase.surplus(eyelet) == -1
+  expect Look.missed_increase.surplus(fan) == -2
+  expect Look.missed_decrease.surplus(double_decrease) == 2
+  expect Look.wrong_lean.surplus(double_decrease) == 0
+}
