@@ -1,0 +1,182 @@
+// Works out the steps of each remedy, and keeps account of every loop while they're followed.
+import ./advice { Diagnosis, Remedy }
+import ./chart { Chart, Row, is_in_order }
+import ./patch { Patch, is_run_of, is_traced }
+import ./span { Span }
+import ./stitch { Stitch, makes, takes }
+
+// Undoing a decrease or a cable in `row` can free loops beside the patch, which need no repair
+// themselves. They wait on pins, so many to each side.
+pub data Freed { row: Int, right: Int, left: Int }
+
+spec fn size_of(freed: Freed) -> Int { freed.right + freed.left }
+
+pub type Step =
+  | thread_yarn
+  | embroider
+  | weave_in
+  | mark(right: Int, between: Int, left: Int)
+  | let_down(count: Int, freed: List<Freed>)
+  | catch_foot(count: Int)
+  | rework(freed: Freed, stitches: List<Stitch>)
+  | lifeline(count: Int)
+  | rip_back(count: Int)
+  | put_back(count: Int)
+  | knit_row(row: Int, stitches: List<Stitch>)
+  | count(expected: Int)
+
+// How many stitches a step adds to the needle.
+spec fn needle_gain(step: Step) -> Int {
+  match step {
+    :let_down(count, _) | :rip_back(count) => -count
+    :put_back(count) => count
+    :knit_row(_, stitches) => stitches.sum(makes) - stitches.sum(takes)
+    else => 0
+  }
+}
+
+// How many loops a step adds to those that wait on pins, a spare needle or a lifeline.
+spec fn held_gain(step: Step) -> Int {
+  match step {
+    :let_down(_, freed) => freed.sum(size_of)
+    :catch_foot(count) | :lifeline(count) => count
+    :rework(_, stitches) => stitches.sum(makes) - stitches.sum(takes)
+    :put_back(count) => -count
+    else => 0
+  }
+}
+
+pub data Tally { on_needle: Int, held: Int }
+
+// Where the loops are once some steps have been followed.
+pub fn tally_after(steps: [Step], counted: Int) -> Tally {
+  claim result.on_needle == counted + steps.sum(needle_gain) and result.held == steps.sum(held_gain)
+
+  var on_needle = counted, held = 0
+  for done, step in steps {
+    invariant on_needle == counted + steps[..done].sum(needle_gain)
+    invariant held == steps[..done].sum(held_gain)
+
+    match step {
+      :let_down(count, pins) => {
+        on_needle -= count
+        for freed in pins { held += freed.right + freed.left }
+      }
+      :put_back(count) => {
+        on_needle += count
+        held -= count
+      }
+      :rip_back(count) => on_needle -= count
+      :catch_foot(count) | :lifeline(count) => held += count
+      :rework(_, stitches) => held += stitches.sum(makes) - stitches.sum(takes)
+      :knit_row(_, stitches) => on_needle += stitches.sum(makes) - stitches.sum(takes)
+      else => {}
+    }
+  }
+
+  Tally { on_needle, held }
+}
+
+pub fn steps_for(diagnosis: Diagnosis, remedy: Remedy) -> List<Step> {
+  require diagnosis.offers(remedy)
+
+  // After the repair, the needle holds exactly the chart's number of stitches.
+  claim diagnosis.counted + result.sum(needle_gain) == diagnosis.chart.needle_count()
+
+  // No loop is left behind on a pin, where it would run.
+  claim result.sum(held_gain) == 0
+
+  // Nothing but a color mistake is ever embroidered over.
+  claim if result.any(step => step is :embroider) { diagnosis.look == :wrong_color }
+
+  var steps: List<Step> = match remedy {
+    :cover => [:thread_yarn, :embroider, :weave_in]
+    :drop => drop_columns(diagnosis)
+    :unravel => unravel_rows(diagnosis)
+  }
+
+  steps.push(:count(diagnosis.chart.needle_count()))
+  steps
+}
+
+fn drop_columns(diagnosis: Diagnosis) -> List<Step> {
+  claim diagnosis.counted + result.sum(needle_gain) == diagnosis.chart.needle_count()
+  claim result.sum(held_gain) == 0
+  claim not result.any(step => step is :embroider)
+
+  (chart, patch) = (diagnosis.chart, diagnosis.patch)
+  foot = diagnosis.stitch().below.size()
+  var on_spare = foot, pins = List<Freed>(), reworks = List<Step>()
+  for row in patch.fault.row..chart.rows.size {
+    invariant on_spare == waiting_for(chart, patch, row)
+    invariant foot + pins.sum(size_of) + reworks.sum(held_gain) == on_spare
+    invariant reworks.sum(needle_gain) == 0 and not reworks.any(step => step is :embroider)
+
+    freed = freed_by(chart, patch, row)
+    if freed.right > 0 or freed.left > 0 { pins.push(freed) }
+    reworks.push(:rework(freed, stitches_to_rework(chart, patch, row)))
+    on_spare = patch.loops(chart, row).size()
+  }
+
+  (right, between, left) = diagnosis.split_needle()
+  var steps: List<Step> = [:mark(right, between, left), :let_down(between, pins), :catch_foot(foot)]
+  steps.append(reworks)
+  steps.push(:put_back(on_spare))
+  steps
+}
+
+// The loops that are on the spare needle when it's time to rework a row.
+spec fn waiting_for(chart: Chart, patch: Patch, row: Int) -> Int {
+  if row == patch.fault.row {
+    chart.at(patch.fault).below.size()
+  } else {
+    patch.loops(chart, row - 1).size()
+  }
+}
+
+fn freed_by(chart: Chart, patch: Patch, row: Int) -> Freed {
+  proved require is_traced(patch, chart) and patch.rows().has(row)
+  claim result.right >= 0 and result.left >= 0
+
+  if row == patch.fault.row { return Freed { row, right: 0, left: 0 } }
+  taken = chart.rows[row].taken_by(patch.runs[row])
+  undone = patch.loops(chart, row - 1)
+  Freed { row, right: undone.from - taken.from, left: taken.to - undone.to }
+}
+
+fn stitches_to_rework(chart: Chart, patch: Patch, row: Int) -> List<Stitch> {
+  proved require is_traced(patch, chart) and patch.rows().has(row)
+
+  // A reworked row uses just the loops that are waiting for it, and gives back those it lost.
+  claim result.sum(takes) == waiting_for(chart, patch, row) + size_of(freed_by(chart, patch, row))
+  claim result.sum(makes) == patch.loops(chart, row).size()
+
+  run = patch.runs[row]
+  proof run_adds_up(chart.rows[row], run)
+  chart.rows[row].stitches[run.from..run.to]
+}
+
+proof fn run_adds_up(row: Row, run: Span) {
+  require is_run_of(run, row)
+  claim row.stitches[run.from..run.to].sum(takes) == row.taken_by(run).size()
+  claim row.stitches[run.from..run.to].sum(makes) == row.made_by(run).size()
+}
+
+fn unravel_rows(diagnosis: Diagnosis) -> List<Step> {
+  claim diagnosis.counted + result.sum(needle_gain) == diagnosis.chart.needle_count()
+  claim result.sum(held_gain) == 0
+  claim not result.any(step => step is :embroider)
+
+  (rows, first) = (diagnosis.chart.rows, diagnosis.patch.fault.row)
+  kept = rows[first].takes
+  var steps: List<Step> = [:lifeline(kept), :rip_back(diagnosis.counted), :put_back(kept)]
+  for row in first..rows.size {
+    invariant diagnosis.counted + steps.sum(needle_gain)
+      == if row == first { kept } else { rows[row - 1].makes }
+    invariant steps.sum(held_gain) == 0 and not steps.any(step => step is :embroider)
+
+    steps.push(:knit_row(row, rows[row].stitches))
+  }
+
+  steps
+}

@@ -1,0 +1,34 @@
+import ./chart { Place }
+import ./mistake { Look }
+import ./notation { read_chart }
+
+fn steps(picture: Str, row: Int, index: Int, look: Look, remedy: Remedy) -> List<Step> {
+  steps_for(Diagnosis(read_chart(picture), Place { row, index }, look, none), remedy)
+}
+
+test "a dropped stitch is laddered up, and the needle gets back the one that it lost" {
+  plan = steps("....\n....\n....", 1, 1, :dropped, :drop)
+  expect plan[..3] == [:mark(1, 0, 2), :let_down(0, []), :catch_foot(1)]
+  expect plan[5..] == [:put_back(1), :count(4)]
+  expect tally_after(plan, 3) == Tally { on_needle: 4, held: 0 }
+}
+
+test "the loops that a cable frees wait on pins until their row is reworked" {
+  plan = steps(".RRRR.\n......", 0, 2, :bump, :drop)
+  pins = Freed { row: 1, right: 1, left: 2 }
+  expect plan[..3] == [:mark(1, 4, 1), :let_down(4, [pins]), :catch_foot(1)]
+  :rework(freed, stitches) = plan[4] else panic("the second row is reworked")
+  expect freed == pins and stitches.map(stitch => stitch.kind) == [:cross_right]
+}
+
+test "unraveling goes back to the count that the row below had" {
+  plan = steps(".....\nkk.kk\n ...", 1, 0, :missed_increase, :unravel)
+  expect plan[..3] == [:lifeline(3), :rip_back(4), :put_back(3)]
+  tallies = List.filled_by(plan.size, done => tally_after(plan[..done + 1], 4))
+  expect tallies.map(tally => tally.on_needle) == [4, 0, 3, 5, 5, 5]
+  expect tallies.map(tally => tally.held) == [3, 3, 0, 0, 0, 0]
+}
+
+test "covering leaves the needle alone" {
+  expect steps("#.", 0, 0, :wrong_color, :cover) == [:thread_yarn, :embroider, :weave_in, :count(2)]
+}
