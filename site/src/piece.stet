@@ -1,0 +1,23 @@
+// A piece of the sweater: its chart, and the motifs on it that a knitter can find her way by.
+import ./chart { Chart, Place }
+import ./span { Span }
+
+pub data Area { rows: Span, columns: Span }
+
+// One appearance of a motif, with a margin so that it includes the stitches near it.
+pub data Figure { name: Text, area: Area }
+
+// A band across a figure, whose rows are counted from the figure's lowest.
+pub data Part { name: Text, rows: Span }
+
+pub data Motif { name: Text, thumbnail: Area, figures: List<Figure>, parts: List<Part> = [] }
+
+pub data Piece { chart: Chart, motifs: List<Motif> }
+
+pub fn Area.has(self, chart: Chart, place: Place) -> Bool {
+  @rows.has(place.row) and @columns.has(chart.at(place).column)
+}
+
+pub fn Motif.is_near(self, chart: Chart, place: Place) -> Bool {
+  @figures.any(figure => figure.area.has(chart, place))
+}
