@@ -1,0 +1,102 @@
+// Draws stitches as they look in yarn.
+import ./ink { Ink, Layer, at }
+import ./layout { Layout, Loop, column_x, row_y }
+import ./stitch { Kind, Stitch, Yarn }
+
+// A cable's strand is drawn in front or behind for as long as it's lifted by this much.
+const least_lift = 0.25
+
+// `foot` and `head` are the x at which a loop meets the rows below and above.
+data Shape { yarn: Yarn, foot: F64, head: F64, y: F64 }
+
+pub fn draw_knitted(edit ink: Ink, layout: Layout, row: Int, stitch: Stitch) {
+  for position in stitch.above.from..stitch.above.to {
+    this = layout.rows[row][position]
+    (foot, head) = layout.ends(row, this)
+    y = row_y(row) + unevenness(row, position)
+    shape = Shape { yarn: stitch.yarn, foot, head: head + unevenness(position, row), y }
+    if stitch.kind != :yarn_over { draw_backing(edit ink, shape) }
+
+    // Purls stretch to fill the room that a cable or a leaf leaves, so no light shows through.
+    if this.lift != 0.0 or stitch.kind is :purl | :pfb | :p2tog {
+      x = column_x(stitch.column + position - stitch.above.from)
+      draw_backing(edit ink, Shape { ..shape, foot: x, head: x })
+    }
+
+    match stitch.kind {
+      :yarn_over => draw_eyelet(edit ink, shape)
+      :purl | :pfb | :p2tog => draw_bump(edit ink, shape)
+      :twisted => draw_twist(edit ink, shape)
+      :k2tog | :ssk | :cdd => draw_decrease(edit ink, shape, feet(layout, row, this), stitch.kind)
+      else => draw_v(edit ink, shape, layer_of(this))
+    }
+  }
+}
+
+// Hand knitting is never quite regular. This is from -1 to 1, and the same on every drawing.
+fn unevenness(a: Int, b: Int) -> F64 { F64((a * a * 7 + b * 13 + a * b * 5) % 11) / 5.0 - 1.0 }
+
+fn layer_of(this: Loop) -> Layer {
+  if this.lift > least_lift { :front } else if this.lift < -least_lift { :behind } else { :knits }
+}
+
+// Where a decrease meets each of the loops that it joins, from right to left.
+fn feet(layout: Layout, row: Int, this: Loop) -> List<F64> {
+  if row == 0 { return [this.x] }
+  layout.rows[row - 1][this.parents.from..this.parents.to].map(parent => (parent.x + this.x) / 2.0)
+}
+
+fn draw_backing(edit ink: Ink, shape: Shape) {
+  corner = at(shape.foot - 21.0, shape.y + 16.0)
+  ink.add(:backing, shape.yarn, "M{corner}h42L{at(shape.head + 21.0, shape.y - 16.0)}h-42z")
+}
+
+fn draw_v(edit ink: Ink, shape: Shape, layer: Layer) {
+  lean = (shape.head - shape.foot) * 0.25
+  for side in [-1.0, 1.0] {
+    draw_leg(
+      edit ink,
+      shape,
+      layer,
+      shape.foot - lean + side * 2.0,
+      shape.head + lean + side * 17.0,
+    )
+  }
+}
+
+fn draw_twist(edit ink: Ink, shape: Shape) {
+  draw_leg(edit ink, shape, :knits, shape.foot + 8.0, shape.head - 15.0)
+  draw_leg(edit ink, shape, :front, shape.foot - 8.0, shape.head + 15.0)
+}
+
+// The loop that ends up on top gives a decrease its slant.
+fn draw_decrease(edit ink: Ink, shape: Shape, feet: [F64], kind: Kind) {
+  on_top = if kind == :ssk { 0 } else { 1 }
+  for i, foot in feet {
+    draw_v(edit ink, Shape { ..shape, foot }, if i == on_top { :front } else { :knits })
+  }
+}
+
+fn draw_leg(edit ink: Ink, shape: Shape, layer: Layer, bottom: F64, top: F64) {
+  (middle, low, high) = ((bottom + top) / 2.0, shape.y + 23.0, shape.y - 21.0)
+  leg = "M{at(bottom, low)}C{at(bottom - 13.0, shape.y + 12.0)} {at(top - 13.0, shape.y - 12.0)} "
+    + "{at(top, high)}C{at(top + 13.0, shape.y - 12.0)} {at(bottom + 13.0, shape.y + 12.0)} {at(bottom, low)}"
+  shine = "M{at((bottom + middle) / 2.0, shape.y + 8.0)}L{at((top + middle) / 2.0, shape.y - 10.0)}"
+  ink.add(layer, shape.yarn, leg)
+  if layer == :knits { ink.add(:knits_shine, shape.yarn, shine) }
+  if layer == :front {
+    ink.add(:front_shadow, shape.yarn, leg)
+    ink.add(:front_shine, shape.yarn, shine)
+  }
+}
+
+fn draw_bump(edit ink: Ink, shape: Shape) {
+  x = (shape.foot + shape.head) / 2.0
+  ink.add(:purls, shape.yarn, "M{at(x - 22.0, shape.y + 5.0)}c2-22 42-22 44 0c-6 9-38 9-44 0")
+  ink.add(:purls_shine, shape.yarn, "M{at(x - 10.0, shape.y - 1.0)}q10-6 20 0")
+}
+
+fn draw_eyelet(edit ink: Ink, shape: Shape) {
+  arch = "M{at(shape.head - 24.0, shape.y + 4.0)}c-2-36 50-36 48 0c-8-22-40-22-48 0"
+  ink.add(:knits, shape.yarn, arch)
+}
