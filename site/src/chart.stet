@@ -75,6 +75,12 @@ pub fn Chart.first_rows(self, count: Int) -> Chart { Chart { rows: @rows[..count
 // The chart's number of stitches for the needle, which is what its top row makes.
 pub fn Chart.needle_count(self) -> Int { @rows[@rows.size - 1].makes }
 
+// The number of columns that it's drawn across.
+pub fn Chart.width(self) -> Int {
+  @rows.filter_map(row => row.stitches.last().map(last => last.column + last.kind.makes)).max()
+    else 0
+}
+
 pub fn Chart.has(self, place: Place) -> Bool {
   0 <= place.row < @rows.size and 0 <= place.index < @rows[place.row].stitches.size
 }
@@ -82,9 +88,19 @@ pub fn Chart.has(self, place: Place) -> Bool {
 pub fn Chart.at(self, place: Place) -> Stitch { @rows[place.row].stitches[place.index] }
 
 pub fn Chart.places(self) -> List<Place> {
+  claim every place: Place { result.has(place) == @has(place) }
+
   var places = List<Place>()
   for row in 0..@rows.size {
-    for index in 0..@rows[row].stitches.size { places.push(Place { row, index }) }
+    invariant every place: Place { places.has(place) == (@has(place) and place.row < row) }
+
+    for index in 0..@rows[row].stitches.size {
+      invariant every place: Place {
+        places.has(place) == (@has(place) and (place.row, place.index) < (row, index))
+      }
+
+      places.push(Place { row, index })
+    }
   }
 
   places

@@ -21,3 +21,8 @@ pub fn Area.has(self, chart: Chart, place: Place) -> Bool {
 pub fn Motif.is_near(self, chart: Chart, place: Place) -> Bool {
   @figures.any(figure => figure.area.has(chart, place))
 }
+
+// The part of the piece that's there when the needle holds the last of so many rows.
+pub fn Piece.first_rows(self, count: Int) -> Piece {
+  Piece { chart: @chart.first_rows(count), motifs: @motifs }
+}

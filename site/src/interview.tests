@@ -1,0 +1,77 @@
+import ./clue { look_in, pinned_at, suspects }
+import ./samples { Sample }
+
+// Gives these answers in turn, and returns them.
+fn answering(piece: Piece, labels: [Str]) -> List<Answer> {
+  var answers = List<Answer>()
+  for label in labels {
+    question = next_question(piece, answers, suspects(piece, answers)) else panic("no question")
+    choice = question.choices.first_where(it => it.answer.label == label) else panic("no {label}")
+    answers.push(choice.answer)
+  }
+
+  answers
+}
+
+fn offered_after(piece: Piece, labels: [Str]) -> Text {
+  answers = answering(piece, labels)
+  question = next_question(piece, answers, suspects(piece, answers)) else return "nothing"
+  question.choices.map(choice => choice.answer.label).join(", ")
+}
+
+test "a backward cable is pinned in four answers" {
+  piece = Sample.front.piece()
+  labels = ["Rope cables", "A backward cable", "The right cable", "The second twist"]
+  expect suspects(piece, answering(piece, labels)) == [Place { row: 34, index: 6 }]
+  expect offered_after(piece, labels) == "nothing"
+}
+
+test "only what could be true is offered" {
+  expect offered_after(Sample.front.piece().first_rows(8), []) == "Mountains, Ribbed hem"
+  expect offered_after(Sample.front.piece(), ["Alpacas"])
+    == "Wrong color, A stray bump, A twisted stitch, A ladder, An extra column, Something else"
+}
+
+test "pointing at a stitch keeps how it looks, unless that can't be so there" {
+  piece = Sample.front.piece()
+  answers = answering(piece, ["Alpacas", "Wrong color"])
+  in_the_mountains = pinned_at(piece, answers, Place { row: 7, index: 3 })
+  expect in_the_mountains.map(answer => answer.label) == ["Row 8, stitch 4", "Wrong color"]
+  on_a_cable = pinned_at(piece, answers, Place { row: 34, index: 6 })
+  expect on_a_cable.map(answer => answer.label) == ["Row 35, stitches 7–10"]
+}
+
+// Goes down every path of questions from here, and returns the length of the longest.
+fn explore(piece: Piece, answers: [Answer], left: [Place], may_pass: Bool) -> Int {
+  question = next_question(piece, answers, left) else {
+    expect left.size == 1 and look_in(answers) is not none
+    return answers.size
+  }
+
+  // Whichever stitch it really is, there's an answer that keeps it.
+  kept = Set.of(question.choices.flat_map(choice => choice.suspects))
+  expect left.all(place => kept.has(place))
+
+  var choices = copy question.choices
+  if may_pass and question.is_optional() {
+    choices.push(Choice {
+      answer: Answer { topic: question.topic, label: "", clue: :unsure },
+      suspects: left,
+    })
+  }
+
+  choices.map(choice => explore(piece, answers + [choice.answer], choice.suspects, may_pass)).max()
+    else 0
+}
+
+test "every path of answers ends at one stitch, and loses none on the way" {
+  set_time_limit(3m)
+  for sample in Sample.all {
+    whole = sample.piece()
+    expect explore(whole, [], whole.chart.places(), false) <= 9
+    for rows in [1, 2, 7, 13, 29, whole.chart.rows.size] {
+      piece = whole.first_rows(rows)
+      expect explore(piece, [], piece.chart.places(), true) <= 11
+    }
+  }
+}
