@@ -3,11 +3,49 @@
 @palette { color: #b3323a; gray: warm }
 
 :root {
-  --cream: #efe2c8;
-  --red: #b3323a;
-  --gold: #e8a838;
-  --teal: #1f7f80;
-  --felt: #232838;
+  --font-size: 15px;
+  --font-heading: "Iowan Old Style", "Palatino Linotype", Palatino, Georgia, serif;
+  --felt: #1f2433;
+
+  /* No yarn is this color, so it always means something that the page has added. */
+  --marker: #6a4de0;
 }
 
-.table { background: var(--felt) }
+/* An element with a yarn's name as its class is drawn in that yarn. */
+.cream { --yarn: #efe2c8; --symbol: #4a3b2e }
+.red { --yarn: #b3323a; --symbol: #fff }
+.gold { --yarn: #e8a838; --symbol: #4a3b2e }
+.teal { --yarn: #1f7f80; --symbol: #fff }
+.strand { fill: none; stroke: var(--yarn); stroke-width: 9; stroke-linecap: round }
+
+body { background: light-dark(#faf5ea, #181512) }
+h1 { font-size: 1.8rem }
+h2 { font-family: var(--font-heading); font-size: 1.6rem }
+h2:focus { outline: none }
+
+.page {
+  display: grid;
+  grid-template-rows: auto minmax(0, 1fr);
+  gap: 0.9rem;
+  max-width: 110rem;
+  height: 100dvh;
+  margin-inline: auto;
+  padding: 0.9rem 1.25rem;
+}
+
+.page > header { display: flex; align-items: center; gap: 0.75rem }
+.page > header hgroup { display: flex; flex: 1; align-items: baseline; gap: 0 1rem }
+.page > header h1 { white-space: nowrap }
+.page > main { display: grid; grid-template: minmax(0, 1fr) / minmax(0, 1fr) 28rem; gap: 1.25rem }
+.panel { display: flex; flex-direction: column; gap: 0.9rem; padding: 3px; overflow-y: auto }
+.panel > * { flex: none }
+
+/* On a phone, the picture stays in view while the panel scrolls below it. */
+@media (width < 52rem) {
+  .page { gap: 0.4rem; padding: 0.4rem 0.6rem 0 }
+  .page > header h1 { font-size: 1.25rem }
+  .page > header p { display: none }
+  .page > main { grid-template: min(44dvh, 88vw) minmax(0, 1fr) / minmax(0, 1fr); gap: 0.5rem }
+  .panel { padding-bottom: 1rem }
+  h2 { font-size: 1.3rem }
+}

@@ -1,21 +1,33 @@
-import ./fabric { Fabric }
-import ./layout { Style, lay_out }
-import ./samples { Sample }
-
-var style = Style.knitted
-
-live chart = Sample.front.piece().chart
+import icons { Icon }
+import ./picture { Picture }
+import ./questions { Asking, Stumped, Trail }
+import ./state
 
 view Page() {
-  <main class="flow">
-    <h1>"Stitch Rescue"</h1>
-    <div class="segmented" role="group" aria-label="Picture">
-      for choice in Style.all {
-        <button aria-pressed={@style == choice} on.click={@style = choice}>{choice.label}</button>
-      }
-    </div>
-    <svg class="table" viewBox="-2100 -1560 2160 1620" role="img" aria-label="The sweater front">
-      <Fabric chart={@chart} layout={lay_out(@chart, @style)} places={@chart.places()}/>
-    </svg>
-  </main>
+  <div class="page">
+    <header>
+      <hgroup>
+        <h1>"Stitch Rescue"</h1>
+        <p>"Find a mistake far below your needle, and undo as little as you can."</p>
+      </hgroup>
+      <button class="ghost" disabled={state.answers.is_empty()} on.click={state.start_over()}>
+        <Icon name={icons.rotate_ccw}/>"Start over"
+      </button>
+    </header>
+    <main>
+      <Picture/>
+      <section class="panel" aria-label="Troubleshooter"><Panel/></section>
+    </main>
+  </div>
+}
+
+view Panel() {
+  if not state.answers.is_empty() { <Trail/> }
+  if state.question is some(question) {
+    <Asking question={question}/>
+  } else if state.suspects.is_empty() {
+    <Stumped/>
+  } else {
+    <h2 id="heading" tabindex="-1">"Found it"</h2>
+  }
 }

@@ -1,8 +1,3 @@
-.cream { --yarn: var(--cream); --symbol: #4a3b2e }
-.red { --yarn: var(--red); --symbol: #fff }
-.gold { --yarn: var(--gold); --symbol: #4a3b2e }
-.teal { --yarn: var(--teal); --symbol: #fff }
-
 path {
   --shade: color-mix(in oklab, var(--yarn) 58%, #2b1708);
   --shine: color-mix(in oklab, var(--yarn) 72%, #fff);

@@ -25,7 +25,7 @@ pub fn draw_knitted(edit ink: Ink, layout: Layout, row: Int, stitch: Stitch) {
 
     match stitch.kind {
       :yarn_over => draw_eyelet(edit ink, shape)
-      :purl | :pfb | :p2tog => draw_bump(edit ink, shape)
+      :purl | :pfb | :p2tog => draw_bump(edit ink, shape, layout.is_lone_purl(row, this))
       :twisted => draw_twist(edit ink, shape)
       :k2tog | :ssk | :cdd => draw_decrease(edit ink, shape, feet(layout, row, this), stitch.kind)
       else => draw_v(edit ink, shape, layer_of(this))
@@ -82,18 +82,27 @@ fn draw_leg(edit ink: Ink, shape: Shape, layer: Layer, bottom: F64, top: F64) {
   leg = "M{at(bottom, low)}C{at(bottom - 13.0, shape.y + 12.0)} {at(top - 13.0, shape.y - 12.0)} "
     + "{at(top, high)}C{at(top + 13.0, shape.y - 12.0)} {at(bottom + 13.0, shape.y + 12.0)} {at(bottom, low)}"
   shine = "M{at((bottom + middle) / 2.0, shape.y + 8.0)}L{at((top + middle) / 2.0, shape.y - 10.0)}"
+  if layer == :front { return draw_in_front(edit ink, shape.yarn, leg, shine) }
   ink.add(layer, shape.yarn, leg)
   if layer == :knits { ink.add(:knits_shine, shape.yarn, shine) }
-  if layer == :front {
-    ink.add(:front_shadow, shape.yarn, leg)
-    ink.add(:front_shine, shape.yarn, shine)
+}
+
+fn draw_bump(edit ink: Ink, shape: Shape, sticks_out: Bool) {
+  x = (shape.foot + shape.head) / 2.0
+  bump = "M{at(x - 22.0, shape.y + 5.0)}c2-22 42-22 44 0c-6 9-38 9-44 0"
+  shine = "M{at(x - 10.0, shape.y - 1.0)}q10-6 20 0"
+  if sticks_out {
+    draw_in_front(edit ink, shape.yarn, bump, shine)
+  } else {
+    ink.add(:purls, shape.yarn, bump)
+    ink.add(:purls_shine, shape.yarn, shine)
   }
 }
 
-fn draw_bump(edit ink: Ink, shape: Shape) {
-  x = (shape.foot + shape.head) / 2.0
-  ink.add(:purls, shape.yarn, "M{at(x - 22.0, shape.y + 5.0)}c2-22 42-22 44 0c-6 9-38 9-44 0")
-  ink.add(:purls_shine, shape.yarn, "M{at(x - 10.0, shape.y - 1.0)}q10-6 20 0")
+fn draw_in_front(edit ink: Ink, yarn: Yarn, outline: Str, shine: Str) {
+  ink.add(:front_shadow, yarn, outline)
+  ink.add(:front, yarn, outline)
+  ink.add(:front_shine, yarn, shine)
 }
 
 fn draw_eyelet(edit ink: Ink, shape: Shape) {

@@ -2,7 +2,7 @@
 // y grows downward from the hem, so both are negative all over the fabric.
 import ./chart { Chart, Place }
 import ./span { Span }
-import ./stitch { Stitch }
+import ./stitch { Kind, Stitch }
 
 pub const column_width = 40.0
 pub const row_height = 30.0
@@ -14,7 +14,7 @@ pub table Style | label: Str {
 
 // `parents` is the loops of the row below that this one rises from. `lift` is positive for the
 // strand of a cable that crosses in front, and negative for the one behind.
-pub data Loop { x: F64, lift: F64 = 0.0, parents: Span, children: List<Int> = [] }
+pub data Loop { kind: Kind, x: F64, lift: F64 = 0.0, parents: Span, children: List<Int> = [] }
 
 pub data Layout { style: Style, rows: List<List<Loop>> }
 
@@ -37,10 +37,11 @@ pub fn lay_out(chart: Chart, style: Style) -> Layout {
 fn loops_of(stitch: Stitch) -> List<Loop> {
   List.filled_by(stitch.kind.makes, i => {
     x = column_x(stitch.column + i)
-    if stitch.kind.family != :cable { return Loop { x, parents: stitch.below } }
+    if stitch.kind.family != :cable { return Loop { kind: stitch.kind, x, parents: stitch.below } }
     parent = stitch.below.from + (i + 2) % 4
     is_in_front = (i < 2) == (stitch.kind == :cross_right)
     Loop {
+      kind: stitch.kind,
       x,
       lift: if is_in_front { 1.0 } else { -1.0 },
       parents: Span { from: parent, to: parent + 1 },
@@ -85,7 +86,7 @@ fn average(loops: [Loop]) -> Loop? {
   first = try loops.first()
   var x = 0.0
   for each in loops { x += each.x }
-  Loop { x: x / F64(loops.size), lift: first.lift, parents: first.parents }
+  Loop { ..first, x: x / F64(loops.size) }
 }
 
 // The x at which a loop meets the row below, and the row above.
@@ -94,6 +95,13 @@ pub fn Layout.ends(self, row: Int, this: Loop) -> (F64, F64) {
     (linked_below(@rows, row, this).x + this.x) / 2.0,
     (linked_above(@rows, row, this).x + this.x) / 2.0,
   )
+}
+
+// Purls sink back in a column of their own, but one between knits sticks out.
+pub fn Layout.is_lone_purl(self, row: Int, this: Loop) -> Bool {
+  this.kind == :purl
+    and linked_below(@rows, row, this).kind == :knit
+    and linked_above(@rows, row, this).kind == :knit
 }
 
 // The left and right edges of some loops in a row.

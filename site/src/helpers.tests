@@ -1,0 +1,19 @@
+import test_tabs { BrowserTab, css, open_tab }
+
+// Opens the page, and presses these buttons in turn.
+pub fn after(labels: [Str]) -> BrowserTab {
+  tab = open_tab("/")
+  for label in labels { tab.click(label) }
+  tab
+}
+
+pub fn heading(tab: BrowserTab) -> Text { tab.texts(css("h2")).join(" and ") }
+
+pub fn trail(tab: BrowserTab) -> List<Text> { tab.texts(css(".trail button")) }
+
+// Taps the middle of a box of the chart.
+pub fn tap_box(tab: BrowserTab, row: Int, column: Int) {
+  tab.point_at(css("#knitting"), 20.0 - F64(column) * 40.0, 15.0 - F64(row) * 30.0)
+  tab.pointer_down()
+  tab.pointer_up()
+}

@@ -1,0 +1,18 @@
+.picture { display: grid; grid-template-rows: minmax(0, 1fr) auto; gap: 0.6rem; min-width: 0 }
+
+.felt {
+  min-height: 0;
+  overflow: hidden;
+  border-radius: 14px;
+  background: radial-gradient(ellipse at 50% 35%, #30374d, var(--felt) 75%);
+}
+
+.felt :global(.zoomable), .felt :global(.zoomable-frame) { height: 100%; background: none; border: 0 }
+svg { cursor: crosshair }
+.dimmed { opacity: 0.33 }
+.row-numbers { fill: #aab0c4; font-size: 27px; text-anchor: middle; dominant-baseline: central }
+
+.controls { display: flex; align-items: center; gap: 0.5rem 1.5rem }
+.rows { display: flex; flex: 1; align-items: center; gap: 0.6rem; white-space: nowrap; min-width: 0 }
+.rows input { flex: 1; min-width: 3rem }
+.rows output { min-width: 2ch; font-weight: 600; font-variant-numeric: tabular-nums }

@@ -1,0 +1,120 @@
+// The picture of the knitting, with its controls.
+import page
+import extra/zoomable { Zoom, Zoomable }
+import ./camera { glide_ms, gliding, zoom_for }
+import ./chart { Chart, Place }
+import ./fabric { Fabric }
+import ./frame { bounds_of, frame_of, place_at }
+import ./layout { Style, column_width, lay_out, row_y }
+import ./needle { Needle, wraps_of }
+import ./state
+import ./zones { Zones, is_about_places }
+
+var zoom = Zoom.new()
+
+live chart = state.piece.chart
+live frame = frame_of(state.whole.chart)
+live layout = lay_out(@chart, state.style)
+live places = @chart.places()
+live lit = previewed_suspects() else state.suspects
+live subject = bounds_of(@chart, @layout, state.suspects) else @frame
+
+fn previewed_suspects() -> List<Place>? {
+  (try (try state.question).choices.get(try state.previewed)).suspects
+}
+
+task glide {
+  restart on @subject
+
+  start = await Window.next_frame()
+  felt = page.rect(".felt") else return
+  (from, to) = (@zoom, zoom_for(@subject, @frame.seen_in(felt.width, felt.height)))
+  var elapsed = if Window.matches_media("(prefers-reduced-motion: reduce)") {
+    glide_ms
+  } else {
+    0.0
+  }
+
+  while elapsed < glide_ms {
+    @zoom = gliding(from, to, elapsed)
+    elapsed = await Window.next_frame() - start
+  }
+
+  @zoom = to
+}
+
+fn pin_under(event: PointerEvent) {
+  point =
+    @frame.seen_in(event.width, event.height).point(event.x / event.width, event.y / event.height)
+  if place_at(@chart, @layout, point) is some(place) { state.pin(place) }
+}
+
+pub view Picture() {
+  <section class="picture" aria-label="Your knitting">
+    <div class="felt">
+      <Zoomable label="The sample" zoom={edit @zoom} fills={true}>
+        <svg
+          id="knitting"
+          viewBox={@frame.view_box()}
+          role="img"
+          aria-label="{state.session.sample.label}, knitted to row {state.rows}"
+          on.click={pin_under(event)}
+        >
+          <Knitting/>
+        </svg>
+      </Zoomable>
+    </div>
+    <Controls/>
+  </section>
+}
+
+view Knitting() {
+  live is_narrowed = @lit.size < @places.size
+
+  <RowNumbers chart={state.whole.chart}/>
+  <Fabric chart={@chart} layout={@layout} places={@places} class.dimmed={@is_narrowed}/>
+  if @is_narrowed {
+    <Fabric chart={@chart} layout={@layout} places={@lit}/>
+  }
+  <Needle frame={@frame} row={state.rows - 1} wraps={wraps_of(@chart.rows[state.rows - 1])}/>
+  if state.question is some(question) and is_about_places(question) {
+    <Zones question={question} chart={@chart} layout={@layout} scale={@zoom.scale}/>
+  }
+}
+
+// As on a printed chart, each row's number is on the side that it starts from.
+view RowNumbers(chart: Chart) {
+  left = -F64(chart.width()) * column_width - 42.0
+
+  <g class="row-numbers">
+    for row in 0..chart.rows.size {
+      <text x={if row % 2 == 0 { 42.0 } else { left }} y={row_y(row)}>
+        "{row + 1}"
+      </text>
+    }
+  </g>
+}
+
+view Controls() {
+  <div class="controls">
+    <div class="segmented" role="group" aria-label="Picture">
+      for style in Style.all {
+        <button aria-pressed={state.style == style} on.click={state.set_style(style)}>
+          {style.label}
+        </button>
+      }
+    </div>
+    <label class="rows">
+      <span>"Rows knitted"</span>
+      <input
+        type="range"
+        aria-label="Rows knitted"
+        min="1"
+        max={state.whole.chart.rows.size}
+        value={state.rows}
+        on.input={state.set_rows(value)}
+      />
+      <output>"{state.rows}"</output>
+    </label>
+  </div>
+}

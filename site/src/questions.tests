@@ -1,0 +1,71 @@
+import test_tabs { css, wait }
+import ./helpers { after, heading, tap_box, trail }
+
+with test_tabs
+
+test "each answer narrows the suspects, until one is left" {
+  tab = after(["Rope cables"])
+  expect tab.texts(css(".suspects")) == ["It could be 360 stitches."]
+  tab.click("A backward cable")
+  expect tab.texts(css(".suspects")) == ["It could be 8 stitches."]
+  expect tab.texts(css(".choice b")) == ["The left cable", "The right cable"]
+  tab.click("The right cable")
+  expect tab.is_focused(css("h2")) and heading(tab) == "How far up?"
+  tab.click("The second twist")
+  expect tab.count(css(".choice")) == 0
+}
+
+test "the zones in the picture are where their choices are" {
+  tab = after(["As charted", "Rope cables", "A backward cable"])
+  expect tab.texts(css(".tag")) == ["A", "B"]
+  expect tab.attribute(css(".zone:first-of-type"), "x") == "-1800"
+  expect tab.attribute(css(".zone:last-of-type"), "x") == "-400"
+}
+
+test "taking back an answer takes back the later ones too" {
+  tab = after(["Alpacas", "Wrong color", "The far left alpaca", "Take back: Wrong color"])
+  expect trail(tab) == ["Alpacas"] and heading(tab) == "What does it look like?"
+  tab.click("Start over")
+  expect trail(tab) == [] and tab.is_disabled("Start over")
+}
+
+test "someone who isn't sure is asked for the row instead" {
+  tab = after(["I'm not sure", "A backward cable"])
+  expect tab.texts(css(".choice b")) == ["Row 47", "Row 41", "Row 35", "Row 29"]
+  expect tab.texts(css(".choice small"))
+    == [3, 9, 15, 21].map(rows => "{rows} rows below the needle")
+}
+
+test "lowering the needle below the mistake says so, and loses no answers" {
+  tab = after(["Coca leaves"])
+  tab.type("Rows knitted", "20")
+  expect heading(tab) == "That part isn't knitted yet" and tab.count(css(".wrap")) == 51
+  tab.type("Rows knitted", "44")
+  expect heading(tab) == "What does it look like?" and tab.count(css(".wrap")) == 49
+}
+
+test "a tap pins a stitch, even once the picture has zoomed in" {
+  tab = after([])
+  tap_box(tab, 8, 4)
+  expect trail(tab) == ["Row 8, stitch 4"] and heading(tab) == "What does it look like?"
+  wait(1s)
+  tap_box(tab, 9, 6)
+  expect trail(tab) == ["Row 9, stitch 6"]
+}
+
+test "dragging the picture pins nothing" {
+  tab = after(["Coca leaves"])
+  wait(1s)
+  tab.point_at(css(".felt"), 300.0, 300.0)
+  tab.pointer_down()
+  tab.point_at(css(".felt"), 360.0, 340.0)
+  tab.pointer_up()
+  expect trail(tab) == ["Coca leaves"]
+}
+
+test "every motif and every look has a picture" {
+  tab = after([])
+  expect tab.count(css(".choice .swatch")) == 7
+  tab.click("I'm not sure")
+  expect tab.count(css(".choice .swatch")) == 11
+}

@@ -1,0 +1,53 @@
+// The page's state, and what follows from it.
+import ./chart { Place }
+import ./clue
+import ./clue { Answer }
+import ./interview { next_question }
+import ./layout { Style }
+import ./session { Session }
+
+pub var session = Session {}
+pub var style = Style.knitted
+
+// The choice that the pointer or the focus is on, whose stitches the picture lights up.
+pub var previewed: Int? = none
+
+live sample = @session.sample
+pub live whole = @sample.piece()
+pub live rows = @session.rows_knitted(@whole)
+pub live piece = @whole.first_rows(@rows)
+pub live answers = @session.answers
+pub live suspects = clue.suspects(@piece, @answers)
+pub live question = next_question(@piece, @answers, @suspects)
+
+pub fn set_style(style: Style) { @style = style }
+
+pub fn set_rows(rows: Int) { @session.set_rows(rows) }
+
+pub fn preview(choice: Int?) { @previewed = choice }
+
+pub fn answer(answer: Answer) {
+  @session.answer(answer)
+  turn_page()
+}
+
+pub fn reconsider(position: Int) {
+  @session.reconsider(position)
+  turn_page()
+}
+
+pub fn pin(place: Place) {
+  @session.pin(@piece, place)
+  @previewed = none
+}
+
+pub fn start_over() {
+  @session.start_over()
+  turn_page()
+}
+
+// The button that was pressed has gone, so the focus moves to the heading that replaces it.
+fn turn_page() {
+  @previewed = none
+  Window.focus("heading")
+}
