@@ -5,7 +5,7 @@ import ./patch { Patch, find_patch, is_traced }
 import ./stitch { Stitch }
 
 // Past this many columns, the loose strands are too long to reknit evenly.
-pub const most_columns_to_drop = 8
+pub const most_columns_to_drop = 6
 
 pub type Remedy = cover | drop | unravel
 pub type Obstacle = not_a_color_mistake | count_is_off | too_wide

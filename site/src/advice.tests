@@ -38,12 +38,12 @@ test "a patch can't be short of more stitches than it has" {
   expect diagnosis.obstacle(:drop) == :count_is_off
 }
 
-test "eight columns can be dropped, but nine can't" {
-  fault = Place { row: 0, index: 3 }
-  eight = read_chart("RRRRRRRR\n..LLLL..\n........")
-  expect Diagnosis(eight, fault, :bump, none).offers(:drop)
-  nine = read_chart("kk.......\n RRRRRRRR\n ..LLLL..\n ........")
-  expect Diagnosis(nine, fault, :bump, none).obstacle(:drop) == :too_wide
+test "six columns can be dropped, but seven can't" {
+  fault = Place { row: 0, index: 0 }
+  six = read_chart("LLLL..\n..RRRR\n......")
+  expect Diagnosis(six, fault, :bump, none).offers(:drop)
+  seven = read_chart("kk.....\n LLLL..\n ..RRRR\n ......")
+  expect Diagnosis(seven, fault, :bump, none).obstacle(:drop) == :too_wide
 }
 
 test "the time goes by the loops that have to be redone" {

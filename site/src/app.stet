@@ -2,6 +2,7 @@ import icons { Icon }
 import ./picture { Picture }
 import ./questions { Asking, Stumped, Trail }
 import ./state
+import ./verdict { Verdict }
 
 view Page() {
   <div class="page">
@@ -25,9 +26,9 @@ view Panel() {
   if not state.answers.is_empty() { <Trail/> }
   if state.question is some(question) {
     <Asking question={question}/>
-  } else if state.suspects.is_empty() {
-    <Stumped/>
+  } else if state.diagnosis is some(diagnosis) {
+    <Verdict diagnosis={diagnosis}/>
   } else {
-    <h2 id="heading" tabindex="-1">"Found it"</h2>
+    <Stumped/>
   }
 }

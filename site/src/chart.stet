@@ -5,6 +5,8 @@ import ./stitch { Stitch, Symbol, makes, takes }
 // Rows are counted up from the hem and stitches from the right edge, both from 0.
 pub data Place { row: Int, index: Int }
 
+pub type Direction = left | up | down | right
+
 pub data Miscounted { row: Int }
 
 // The stitches are in the order that they're worked from the right side, which is right to left.
@@ -86,6 +88,22 @@ pub fn Chart.has(self, place: Place) -> Bool {
 }
 
 pub fn Chart.at(self, place: Place) -> Stitch { @rows[place.row].stitches[place.index] }
+
+// The next stitch to the left or the right, or else the nearest one in the row above or below.
+pub fn Chart.beside(self, place: Place, direction: Direction) -> Place? {
+  next = match direction {
+    :left => Place { ..place, index: place.index + 1 }
+    :right => Place { ..place, index: place.index - 1 }
+    :up | :down => {
+      row = place.row + if direction == :up { 1 } else { -1 }
+      column = @at(place).column
+      index = (try @rows.get(row)).stitches.find_last_where(stitch => stitch.column <= column)
+      Place { row, index: index else 0 }
+    }
+  }
+
+  if @has(next) { next } else { none }
+}
 
 pub fn Chart.places(self) -> List<Place> {
   claim every place: Place { result.has(place) == @has(place) }

@@ -14,6 +14,15 @@ pub fn Patch.rows(self) -> Span { Span { from: @fault.row, to: @runs.size } }
 // The loops of one row that come undone.
 pub fn Patch.loops(self, chart: Chart, row: Int) -> Span { chart.rows[row].made_by(@runs[row]) }
 
+pub fn Patch.places(self) -> List<Place> {
+  var places = List<Place>()
+  for row, run in @runs {
+    for index in run.from..run.to { places.push(Place { row, index }) }
+  }
+
+  places
+}
+
 // The number of columns at the patch's widest.
 pub fn Patch.width(self, chart: Chart) -> Int {
   var widest = 0

@@ -1,10 +1,10 @@
 // The page's state, and what follows from it.
-import ./chart { Place }
+import ./chart { Direction, Place }
 import ./clue
 import ./clue { Answer }
 import ./interview { next_question }
 import ./layout { Style }
-import ./session { Session }
+import ./session { Count, Session }
 
 pub var session = Session {}
 pub var style = Style.knitted
@@ -19,10 +19,13 @@ pub live piece = @whole.first_rows(@rows)
 pub live answers = @session.answers
 pub live suspects = clue.suspects(@piece, @answers)
 pub live question = next_question(@piece, @answers, @suspects)
+pub live diagnosis = @session.diagnosis(@piece, @suspects)
 
 pub fn set_style(style: Style) { @style = style }
 
 pub fn set_rows(rows: Int) { @session.set_rows(rows) }
+
+pub fn set_count(counted: Count?) { @session.counted = counted }
 
 pub fn preview(choice: Int?) { @previewed = choice }
 
@@ -39,6 +42,12 @@ pub fn reconsider(position: Int) {
 pub fn pin(place: Place) {
   @session.pin(@piece, place)
   @previewed = none
+}
+
+pub fn nudge(direction: Direction) {
+  fault = (@diagnosis else return).patch.fault
+  pin(@piece.chart.beside(fault, direction) else return)
+  if @diagnosis is none { turn_page() }
 }
 
 pub fn start_over() {

@@ -1,0 +1,91 @@
+// The panel that says where the mistake is, what hangs on it and what to do about it.
+import icons { Icon }
+import ./advice { Diagnosis, Remedy }
+import ./chart { Direction }
+import ./clue { stitch_numbers }
+import ./state
+import ./words
+
+pub view Verdict(diagnosis: Diagnosis) {
+  (chart, fault, stitch) = (diagnosis.chart, diagnosis.patch.fault, diagnosis.stitch())
+  rows_above = diagnosis.rows_to_redo() - 1
+
+  <div class="found">
+    <h2 id="heading" tabindex="-1">"Row {fault.row + 1}, {stitch_numbers(chart, fault)}"</h2>
+    <Nudges diagnosis={diagnosis}/>
+  </div>
+  <p class="story">
+    "It's {words.depth(rows_above, rows_above)}, where the chart has {stitch.kind.phrase} in "
+    "{stitch.yarn.name}. {words.path_upward(diagnosis)}"
+  </p>
+  <dl class="patch-size">
+    <div><dt>"Rows deep"</dt><dd>"{diagnosis.rows_to_redo()}"</dd></div>
+    <div><dt>"Columns wide"</dt><dd>"{diagnosis.patch.width(chart)}"</dd></div>
+    <div><dt>"Stitches in the patch"</dt><dd>"{diagnosis.loops_to_redo(:drop)}"</dd></div>
+  </dl>
+  <CountField diagnosis={diagnosis}/>
+  <ul class="remedies">
+    for remedy in Remedy.all.sorted_by(it => (it != diagnosis.advice(), not diagnosis.offers(it))) {
+      <RemedyCard diagnosis={diagnosis} remedy={remedy}/>
+    }
+  </ul>
+}
+
+view Nudges(diagnosis: Diagnosis) {
+  <div class="nudges" role="group" aria-label="Move the pin">
+    for direction in Direction.all {
+      <button
+        class="icon ghost small"
+        aria-label="Move the pin {direction.name}"
+        disabled={diagnosis.chart.beside(diagnosis.patch.fault, direction) is none}
+        on.click={state.nudge(direction)}
+      >
+        match direction {
+          :left => <Icon name={icons.arrow_left}/>
+          :up => <Icon name={icons.arrow_up}/>
+          :down => <Icon name={icons.arrow_down}/>
+          :right => <Icon name={icons.arrow_right}/>
+        }
+      </button>
+    }
+  </div>
+}
+
+view CountField(diagnosis: Diagnosis) {
+  <label class="count">
+    <span>
+      <b>"Count the stitches on your needle"</b>
+      <small class.danger={diagnosis.counted != diagnosis.expected_count()} aria-live="polite">
+        {words.count_verdict(diagnosis)}
+      </small>
+    </span>
+    <input
+      inputmode="numeric"
+      aria-label="Stitches on your needle"
+      placeholder="{diagnosis.expected_count()}"
+      value={state.session.counted}
+      on.input={state.set_count(value)}
+    />
+  </label>
+}
+
+view RemedyCard(diagnosis: Diagnosis, remedy: Remedy) {
+  is_advised = remedy == diagnosis.advice()
+
+  <li class="remedy" class.advised={is_advised} class.ruled-out={not diagnosis.offers(remedy)}>
+    <div>
+      <h3>
+        {words.remedy_name(remedy)}
+        if is_advised { <span class="badge primary">"Advised"</span> }
+      </h3>
+      if diagnosis.obstacle(remedy) is some(obstacle) {
+        <p>{words.excuse(obstacle)}</p>
+      } else {
+        <p>
+          "{words.remedy_summary(diagnosis, remedy)} "
+          <span class="time">"About {words.roughly(diagnosis.time_for(remedy))}."</span>
+        </p>
+      }
+    </div>
+  </li>
+}

@@ -1,0 +1,76 @@
+import test_tabs { BrowserTab, css }
+import ./helpers { after, heading, tap_box, trail }
+
+with test_tabs
+
+const backward_cable = ["Rope cables", "A backward cable", "The right cable", "The second twist"]
+
+fn remedies(tab: BrowserTab) -> List<Text> { tab.texts(css(".remedy > div")) }
+
+fn pinned(row: Int, column: Int, look: Str) -> BrowserTab {
+  tab = after([])
+  tap_box(tab, row, column)
+  tab.click(look)
+  tab
+}
+
+test "a backward cable is dropped down to, and can't be covered" {
+  tab = after(backward_cable)
+  expect heading(tab) == "Row 35, stitches 7–10"
+  expect tab.texts(css(".story")) == [
+    "It's 15 rows below the needle, where the chart has a right cross in cream. "
+      + "Its patch runs up through 2 cables.",
+  ]
+  expect tab.texts(css(".patch-size dd")) == ["16", "4", "64"]
+
+  // Rows 35 to 42 have 51 stitches, rows 43 to 46 have 49, and the last four have 47.
+  expect remedies(tab) == [
+    "Drop down to it Advised Let down 4 columns, and rework 64 stitches. About 25 min.",
+    "Unravel whole rows Take out 16 rows, and reknit 792 stitches. About 55 min.",
+    "Cover it Embroidery only hides a wrong color.",
+  ]
+}
+
+test "a wrong color far below is covered" {
+  tab = pinned(15, 6, "Wrong color")
+  expect remedies(tab)[0]
+    == "Cover it Advised Embroider one teal stitch over it, and undo nothing. About 5 min."
+}
+
+test "a mistake under a leaf spreads too wide to drop" {
+  tab = pinned(20, 26, "A stray bump")
+  expect remedies(tab)[0].starts_with("Unravel whole rows Advised Take out 31 rows")
+  expect remedies(tab)[2]
+    == "Drop down to it Past 6 columns, the loose strands won't knit up evenly."
+}
+
+test "a count that the mistake doesn't explain rules out all but unraveling" {
+  tab = pinned(15, 6, "A ladder")
+  expect tab.texts(css(".count small")) == ["The chart has 47, and this mistake leaves 46."]
+  tab.type("Stitches on your needle", "45")
+  expect tab.has_text(css(".count small"), "With 45, something else has gone wrong too.")
+  expect tab.texts(css(".ruled-out h3")) == ["Cover it", "Drop down to it"]
+  tab.type("Stitches on your needle", "")
+  expect tab.texts(css(".ruled-out h3")) == ["Cover it"]
+}
+
+test "a count is forgotten when the needle moves to another row" {
+  tab = after(backward_cable)
+  tab.type("Stitches on your needle", "47")
+  tab.type("Rows knitted", "35")
+  expect tab.value("Stitches on your needle") == ""
+  expect tab.texts(css(".patch-size dd")) == ["1", "4", "4"]
+  expect tab.texts(css(".count small")) == ["The chart has 51."]
+}
+
+test "the pin moves a stitch at a time, and asks again if the look no longer fits" {
+  tab = pinned(12, 1, "Wrong color")
+  expect tab.is_disabled("Move the pin right")
+  tab.click("Move the pin left")
+  tab.click("Move the pin up")
+  expect heading(tab) == "Row 13, stitch 2"
+  tab.click("Move the pin down")
+  tab.click("Move the pin down")
+  expect trail(tab) == ["Row 11, stitch 2"] and tab.is_focused(css("h2"))
+  expect heading(tab) == "What does it look like?"
+}
