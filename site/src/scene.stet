@@ -1,0 +1,101 @@
+// What the knitting looks like partway through a repair.
+import ./advice { Diagnosis }
+import ./chart { Chart, Place, Row }
+import ./mistake { Look }
+import ./repair { Freed, Step, tally_after }
+import ./span { Span, only }
+import ./stitch { Kind, Symbol }
+
+pub data Scene {
+  // The rows that haven't been unraveled, and those of them in which the patch is let down.
+  rows: Int,
+  ladder: Span,
+  on_needle: Int,
+  is_mended: Bool = false,
+  is_embroidered: Bool = false,
+  has_markers: Bool = false,
+  has_lifeline: Bool = false,
+
+  // The row whose loops are on the spare needle. The cast-on edge is row -1.
+  spare_row: Int? = none,
+  pins: List<Freed> = [],
+}
+
+const no_rows = Span { from: 0, to: 0 }
+
+pub fn scene_after(diagnosis: Diagnosis, steps: [Step]) -> Scene {
+  fault = diagnosis.patch.fault
+  var scene = Scene {
+    rows: diagnosis.chart.rows.size,
+    ladder: if diagnosis.look == :dropped { only(fault.row) } else { no_rows },
+    on_needle: tally_after(steps, diagnosis.counted).on_needle,
+  }
+
+  for step in steps { scene.follow(step, fault.row) }
+  scene
+}
+
+fn Scene.follow(edit self, step: Step, fault_row: Int) {
+  match step {
+    :embroider => (@is_mended, @is_embroidered) = (true, true)
+    :mark(_, _, _) => @has_markers = true
+    :let_down(_, pins) =>
+      (@is_mended, @ladder, @pins) = (true, Span { from: fault_row, to: @rows }, pins)
+    :catch_foot(_) => @spare_row = fault_row - 1
+    :rework(freed, _) => {
+      @ladder.from = freed.row + 1
+      @spare_row = freed.row
+      @pins.retain(pin => pin.row != freed.row)
+    }
+    :lifeline(_) => @has_lifeline = true
+    :rip_back(_) => (@is_mended, @ladder, @rows) = (true, no_rows, fault_row)
+    :put_back(_) => (@has_markers, @has_lifeline, @spare_row) = (false, false, none)
+    :knit_row(row, _) => @rows = row + 1
+    :thread_yarn | :weave_in | :count(_) => {}
+  }
+}
+
+pub fn Scene.shows(self, diagnosis: Diagnosis, place: Place) -> Bool {
+  place.row < @rows and not (@ladder.has(place.row) and diagnosis.patch.has(place))
+}
+
+// The chart with the mistake knitted into it. One that changes the count can't be shown this way,
+// since the rows above it would no longer fit.
+pub fn as_knitted(diagnosis: Diagnosis) -> Chart {
+  var chart = Chart()
+  for number, charted in diagnosis.chart.rows {
+    var row = Row()
+    for index, stitch in charted.stitches {
+      symbol = Symbol { kind: stitch.kind, yarn: stitch.yarn, column: stitch.column }
+      is_fault = Place { row: number, index } == diagnosis.patch.fault
+      row.add(if is_fault { spoiled(symbol, diagnosis) } else { symbol })
+    }
+
+    chart.add(row) catch _ { panic("a spoiled stitch keeps its count") }
+  }
+
+  chart
+}
+
+fn spoiled(symbol: Symbol, diagnosis: Diagnosis) -> Symbol {
+  if diagnosis.look != :wrong_color {
+    return Symbol { ..symbol, kind: misworked(diagnosis.look, symbol.kind) }
+  }
+
+  row = diagnosis.chart.rows[diagnosis.patch.fault.row]
+  other = row.stitches.first_where(stitch => stitch.yarn != symbol.yarn) else return symbol
+  Symbol { ..symbol, yarn: other.yarn }
+}
+
+fn misworked(look: Look, kind: Kind) -> Kind {
+  match (look, kind) {
+    (:bump, :knit) => :purl
+    (:smooth, :purl) => :knit
+    (:twisted, :knit) => :twisted
+    (:miscrossed, :cross_right) => :cross_left
+    (:miscrossed, :cross_left) => :cross_right
+    (:wrong_lean, :k2tog) => :ssk
+    (:wrong_lean, :ssk) => :k2tog
+    else => kind
+  }
+}

@@ -1,0 +1,31 @@
+import ./notation { read_chart }
+import ./repair { steps_for }
+
+fn cabled(look: Look) -> Diagnosis {
+  Diagnosis(read_chart("......\n.RRRR.\n......\n......"), Place { row: 1, index: 2 }, look, none)
+}
+
+test "the ladder opens to the mistake, and closes a row at a time" {
+  diagnosis = cabled(:bump)
+  steps = steps_for(diagnosis, :drop)
+  scenes = List.filled_by(steps.size, done => scene_after(diagnosis, steps[..done + 1]))
+  expect scenes.map(scene => scene.ladder.size()) == [0, 3, 3, 2, 1, 0, 0, 0]
+  expect scenes.map(scene => scene.pins.size) == [0, 1, 1, 1, 0, 0, 0, 0]
+  expect scenes.map(scene => scene.on_needle) == [6, 2, 2, 2, 2, 2, 6, 6]
+  expect scenes.map(scene => scene.spare_row else 9) == [9, 9, 0, 1, 2, 3, 9, 9]
+}
+
+test "unraveling takes whole rows away, and knitting brings them back" {
+  diagnosis = cabled(:dropped)
+  steps = steps_for(diagnosis, :unravel)
+  scenes = List.filled_by(steps.size, done => scene_after(diagnosis, steps[..done + 1]))
+  expect scenes.map(scene => scene.rows) == [4, 1, 1, 2, 3, 4, 4]
+  expect scenes.map(scene => scene.on_needle) == [5, 0, 6, 6, 6, 6, 6]
+  expect scenes.map(scene => scene.ladder.size()) == [1, 0, 0, 0, 0, 0, 0]
+}
+
+test "the mistake is knitted into its own stitch, and no other" {
+  expect as_knitted(cabled(:bump)) == read_chart("......\n.RRRR.\n...-..\n......")
+  striped = Diagnosis(read_chart("#.#"), Place { row: 0, index: 0 }, :wrong_color, none)
+  expect as_knitted(striped) == read_chart("#..")
+}
