@@ -9,6 +9,7 @@
 
   /* No yarn is this color, so it always means something that the page has added. */
   --marker: #6a4de0;
+  --marker-light: #a894ff;
 }
 
 /* An element with a yarn's name as its class is drawn in that yarn. */
@@ -16,6 +17,7 @@
 .red { --yarn: #b3323a; --symbol: #fff }
 .gold { --yarn: #e8a838; --symbol: #4a3b2e }
 .teal { --yarn: #1f7f80; --symbol: #fff }
+.dimmed { opacity: 0.42 }
 .strand { fill: none; stroke: var(--yarn); stroke-width: 9; stroke-linecap: round }
 
 body { background: light-dark(#faf5ea, #181512) }

@@ -1,6 +1,6 @@
 // Draws stitches as they look in yarn.
 import ./ink { Ink, Layer, at }
-import ./layout { Layout, Loop, column_x, row_y }
+import ./layout { Layout, Loop, row_y }
 import ./stitch { Kind, Stitch, Yarn }
 
 // A cable's strand is drawn in front or behind for as long as it's lifted by this much.
@@ -19,8 +19,7 @@ pub fn draw_knitted(edit ink: Ink, layout: Layout, row: Int, stitch: Stitch) {
 
     // Purls stretch to fill the room that a cable or a leaf leaves, so no light shows through.
     if this.lift != 0.0 or stitch.kind is :purl | :pfb | :p2tog {
-      x = column_x(stitch.column + position - stitch.above.from)
-      draw_backing(edit ink, Shape { ..shape, foot: x, head: x })
+      draw_backing(edit ink, Shape { ..shape, foot: this.box_x, head: this.box_x })
     }
 
     match stitch.kind {

@@ -12,9 +12,17 @@ pub table Style | label: Str {
   charted       | "As charted"
 }
 
-// `parents` is the loops of the row below that this one rises from. `lift` is positive for the
-// strand of a cable that crosses in front, and negative for the one behind.
-pub data Loop { kind: Kind, x: F64, lift: F64 = 0.0, parents: Span, children: List<Int> = [] }
+// `box_x` is where the chart has a loop, and `x` is where it's drawn. `parents` is the loops of the
+// row below that this one rises from. `lift` is positive for the strand of a cable that crosses in
+// front, and negative for the one behind.
+pub data Loop {
+  kind: Kind,
+  box_x: F64,
+  x: F64,
+  lift: F64 = 0.0,
+  parents: Span,
+  children: List<Int> = [],
+}
 
 pub data Layout { style: Style, rows: List<List<Loop>> }
 
@@ -37,11 +45,15 @@ pub fn lay_out(chart: Chart, style: Style) -> Layout {
 fn loops_of(stitch: Stitch) -> List<Loop> {
   List.filled_by(stitch.kind.makes, i => {
     x = column_x(stitch.column + i)
-    if stitch.kind.family != :cable { return Loop { kind: stitch.kind, x, parents: stitch.below } }
+    if stitch.kind.family != :cable {
+      return Loop { kind: stitch.kind, box_x: x, x, parents: stitch.below }
+    }
+
     parent = stitch.below.from + (i + 2) % 4
     is_in_front = (i < 2) == (stitch.kind == :cross_right)
     Loop {
       kind: stitch.kind,
+      box_x: x,
       x,
       lift: if is_in_front { 1.0 } else { -1.0 },
       parents: Span { from: parent, to: parent + 1 },
@@ -104,12 +116,13 @@ pub fn Layout.is_lone_purl(self, row: Int, this: Loop) -> Bool {
     and linked_above(@rows, row, this).kind == :knit
 }
 
-// The left and right edges of some loops in a row.
+// The left and right edges of some loops in a row. A cable keeps its full width where it crosses.
 pub fn Layout.edges(self, row: Int, loops: Span) -> (F64, F64) {
   var left = @rows[row][loops.from].x, right = left
   for each in @rows[row][loops.from..loops.to] {
-    left = min(left, each.x)
-    right = max(right, each.x)
+    x = if each.lift == 0.0 { each.x } else { each.box_x }
+    left = min(left, x)
+    right = max(right, x)
   }
 
   (left - column_width / 2.0, right + column_width / 2.0)

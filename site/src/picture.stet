@@ -6,21 +6,31 @@ import ./chart { Chart, Place }
 import ./fabric { Fabric }
 import ./frame { bounds_of, frame_of, place_at }
 import ./layout { Style, column_width, lay_out, row_y }
-import ./needle { Needle, wraps_of }
+import ./mending { Mending, Pin }
+import ./needle { Needle }
+import ./scene { as_knitted, scene_after }
 import ./state
+import ./tracing { wraps_of }
 import ./zones { Zones, is_about_places }
 
 var zoom = Zoom.new()
 
-live chart = state.piece.chart
+live scene = state.diagnosis.map(diagnosis => scene_after(diagnosis, []))
+live shows_mistake = @scene is some(scene) and not scene.is_mended
+
+live chart = if @shows_mistake and state.diagnosis is some(it) {
+  as_knitted(it)
+} else {
+  state.piece.chart
+}
+
 live frame = frame_of(state.whole.chart)
 live layout = lay_out(@chart, state.style)
-live places = @chart.places()
-live lit = previewed_suspects() else state.suspects
-live subject = bounds_of(@chart, @layout, state.suspects) else @frame
+live subject = bounds_of(@chart, @layout, in_focus()) else @frame
 
-fn previewed_suspects() -> List<Place>? {
-  (try (try state.question).choices.get(try state.previewed)).suspects
+fn in_focus() -> List<Place> {
+  diagnosis = state.diagnosis else return state.suspects
+  diagnosis.patch.places()
 }
 
 task glide {
@@ -69,17 +79,39 @@ pub view Picture() {
 }
 
 view Knitting() {
+  <RowNumbers chart={state.whole.chart}/>
+  if state.diagnosis is some(diagnosis) and @scene is some(scene) {
+    <Mending
+      diagnosis={diagnosis}
+      scene={scene}
+      chart={@chart}
+      layout={@layout}
+      frame={@frame}
+      lights_patch={true}
+    />
+  } else {
+    <Searching/>
+  }
+}
+
+view Searching() {
+  live places = @chart.places()
+  live lit = previewed_suspects() else state.suspects
   live is_narrowed = @lit.size < @places.size
 
-  <RowNumbers chart={state.whole.chart}/>
   <Fabric chart={@chart} layout={@layout} places={@places} class.dimmed={@is_narrowed}/>
   if @is_narrowed {
-    <Fabric chart={@chart} layout={@layout} places={@lit}/>
+    <Fabric chart={@chart} layout={@layout} places={@lit} class="lit"/>
   }
   <Needle frame={@frame} row={state.rows - 1} wraps={wraps_of(@chart.rows[state.rows - 1])}/>
+  if state.suspects is [place] { <Pin spot={@layout.center(@chart, place)}/> }
   if state.question is some(question) and is_about_places(question) {
     <Zones question={question} chart={@chart} layout={@layout} scale={@zoom.scale}/>
   }
+}
+
+fn previewed_suspects() -> List<Place>? {
+  (try (try state.question).choices.get(try state.previewed)).suspects
 }
 
 // As on a printed chart, each row's number is on the side that it starts from.

@@ -7,7 +7,7 @@
 .patch-size dt { color: var(--muted-foreground); font-size: 0.85rem; font-weight: 400 }
 .patch-size dd { margin: 0; font: 700 1.7rem/1.15 var(--font-heading) }
 
-.count { grid-template-columns: 1fr 4.5rem; align-items: center; gap: 0.75rem; padding-block: 0.7rem; border-block: 1px solid var(--border) }
+.count { display: grid; grid-template-columns: 1fr 4.5rem; align-items: center; gap: 0.75rem; padding-block: 0.7rem; border-block: 1px solid var(--border) }
 .count span { display: grid }
 .count b { font-weight: 600 }
 .count small { font-size: 0.85rem; font-weight: 400 }

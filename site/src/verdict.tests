@@ -74,3 +74,12 @@ test "the pin moves a stitch at a time, and asks again if the look no longer fit
   expect trail(tab) == ["Row 11, stitch 2"] and tab.is_focused(css("h2"))
   expect heading(tab) == "What does it look like?"
 }
+
+test "the picture pins the stitch, outlines its patch and shows the needle as it is" {
+  tab = pinned(49, 5, "A ladder")
+  tab.click("As charted")
+  expect tab.attribute(css(".pin"), "transform") == "translate(-180 -1455)"
+  expect tab.attribute(css(".outline"), "points")
+    == "-160 -1440, -160 -1470, -160 -1470, -160 -1500, -200 -1500, -200 -1470, -200 -1470, -200 -1440"
+  expect tab.count(css(".rung")) == 1 and tab.count(css(".needle .wrap")) == 46
+}
