@@ -3,6 +3,9 @@ import test_tabs { BrowserTab, css, open_tab }
 // Opens the page, and presses these buttons in turn.
 pub fn after(labels: [Str]) -> BrowserTab {
   tab = open_tab("/")
+
+  // Each frame of a zoom is slow to paint without a graphics card.
+  tab.set_frame_rate(5)
   for label in labels { tab.click(label) }
   tab
 }

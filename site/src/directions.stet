@@ -1,0 +1,171 @@
+// Puts each step of a repair into words.
+import ./advice { Diagnosis }
+import ./pattern { written }
+import ./repair { Freed, Step }
+import ./stitch { Kind, Stitch }
+import ./words { listed, stitch_count }
+
+// `pattern` is the stitches to work, and `terms` is those of them that may need explaining.
+pub data Direction {
+  title: Text,
+  text: Text,
+  notes: List<Text> = [],
+  pattern: Text = "",
+  terms: List<Kind> = [],
+}
+
+pub fn direction_for(step: Step, diagnosis: Diagnosis) -> Direction {
+  row = diagnosis.patch.fault.row + 1
+  below = if row == 1 { "the cast-on edge" } else { "row {row - 1}" }
+  match step {
+    :thread_yarn => Direction {
+      title: "Thread a needle",
+      text: "Cut a forearm's length of the {diagnosis.stitch().yarn.name} yarn, and thread it on a "
+        + "blunt needle. Bring it up from behind, at the bottom point of the wrong stitch's V.",
+    }
+    :embroider => Direction { title: "Trace the stitch", text: embroidery(diagnosis) }
+    :weave_in => Direction {
+      title: "Weave in the ends",
+      text: "Run both ends through the backs of a few stitches on the wrong side, and trim them.",
+    }
+    :mark(right, between, left) => marking(right, between, left)
+    :let_down(count, pins) => letting_down(count, pins, row)
+    :catch_foot(0) => Direction {
+      title: "Take a spare needle",
+      text: "A yarn over has no loop under it, so there's nothing to catch yet.",
+    }
+    :catch_foot(count) => Direction {
+      title: "Catch the foot of the ladder",
+      text: "Put {the_loops(count)} of {below} at the foot of the ladder on a spare needle.",
+    }
+    :rework(freed, stitches) => reworking(freed, stitches, diagnosis)
+    :lifeline(count) => Direction {
+      title: "Put in a lifeline",
+      text: "Thread smooth scrap yarn through one leg of all {stitch_count(count)} of {below}, so that "
+        + "the unraveling stops there. If that has some other number, there's a mistake lower down: "
+        + "pin that one first.",
+    }
+    :rip_back(count) => Direction {
+      title: "Unravel {diagnosis.patch.rows().numbered("row", "rows")}",
+      text: "Slide all {stitch_count(count)} off the needle. Pull the yarn out gently as far as the "
+        + "lifeline, winding it as you go. Alpaca clings, so ease it where it catches.",
+    }
+    :put_back(count) => Direction {
+      title: "Back on the needle",
+      text: "Slip {the_loops(count)} that you're holding onto the needle, with the right leg "
+        + "in front.",
+    }
+    :knit_row(number, stitches) => knitting(number, stitches, diagnosis)
+    :count(expected) => Direction {
+      title: "Count, and carry on",
+      text: "Your needle now holds {stitch_count(expected)}, just as the chart has for row "
+        + "{diagnosis.chart.rows.size}.",
+    }
+  }
+}
+
+fn loop_count(count: Int) -> Text { count.with_noun("loop", "loops") }
+
+fn the_loops(count: Int) -> Text {
+  if count == 1 { "the loop" } else { "the {count} loops" }
+}
+
+fn embroidery(diagnosis: Diagnosis) -> Text {
+  around = if diagnosis.rows_to_redo() == 1 {
+    "over the knitting needle, beside the wrong loop"
+  } else {
+    "from right to left behind both legs of the stitch above"
+  }
+
+  "Pass the yarn {around}, and go back down where you came up. Tighten it just enough to hide the old V."
+}
+
+fn marking(right: Int, between: Int, left: Int) -> Direction {
+  middle = if between == 0 {
+    "The markers meet, at the gap where the missing stitch belongs."
+  } else {
+    "That leaves {stitch_count(between)} between the markers."
+  }
+
+  Direction {
+    title: "Mark the place",
+    text: "With the right side facing you, put one marker {inward(right, "right")}, and another "
+      + "{inward(left, "left")}. {middle} Slip stitches to your other needle until you get there.",
+  }
+}
+
+fn inward(count: Int, edge: Str) -> Text {
+  if count == 0 { "at the {edge} edge" } else { "{stitch_count(count)} in from the {edge} edge" }
+}
+
+fn letting_down(count: Int, pins: [Freed], row: Int) -> Direction {
+  start = if count == 0 {
+    "Spread the gap open"
+  } else {
+    "Slide {the_loops(count)} between the markers off the needle"
+  }
+
+  warning = if pins.is_empty() {
+    ""
+  } else {
+    " Some loops come free beside it, so have pins ready."
+  }
+
+  Direction {
+    title: "Let down to row {row}",
+    text: "{start}, and undo the patch a row at a time, down to and including row {row}. Each row "
+      + "leaves a loose strand.{warning}",
+    notes: pins.reversed().map(freed => "As you undo row {freed.row + 1}, pin {sides(freed)}."),
+  }
+}
+
+// Such as "1 loop on the right and 2 loops on the left".
+fn sides(freed: Freed) -> Text {
+  listed(
+    [(freed.right, "right"), (freed.left, "left")]
+      .filter(((count, _)) => count > 0)
+      .map(((count, side)) => "{loop_count(count)} on the {side}")
+  )
+}
+
+fn reworking(freed: Freed, stitches: [Stitch], diagnosis: Diagnosis) -> Direction {
+  has_pins = freed.right > 0 or freed.left > 0
+  first = if has_pins {
+    "From this row's pins, add {sides(freed)} to the spare needle. "
+  } else {
+    ""
+  }
+
+  is_colored = is_in_color(diagnosis, freed.row)
+  strand = if is_colored {
+    "the lowest loose strand of the color that's named"
+  } else {
+    "the lowest loose strand"
+  }
+
+  Direction {
+    title: "Rework row {freed.row + 1}",
+    text: "{first}With the right side facing you, work from right to left with {strand}.",
+    pattern: written(stitches, is_colored),
+    terms: terms_in(stitches),
+  }
+}
+
+fn knitting(row: Int, stitches: [Stitch], diagnosis: Diagnosis) -> Direction {
+  is_wrong_side = row % 2 == 1
+  Direction {
+    title: "Knit row {row + 1}",
+    text: "Work this row with the {if is_wrong_side { "wrong" } else { "right" }} side facing you.",
+    pattern: written(stitches, is_in_color(diagnosis, row), is_wrong_side: is_wrong_side),
+    terms: if is_wrong_side { [] } else { terms_in(stitches) },
+  }
+}
+
+// Cream is the main yarn, and goes without saying in a row that has no other.
+fn is_in_color(diagnosis: Diagnosis, row: Int) -> Bool {
+  diagnosis.chart.rows[row].stitches.any(stitch => stitch.yarn != :cream)
+}
+
+fn terms_in(stitches: [Stitch]) -> List<Kind> {
+  Kind.all.filter(kind => kind is not :knit | :purl and stitches.any(stitch => stitch.kind == kind))
+}

@@ -1,0 +1,22 @@
+import ./notation { read_chart }
+
+fn row(picture: Str) -> List<Stitch> { read_chart(picture).rows[0].stitches }
+
+expect written(row("--RRRR./o..."), false) == "k3, yo, k2tog, k1, 2/2 RC, p2"
+expect written(row("..##*"), true) == "k1 gold, k2 red, k2 cream"
+expect written(row("t-t-t-t"), false) == "(k1 tbl, p1) × 3, k1 tbl"
+expect written(row(".RRRRRRRRRRRR"), false) == "(2/2 RC) × 3, k1"
+
+test "a wrong-side row goes the other way, with knits and purls swapped" {
+  expect written(row("t...--"), false, is_wrong_side: true) == "p1 tbl, p3, k2"
+}
+
+test "folding repeats loses and adds nothing" (letters: List<Bool>) {
+  terms = letters.map(is_knit => if is_knit { Text("k1") } else { Text("yo") })
+  unfolded = with_repeats(terms).flat_map(term => {
+    (group, some(times)) = term.cut_text(") × ") else return [term]
+    List.filled(times.to_int() else 0, group[1..])
+  })
+
+  expect unfolded.join(", ") == terms.join(", ")
+}
