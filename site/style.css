@@ -42,6 +42,11 @@ h2:focus { outline: none }
 .panel { display: flex; flex-direction: column; gap: 0.9rem; padding: 3px; overflow-y: auto }
 .panel > * { flex: none }
 
+.figures { display: flex; gap: 1.6rem; margin: 0 }
+.figures div { display: flex; flex-direction: column-reverse; justify-content: start }
+.figures dt { color: var(--muted-foreground); font-size: 0.85rem; font-weight: 400 }
+.figures dd { margin: 0; font: 700 1.7rem/1.15 var(--font-heading) }
+
 /* On a phone, the picture stays in view while the panel scrolls below it. */
 @media (width < 52rem) {
   .page { gap: 0.4rem; padding: 0.4rem 0.6rem 0 }

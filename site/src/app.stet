@@ -3,6 +3,7 @@ import ./picture { Picture }
 import ./questions { Asking, Stumped, Trail }
 import ./state
 import ./verdict { Verdict }
+import ./walkthrough { Walkthrough }
 
 view Page() {
   <div class="page">
@@ -23,6 +24,14 @@ view Page() {
 }
 
 view Panel() {
+  if state.diagnosis is some(diagnosis) and state.repair is some(repair) {
+    <Walkthrough diagnosis={diagnosis} repair={repair}/>
+  } else {
+    <Troubleshooter/>
+  }
+}
+
+view Troubleshooter() {
   if not state.answers.is_empty() { <Trail/> }
   if state.question is some(question) {
     <Asking question={question}/>

@@ -20,3 +20,14 @@ pub fn tap_box(tab: BrowserTab, row: Int, column: Int) {
   tab.pointer_down()
   tab.pointer_up()
 }
+
+pub fn pinned(row: Int, column: Int, look: Str) -> BrowserTab {
+  tab = after([])
+  tap_box(tab, row, column)
+  tab.click(look)
+  tab
+}
+
+pub const backward_cable = [
+  "Rope cables", "A backward cable", "The right cable", "The second twist",
+]

@@ -8,7 +8,7 @@
 }
 
 .felt :global(.zoomable), .felt :global(.zoomable-frame) { height: 100%; background: none; border: 0 }
-svg { cursor: crosshair }
+.pinnable { cursor: crosshair }
 .row-numbers { fill: #aab0c4; font-size: 27px; text-anchor: middle; dominant-baseline: central }
 
 .controls { display: flex; align-items: center; gap: 0.5rem 1.5rem }

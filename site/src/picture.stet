@@ -8,14 +8,15 @@ import ./frame { bounds_of, frame_of, place_at }
 import ./layout { Style, column_width, lay_out, row_y }
 import ./mending { Mending, Pin }
 import ./needle { Needle }
-import ./scene { as_knitted, scene_after }
+import ./repair { Step }
+import ./scene { as_knitted, scene_after, subject_of }
 import ./state
 import ./tracing { wraps_of }
 import ./zones { Zones, is_about_places }
 
 var zoom = Zoom.new()
 
-live scene = state.diagnosis.map(diagnosis => scene_after(diagnosis, []))
+live scene = state.diagnosis.map(diagnosis => scene_after(diagnosis, steps_so_far()))
 live shows_mistake = @scene is some(scene) and not scene.is_mended
 
 live chart = if @shows_mistake and state.diagnosis is some(it) {
@@ -28,9 +29,17 @@ live frame = frame_of(state.whole.chart)
 live layout = lay_out(@chart, state.style)
 live subject = bounds_of(@chart, @layout, in_focus()) else @frame
 
+fn steps_so_far() -> List<Step> { (state.repair else return []).so_far() }
+
 fn in_focus() -> List<Place> {
   diagnosis = state.diagnosis else return state.suspects
-  diagnosis.patch.places()
+  subject_of(diagnosis, steps_so_far().last())
+}
+
+// The rest of the knitting is dimmed for as long as the patch is what matters.
+fn lights_patch() -> Bool {
+  repair = state.repair else return true
+  repair.remedy == :drop and not repair.is_finished()
 }
 
 task glide {
@@ -65,6 +74,7 @@ pub view Picture() {
       <Zoomable label="The sample" zoom={edit @zoom} fills={true}>
         <svg
           id="knitting"
+          class.pinnable={state.repair is none}
           viewBox={@frame.view_box()}
           role="img"
           aria-label="{state.session.sample.label}, knitted to row {state.rows}"
@@ -87,7 +97,7 @@ view Knitting() {
       chart={@chart}
       layout={@layout}
       frame={@frame}
-      lights_patch={true}
+      lights_patch={lights_patch()}
     />
   } else {
     <Searching/>
@@ -142,6 +152,7 @@ view Controls() {
         type="range"
         aria-label="Rows knitted"
         min="1"
+        disabled={state.repair is not none}
         max={state.whole.chart.rows.size}
         value={state.rows}
         on.input={state.set_rows(value)}

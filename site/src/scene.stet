@@ -59,6 +59,18 @@ pub fn Scene.shows(self, diagnosis: Diagnosis, place: Place) -> Bool {
   place.row < @rows and not (@ladder.has(place.row) and diagnosis.patch.has(place))
 }
 
+// The stitches that she should be looking at during a step, or before any.
+pub fn subject_of(diagnosis: Diagnosis, step: Step?) -> List<Place> {
+  patch = diagnosis.patch
+  current = step else return patch.places()
+  match current {
+    :thread_yarn | :embroider | :weave_in | :catch_foot(_) => [patch.fault]
+    :mark(_, _, _) | :let_down(_, _) => patch.places()
+    :rework(freed, _) => patch.places().filter(place => (place.row - freed.row).abs() <= 4)
+    else => diagnosis.chart.places()
+  }
+}
+
 // The chart with the mistake knitted into it. One that changes the count can't be shown this way,
 // since the rows above it would no longer fit.
 pub fn as_knitted(diagnosis: Diagnosis) -> Chart {

@@ -1,8 +1,9 @@
 // All that the knitter has told the page. Everything that it shows is worked out from this.
-import ./advice { Diagnosis }
+import ./advice { Diagnosis, Remedy }
 import ./chart { Place }
 import ./clue { Answer, look_in, pinned_at }
 import ./piece { Piece }
+import ./repair { Step, steps_for }
 import ./samples { Sample }
 
 pub type Count = Int where 0 <= it <= 999, "Give a whole number, up to 999."
@@ -14,7 +15,18 @@ pub data Session {
   rows: Int? = none,
   answers: List<Answer> = [],
   counted: Count? = none,
+  progress: Progress? = none,
 }
+
+// The remedy that she has chosen, and the step of it that she's on.
+pub data Progress { remedy: Remedy, step: Int = 0 }
+
+pub data Repair { remedy: Remedy, steps: List<Step>, current: Int } where 0 <= current < steps.size
+
+// The steps up to and including the one that she's on.
+pub fn Repair.so_far(self) -> [Step] { @steps[..@current + 1] }
+
+pub fn Repair.is_finished(self) -> Bool { @current == @steps.size - 1 }
 
 pub fn Session.rows_knitted(self, whole: Piece) -> Int {
   (@rows else whole.chart.rows.size).clamp(1, whole.chart.rows.size)
@@ -24,6 +36,18 @@ pub fn Session.rows_knitted(self, whole: Piece) -> Int {
 pub fn Session.diagnosis(self, piece: Piece, suspects: [Place]) -> Diagnosis? {
   [fault] = suspects else return none
   Diagnosis(piece.chart, fault, try look_in(@answers), @counted.map(count => Int(count)))
+}
+
+// Whatever the session holds, the page can only follow a remedy that's on offer.
+pub fn Session.repair(self, diagnosis: Diagnosis) -> Repair? {
+  claim if result is some(repair) {
+    diagnosis.offers(repair.remedy) and repair.steps == steps_for(diagnosis, repair.remedy)
+  }
+
+  progress = try @progress
+  if not diagnosis.offers(progress.remedy) { return none }
+  steps = steps_for(diagnosis, progress.remedy)
+  Repair { remedy: progress.remedy, steps, current: progress.step.clamp(0, steps.size - 1) }
 }
 
 // A count that was taken on another row means nothing on this one.

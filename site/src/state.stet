@@ -1,10 +1,11 @@
 // The page's state, and what follows from it.
+import ./advice { Remedy }
 import ./chart { Direction, Place }
 import ./clue
 import ./clue { Answer }
 import ./interview { next_question }
 import ./layout { Style }
-import ./session { Count, Session }
+import ./session { Count, Progress, Session }
 
 pub var session = Session {}
 pub var style = Style.knitted
@@ -20,6 +21,7 @@ pub live answers = @session.answers
 pub live suspects = clue.suspects(@piece, @answers)
 pub live question = next_question(@piece, @answers, @suspects)
 pub live diagnosis = @session.diagnosis(@piece, @suspects)
+pub live repair = if @diagnosis is some(diagnosis) { @session.repair(diagnosis) } else { none }
 
 pub fn set_style(style: Style) { @style = style }
 
@@ -40,6 +42,8 @@ pub fn reconsider(position: Int) {
 }
 
 pub fn pin(place: Place) {
+  // A stray tap mustn't lose her place in a repair.
+  if @repair is not none { return }
   @session.pin(@piece, place)
   @previewed = none
 }
@@ -48,6 +52,27 @@ pub fn nudge(direction: Direction) {
   fault = (@diagnosis else return).patch.fault
   pin(@piece.chart.beside(fault, direction) else return)
   if @diagnosis is none { turn_page() }
+}
+
+pub fn begin(remedy: Remedy) {
+  @session.progress = Progress { remedy }
+  turn_page()
+}
+
+pub fn go_to(step: Int) {
+  @session.progress = Progress { remedy: (@repair else return).remedy, step }
+}
+
+pub fn step_by(steps: Int) {
+  go_to((@repair else return).current + steps)
+
+  // At either end, the button that was pressed is now disabled.
+  if @repair is some(repair) and (repair.current == 0 or repair.is_finished()) { turn_page() }
+}
+
+pub fn leave_repair() {
+  @session.progress = none
+  turn_page()
 }
 
 pub fn start_over() {

@@ -2,11 +2,6 @@
 .nudges { display: flex }
 .story { margin-top: -0.5rem }
 
-.patch-size { display: flex; gap: 1.6rem; margin: 0 }
-.patch-size div { display: flex; flex-direction: column-reverse; justify-content: start }
-.patch-size dt { color: var(--muted-foreground); font-size: 0.85rem; font-weight: 400 }
-.patch-size dd { margin: 0; font: 700 1.7rem/1.15 var(--font-heading) }
-
 .count { display: grid; grid-template-columns: 1fr 4.5rem; align-items: center; gap: 0.75rem; padding-block: 0.7rem; border-block: 1px solid var(--border) }
 .count span { display: grid }
 .count b { font-weight: 600 }

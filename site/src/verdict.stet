@@ -18,7 +18,7 @@ pub view Verdict(diagnosis: Diagnosis) {
     "It's {words.depth(rows_above, rows_above)}, where the chart has {stitch.kind.phrase} in "
     "{stitch.yarn.name}. {words.path_upward(diagnosis)}"
   </p>
-  <dl class="patch-size">
+  <dl class="figures patch-size">
     <div><dt>"Rows deep"</dt><dd>"{diagnosis.rows_to_redo()}"</dd></div>
     <div><dt>"Columns wide"</dt><dd>"{diagnosis.patch.width(chart)}"</dd></div>
     <div><dt>"Stitches in the patch"</dt><dd>"{diagnosis.loops_to_redo(:drop)}"</dd></div>
@@ -87,5 +87,14 @@ view RemedyCard(diagnosis: Diagnosis, remedy: Remedy) {
         </p>
       }
     </div>
+    if diagnosis.offers(remedy) {
+      <button
+        class.primary={is_advised}
+        aria-label="Show me: {words.remedy_name(remedy)}"
+        on.click={state.begin(remedy)}
+      >
+        "Show me"
+      </button>
+    }
   </li>
 }

@@ -1,18 +1,9 @@
 import test_tabs { BrowserTab, css }
-import ./helpers { after, heading, tap_box, trail }
+import ./helpers { after, backward_cable, heading, pinned, trail }
 
 with test_tabs
 
-const backward_cable = ["Rope cables", "A backward cable", "The right cable", "The second twist"]
-
 fn remedies(tab: BrowserTab) -> List<Text> { tab.texts(css(".remedy > div")) }
-
-fn pinned(row: Int, column: Int, look: Str) -> BrowserTab {
-  tab = after([])
-  tap_box(tab, row, column)
-  tab.click(look)
-  tab
-}
 
 test "a backward cable is dropped down to, and can't be covered" {
   tab = after(backward_cable)

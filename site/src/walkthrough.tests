@@ -1,0 +1,97 @@
+import test_tabs { BrowserTab, css, wait }
+import ./helpers { after, backward_cable, heading, pinned, tap_box, trail }
+
+with test_tabs
+
+// The needle's count in the panel and in the picture, and the loops that are held aside.
+fn counts(tab: BrowserTab) -> (Text, Int, Text) {
+  figures = tab.texts(css(".tally dd"))
+  (figures[0], tab.count(css(".needle .wrap")), figures[1])
+}
+
+test "a cable is let down and reworked" {
+  tab = after(backward_cable)
+  tab.click("Show me: Drop down to it")
+  expect tab.has_text(css(".step"), "4 stitches in from the right edge, and another 39 stitches in")
+  expect counts(tab) == ("47", 47, "0") and tab.count(css(".marker")) == 2
+
+  tab.click("Next")
+  expect heading(tab) == "Let down to row 35"
+  expect counts(tab) == ("43", 43, "0") and tab.count(css(".rung")) == 16
+
+  tab.click("Next")
+  expect counts(tab) == ("43", 43, "4") and tab.count(css(".spare .wrap")) == 4
+
+  tab.click("Next")
+  expect heading(tab) == "Rework row 35" and tab.texts(css(".pattern")) == ["2/2 RC"]
+  expect tab.texts(css(".term"))
+    == ["2/2 RC Hold two behind, knit two, and then knit the two held."]
+  expect tab.count(css(".rung")) == 15
+
+  tab.type("Step", "21")
+  expect heading(tab) == "Count, and carry on" and tab.is_disabled("Next")
+  expect counts(tab) == ("47", 47, "0") and tab.count(css(".rung, .pin, .spare, .dimmed")) == 0
+}
+
+test "a ladder under a cable needs pins, and ends with the lost stitch back" {
+  tab = pinned(44, 8, "A ladder")
+  tab.click("Show me: Drop down to it")
+  expect counts(tab) == ("46", 46, "0")
+  tab.click("Next")
+  expect tab.texts(css(".notes li"))
+    == ["As you undo row 47, pin 1 loop on the right and 2 loops on the left."]
+  expect counts(tab) == ("43", 43, "3") and tab.count(css(".held")) == 3
+  tab.type("Step", "11")
+  tab.click("Next")
+  expect counts(tab) == ("47", 47, "0") and tab.is_focused(css("h2"))
+}
+
+test "unraveling goes back to the count of a lower row, and knits up to the chart's" {
+  tab = after(backward_cable)
+  tab.type("Stitches on your needle", "50")
+  tab.click("Show me: Unravel whole rows")
+  expect tab.has_text(css(".step"), "all 51 stitches of row 34")
+    and tab.count(css(".lifeline")) == 1
+  expect counts(tab) == ("50", 50, "51")
+  tab.click("Next")
+  expect heading(tab) == "Unravel rows 35–50" and counts(tab) == ("0", 0, "51")
+  tab.click("All the steps")
+  tab.click("Step 12: Knit row 43")
+  expect tab.texts(css(".pattern"))[0]
+    .starts_with("k1, ssk, k1, p2, k4, p2, ssk, yo, k5, yo, k2tog,")
+  expect counts(tab) == ("49", 49, "0")
+  tab.click("Step 20: Count, and carry on")
+  expect counts(tab) == ("47", 47, "0")
+}
+
+test "covering changes the stitch's color, and nothing on the needle" {
+  tab = pinned(25, 1, "Wrong color")
+  tab.click("As charted")
+  tab.click("Show me: Cover it")
+  expect tab.has_text(css(".step"), "the red yarn")
+  box = "M0 -750v"
+  expect (tab.attribute(css("#knitting .boxes.cream"), "d") else "").contains(box)
+  tab.click("Next")
+  expect (tab.attribute(css("#knitting .boxes.red"), "d") else "").contains(box)
+  expect counts(tab) == ("47", 47, "0")
+  tab.type("Step", "4")
+  tab.click("Find another mistake")
+  expect heading(tab) == "Which motif is it near?"
+}
+
+test "there's no way to embroider over anything but a wrong color" {
+  tab = pinned(25, 1, "A stray bump")
+  expect tab.texts(css(".remedy:has(button) h3"))
+    == ["Drop down to it Advised", "Unravel whole rows"]
+}
+
+test "a stray tap or slide doesn't lose her place in a repair" {
+  tab = after(backward_cable)
+  tab.click("Show me: Drop down to it")
+  tab.click("Next")
+  wait(1s)
+  tap_box(tab, 40, 13)
+  expect heading(tab) == "Let down to row 35" and tab.is_disabled("Rows knitted")
+  tab.click("Remedies")
+  expect heading(tab) == "Row 35, stitches 7–10" and trail(tab).size == 4
+}
