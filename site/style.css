@@ -5,7 +5,7 @@
 :root {
   --font-size: 15px;
   --font-heading: "Iowan Old Style", "Palatino Linotype", Palatino, Georgia, serif;
-  --felt: #1f2433;
+  --felt: #271b1d;
 
   /* No yarn is this color, so it always means something that the page has added. */
   --marker: #6a4de0;
@@ -17,7 +17,7 @@
 .red { --yarn: #b3323a; --symbol: #fff }
 .gold { --yarn: #e8a838; --symbol: #4a3b2e }
 .teal { --yarn: #1f7f80; --symbol: #fff }
-.dimmed { opacity: 0.42 }
+.dimmed { opacity: 0.45 }
 .strand { fill: none; stroke: var(--yarn); stroke-width: 9; stroke-linecap: round }
 
 body { background: light-dark(#faf5ea, #181512) }

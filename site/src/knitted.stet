@@ -1,6 +1,6 @@
 // Draws stitches as they look in yarn.
 import ./ink { Ink, Layer, at }
-import ./layout { Layout, Loop, row_y }
+import ./layout { Layout, Loop, row_height, row_y }
 import ./stitch { Kind, Stitch, Yarn }
 
 // A cable's strand is drawn in front or behind for as long as it's lifted by this much.
@@ -8,6 +8,14 @@ const least_lift = 0.25
 
 // `foot` and `head` are the x at which a loop meets the rows below and above.
 data Shape { yarn: Yarn, foot: F64, head: F64, y: F64 }
+
+// A point of a loop, measured from its middle as if it stood upright. A loop that leans is turned
+// and not sheared, so that its yarn stays as thick.
+fn Shape.at(self, across: F64, down: F64) -> Text {
+  slope = (@head - @foot) / row_height
+  turned = across / (1.0 + slope * slope).sqrt()
+  at((@foot + @head) / 2.0 - down * slope + turned, @y + down + turned * slope)
+}
 
 pub fn draw_knitted(edit ink: Ink, layout: Layout, row: Int, stitch: Stitch) {
   for position in stitch.above.from..stitch.above.to {
@@ -51,21 +59,12 @@ fn draw_backing(edit ink: Ink, shape: Shape) {
 }
 
 fn draw_v(edit ink: Ink, shape: Shape, layer: Layer) {
-  lean = (shape.head - shape.foot) * 0.25
-  for side in [-1.0, 1.0] {
-    draw_leg(
-      edit ink,
-      shape,
-      layer,
-      shape.foot - lean + side * 2.0,
-      shape.head + lean + side * 17.0,
-    )
-  }
+  for side in [-1.0, 1.0] { draw_leg(edit ink, shape, layer, side * 3.0, side * 16.0) }
 }
 
 fn draw_twist(edit ink: Ink, shape: Shape) {
-  draw_leg(edit ink, shape, :knits, shape.foot + 8.0, shape.head - 15.0)
-  draw_leg(edit ink, shape, :front, shape.foot - 8.0, shape.head + 15.0)
+  draw_leg(edit ink, shape, :knits, 8.0, -15.0)
+  draw_leg(edit ink, shape, :front, -8.0, 15.0)
 }
 
 // The loop that ends up on top gives a decrease its slant.
@@ -76,11 +75,13 @@ fn draw_decrease(edit ink: Ink, shape: Shape, feet: [F64], kind: Kind) {
   }
 }
 
+// `bottom` and `top` are how far the leg's ends are from the middle of its column.
 fn draw_leg(edit ink: Ink, shape: Shape, layer: Layer, bottom: F64, top: F64) {
-  (middle, low, high) = ((bottom + top) / 2.0, shape.y + 23.0, shape.y - 21.0)
-  leg = "M{at(bottom, low)}C{at(bottom - 13.0, shape.y + 12.0)} {at(top - 13.0, shape.y - 12.0)} "
-    + "{at(top, high)}C{at(top + 13.0, shape.y - 12.0)} {at(bottom + 13.0, shape.y + 12.0)} {at(bottom, low)}"
-  shine = "M{at((bottom + middle) / 2.0, shape.y + 8.0)}L{at((top + middle) / 2.0, shape.y - 10.0)}"
+  (start, end) = (shape.at(bottom, 22.0), shape.at(top, -20.0))
+  leg = "M{start}C{shape.at(bottom - 12.0, 10.0)} {shape.at(top - 12.0, -10.0)} {end}"
+    + "C{shape.at(top + 12.0, -10.0)} {shape.at(bottom + 12.0, 10.0)} {start}"
+  (low, high) = ((bottom * 3.0 + top) / 4.0, (bottom + top * 3.0) / 4.0)
+  shine = "M{shape.at(low, 8.0)}L{shape.at(high, -8.0)}"
   if layer == :front { return draw_in_front(edit ink, shape.yarn, leg, shine) }
   ink.add(layer, shape.yarn, leg)
   if layer == :knits { ink.add(:knits_shine, shape.yarn, shine) }
@@ -106,5 +107,5 @@ fn draw_in_front(edit ink: Ink, yarn: Yarn, outline: Str, shine: Str) {
 
 fn draw_eyelet(edit ink: Ink, shape: Shape) {
   arch = "M{at(shape.head - 24.0, shape.y + 4.0)}c-2-36 50-36 48 0c-8-22-40-22-48 0"
-  ink.add(:knits, shape.yarn, arch)
+  ink.add(:purls, shape.yarn, arch)
 }

@@ -4,12 +4,12 @@
   min-height: 0;
   overflow: hidden;
   border-radius: 14px;
-  background: radial-gradient(ellipse at 50% 35%, #30374d, var(--felt) 75%);
+  background: radial-gradient(ellipse at 50% 35%, #38282a, var(--felt) 75%);
 }
 
 .felt :global(.zoomable), .felt :global(.zoomable-frame) { height: 100%; background: none; border: 0 }
 .pinnable { cursor: crosshair }
-.row-numbers { fill: #aab0c4; font-size: 27px; text-anchor: middle; dominant-baseline: central }
+.row-numbers { fill: #c4b2a8; font-size: 27px; text-anchor: middle; dominant-baseline: central }
 
 .controls { display: flex; align-items: center; gap: 0.5rem 1.5rem }
 .rows { display: flex; flex: 1; align-items: center; gap: 0.6rem; white-space: nowrap; min-width: 0 }

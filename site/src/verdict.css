@@ -4,7 +4,7 @@
 
 .count { display: grid; grid-template-columns: 1fr 4.5rem; align-items: center; gap: 0.75rem; padding-block: 0.7rem; border-block: 1px solid var(--border) }
 .count span { display: grid }
-.count b { font-weight: 600 }
+.count label { font-weight: 600 }
 .count small { font-size: 0.85rem; font-weight: 400 }
 .count small:not(.danger) { color: var(--muted-foreground) }
 .count input { text-align: center }

@@ -52,21 +52,21 @@ view Nudges(diagnosis: Diagnosis) {
 }
 
 view CountField(diagnosis: Diagnosis) {
-  <label class="count">
+  <div class="count">
     <span>
-      <b>"Count the stitches on your needle"</b>
+      <label for="count">"Count the stitches on your needle"</label>
       <small class.danger={diagnosis.counted != diagnosis.expected_count()} aria-live="polite">
         {words.count_verdict(diagnosis)}
       </small>
     </span>
     <input
       inputmode="numeric"
-      aria-label="Stitches on your needle"
+      id="count"
       placeholder="{diagnosis.expected_count()}"
       value={state.session.counted}
       on.input={state.set_count(value)}
     />
-  </label>
+  </div>
 }
 
 view RemedyCard(diagnosis: Diagnosis, remedy: Remedy) {

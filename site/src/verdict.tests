@@ -38,18 +38,18 @@ test "a mistake under a leaf spreads too wide to drop" {
 test "a count that the mistake doesn't explain rules out all but unraveling" {
   tab = pinned(15, 6, "A ladder")
   expect tab.texts(css(".count small")) == ["The chart has 47, and this mistake leaves 46."]
-  tab.type("Stitches on your needle", "45")
+  tab.type("Count the stitches on your needle", "45")
   expect tab.has_text(css(".count small"), "With 45, something else has gone wrong too.")
   expect tab.texts(css(".ruled-out h3")) == ["Cover it", "Drop down to it"]
-  tab.type("Stitches on your needle", "")
+  tab.type("Count the stitches on your needle", "")
   expect tab.texts(css(".ruled-out h3")) == ["Cover it"]
 }
 
 test "a count is forgotten when the needle moves to another row" {
   tab = after(backward_cable)
-  tab.type("Stitches on your needle", "47")
+  tab.type("Count the stitches on your needle", "47")
   tab.type("Rows knitted", "35")
-  expect tab.value("Stitches on your needle") == ""
+  expect tab.value("Count the stitches on your needle") == ""
   expect tab.texts(css(".patch-size dd")) == ["1", "4", "4"]
   expect tab.texts(css(".count small")) == ["The chart has 51."]
 }

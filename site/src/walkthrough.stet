@@ -31,7 +31,7 @@ pub view Walkthrough(diagnosis: Diagnosis, repair: Repair) {
     }
   </article>
   <Tally diagnosis={diagnosis} repair={repair}/>
-  <details>
+  <details open>
     <summary>"All the steps"</summary>
     <ol class="all-steps">
       for i, direction in @directions key i {

@@ -48,14 +48,13 @@ test "a ladder under a cable needs pins, and ends with the lost stitch back" {
 
 test "unraveling goes back to the count of a lower row, and knits up to the chart's" {
   tab = after(backward_cable)
-  tab.type("Stitches on your needle", "50")
+  tab.type("Count the stitches on your needle", "50")
   tab.click("Show me: Unravel whole rows")
   expect tab.has_text(css(".step"), "all 51 stitches of row 34")
     and tab.count(css(".lifeline")) == 1
   expect counts(tab) == ("50", 50, "51")
   tab.click("Next")
   expect heading(tab) == "Unravel rows 35–50" and counts(tab) == ("0", 0, "51")
-  tab.click("All the steps")
   tab.click("Step 12: Knit row 43")
   expect tab.texts(css(".pattern"))[0]
     .starts_with("k1, ssk, k1, p2, k4, p2, ssk, yo, k5, yo, k2tog,")
