@@ -38,6 +38,7 @@ h2:focus { outline: none }
 .page > header { display: flex; align-items: center; gap: 0.75rem }
 .page > header hgroup { display: flex; flex: 1; align-items: baseline; gap: 0 1rem }
 .page > header h1 { white-space: nowrap }
+.page > header select { width: auto }
 .page > main { display: grid; grid-template: minmax(0, 1fr) / minmax(0, 1fr) 28rem; gap: 1.25rem }
 .panel { display: flex; flex-direction: column; gap: 0.9rem; padding: 3px; overflow-y: auto }
 .panel > * { flex: none }

@@ -4,14 +4,17 @@ import ./piece { Area, Figure, Motif, Part, Piece }
 import ./span { Span }
 
 const front_picture: Str = embed "charts/front.txt"
+const sleeve_picture: Str = embed "charts/sleeve.txt"
 
 pub table Sample | label: Str {
   front          | "Sweater front"
+  sleeve         | "Sleeve"
 }
 
 pub fn Sample.piece(self) -> Piece {
   (picture, motifs) = match self {
     :front => (front_picture, front_motifs())
+    :sleeve => (sleeve_picture, sleeve_motifs())
   }
 
   chart = read_chart(picture) catch _ { panic("a sample chart can't be knitted") }
@@ -101,6 +104,37 @@ fn front_motifs() -> List<Motif> {
         figure("The right edge", (27, 50), (1, 6)),
       ],
       parts: [part("In the shaping", 17, 24), part("Below the shaping", 1, 16)],
+    },
+  ]
+}
+
+fn sleeve_motifs() -> List<Motif> {
+  [
+    Motif {
+      name: "Plait",
+      thumbnail: area((18, 36), (11, 24)),
+      figures: [figure("The plait", (12, 40), (10, 25))],
+      parts: [
+        part("Near the top", 21, 29), part("In the middle", 11, 20), part("Near the cuff", 1, 10),
+      ],
+    },
+    Motif {
+      name: "Seed stitch",
+      thumbnail: area((30, 38), (3, 9)),
+      figures: [
+        figure("The left side", (12, 40), (24, 34)),
+        figure("The right side", (12, 40), (1, 11)),
+      ],
+    },
+    Motif {
+      name: "Mountains",
+      thumbnail: area((4, 12), (13, 22)),
+      figures: [figure("The mountains", (5, 12), (1, 34))],
+    },
+    Motif {
+      name: "Ribbed cuff",
+      thumbnail: area((1, 7), (8, 14)),
+      figures: [figure("The cuff", (1, 6), (1, 34))],
     },
   ]
 }

@@ -11,6 +11,11 @@ test "the front grows above its hem, and narrows at the armholes" {
   expect [1, 5, 42, 43, 47, 50].map(number => rows[number - 1].makes) == [49, 51, 51, 49, 47, 47]
 }
 
+test "the sleeve grows by two stitches every sixth row" {
+  rows = Sample.sleeve.piece().chart.rows
+  expect [12, 13, 18, 19, 37, 40].map(number => rows[number - 1].makes) == [24, 26, 26, 28, 34, 34]
+}
+
 test "every stitch is near some motif" (sample: Sample) {
   Piece { chart, motifs } = sample.piece()
   expect chart.places().all(place => motifs.any(motif => motif.is_near(chart, place)))

@@ -5,6 +5,7 @@ import ./clue
 import ./clue { Answer }
 import ./interview { next_question }
 import ./layout { Style }
+import ./samples { Sample }
 import ./session { Count, Progress, Session }
 
 pub var session = Session {}
@@ -24,6 +25,10 @@ pub live diagnosis = @session.diagnosis(@piece, @suspects)
 pub live repair = if @diagnosis is some(diagnosis) { @session.repair(diagnosis) } else { none }
 
 pub fn set_style(style: Style) { @style = style }
+
+pub fn set_sample(sample: Sample) {
+  if sample != @sample { @session = Session { sample } }
+}
 
 pub fn set_rows(rows: Int) { @session.set_rows(rows) }
 
