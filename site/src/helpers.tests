@@ -31,3 +31,8 @@ pub fn pinned(row: Int, column: Int, look: Str) -> BrowserTab {
 pub const backward_cable = [
   "Rope cables", "A backward cable", "The right cable", "The second twist",
 ]
+
+pub fn count_needle(tab: BrowserTab, typed: Str) {
+  tab.type("Count the stitches on your needle", typed)
+  tab.press("enter")
+}

@@ -8,7 +8,7 @@ data Run { kind: Kind, yarn: Yarn, count: Int }
 // The stitches are given from right to left. From the wrong side, she meets them in the other
 // order, and sees each one's back.
 pub fn written(stitches: [Stitch], names_yarn: Bool, is_wrong_side: Bool = false) -> Text {
-  in_order = if is_wrong_side { stitches.reversed() } else { stitches }
+  in_order = if is_wrong_side { stitches.reversed() } else { copy stitches }
   terms = runs_of(in_order).map(run => {
     term = if is_wrong_side { from_behind(run) } else { from_in_front(run) }
     if names_yarn { "{term} {run.yarn.name}" } else { term }

@@ -76,11 +76,12 @@ pub view Picture() {
           id="knitting"
           class.pinnable={state.repair is none}
           viewBox={@frame.view_box()}
-          role="img"
-          aria-label="{state.session.sample.label}, knitted to row {state.rows}"
+          role="presentation"
           on.click={pin_under(event)}
         >
-          <Knitting/>
+          <g role="img" aria-label="{state.session.sample.label}, knitted to row {state.rows}">
+            <Knitting/>
+          </g>
         </svg>
       </Zoomable>
     </div>

@@ -64,7 +64,7 @@ view CountField(diagnosis: Diagnosis) {
       id="count"
       placeholder="{diagnosis.expected_count()}"
       value={state.session.counted}
-      on.input={state.set_count(value)}
+      on.change={state.set_count(value)}
     />
   </div>
 }

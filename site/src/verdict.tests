@@ -1,5 +1,5 @@
 import test_tabs { BrowserTab, css }
-import ./helpers { after, backward_cable, heading, pinned, trail }
+import ./helpers { after, backward_cable, count_needle, heading, pinned, trail }
 
 with test_tabs
 
@@ -38,16 +38,16 @@ test "a mistake under a leaf spreads too wide to drop" {
 test "a count that the mistake doesn't explain rules out all but unraveling" {
   tab = pinned(15, 6, "A ladder")
   expect tab.texts(css(".count small")) == ["The chart has 47, and this mistake leaves 46."]
-  tab.type("Count the stitches on your needle", "45")
+  count_needle(tab, "45")
   expect tab.has_text(css(".count small"), "With 45, something else has gone wrong too.")
   expect tab.texts(css(".ruled-out h3")) == ["Cover it", "Drop down to it"]
-  tab.type("Count the stitches on your needle", "")
+  count_needle(tab, "")
   expect tab.texts(css(".ruled-out h3")) == ["Cover it"]
 }
 
 test "a count is forgotten when the needle moves to another row" {
   tab = after(backward_cable)
-  tab.type("Count the stitches on your needle", "47")
+  count_needle(tab, "47")
   tab.type("Rows knitted", "35")
   expect tab.value("Count the stitches on your needle") == ""
   expect tab.texts(css(".patch-size dd")) == ["1", "4", "4"]

@@ -1,5 +1,5 @@
 import test_tabs { BrowserTab, css, wait }
-import ./helpers { after, backward_cable, heading, pinned, tap_box, trail }
+import ./helpers { after, backward_cable, count_needle, heading, pinned, tap_box, trail }
 
 with test_tabs
 
@@ -48,7 +48,7 @@ test "a ladder under a cable needs pins, and ends with the lost stitch back" {
 
 test "unraveling goes back to the count of a lower row, and knits up to the chart's" {
   tab = after(backward_cable)
-  tab.type("Count the stitches on your needle", "50")
+  count_needle(tab, "50")
   tab.click("Show me: Unravel whole rows")
   expect tab.has_text(css(".step"), "all 51 stitches of row 34")
     and tab.count(css(".lifeline")) == 1
