@@ -1,5 +1,5 @@
-import test_tabs { css, open_tab }
-import ./helpers { after }
+import test_tabs { becomes_true, css, open_tab }
+import ./helpers { after, backward_cable, heading }
 
 test "the sample is drawn as knitting or as a chart" with test_tabs {
   tab = open_tab("/")
@@ -21,4 +21,39 @@ test "choosing the sleeve starts afresh on its own chart" with test_tabs {
   }
 
   expect tab.texts(css(".patch-size dd")) == ["14", "12", "112"]
+}
+
+test "her place in a repair outlasts a reload, and is the same in another tab" with test_tabs {
+  tab = after(backward_cable)
+  tab.click("Show me: Drop down to it")
+  tab.type("Step", "6")
+  tab.reload()
+  expect heading(tab) == "Rework row 37"
+  other = open_tab("/")
+  other.click("Next")
+  expect becomes_true(2s, () => heading(tab) == "Rework row 38")
+}
+
+test "a saved session can't bring back a remedy that isn't on offer" with test_tabs {
+  tab = after(backward_cable)
+  tab.click("Show me: Drop down to it")
+  saved = tab.stored(:local, "session") else panic("the session is saved")
+  tab.store(:local, "session", saved.replace(`"drop"`, `"cover"`))
+  tab.reload()
+  expect heading(tab) == "Row 35, stitches 7–10"
+}
+
+test "a saved session that makes no sense still leaves a page that works" with test_tabs {
+  tab = after([])
+  tab.store(:local, "session", "knit one, purl one")
+  tab.reload()
+  expect heading(tab) == "Which motif is it near?"
+  tab.store(:local, "session", `{"rows": -3}`)
+  tab.reload()
+  expect tab.value("Rows knitted") == "1"
+}
+
+test "pressing things at random never breaks the page" with test_tabs {
+  set_time_limit(3m)
+  after([]).run_random_steps(60)
 }

@@ -1,4 +1,5 @@
 // All that the knitter has told the page. Everything that it shows is worked out from this.
+import json { Json }
 import ./advice { Diagnosis, Remedy }
 import ./chart { Place }
 import ./clue { Answer, look_in, pinned_at }
@@ -17,6 +18,8 @@ pub data Session {
   counted: Count? = none,
   progress: Progress? = none,
 }
+
+Session is Json
 
 // The remedy that she has chosen, and the step of it that she's on.
 pub data Progress { remedy: Remedy, step: Int = 0 }

@@ -1,4 +1,5 @@
 // The page's state, and what follows from it.
+import storage
 import ./advice { Remedy }
 import ./chart { Direction, Place }
 import ./clue
@@ -8,12 +9,15 @@ import ./layout { Style }
 import ./samples { Sample }
 import ./session { Count, Progress, Session }
 
-pub var session = Session {}
 pub var style = Style.knitted
 
 // The choice that the pointer or the focus is on, whose stitches the picture lights up.
 pub var previewed: Int? = none
 
+// A repair can take an hour, so her place in it outlasts a reload.
+live saved = storage.slot("session", Session {})
+
+pub live session = @saved.value
 live sample = @session.sample
 pub live whole = @sample.piece()
 pub live rows = @session.rows_knitted(@whole)
@@ -27,29 +31,30 @@ pub live repair = if @diagnosis is some(diagnosis) { @session.repair(diagnosis) 
 pub fn set_style(style: Style) { @style = style }
 
 pub fn set_sample(sample: Sample) {
-  if sample != @sample { @session = Session { sample } }
+  if sample != @sample { @saved.set(Session { sample }) }
 }
 
-pub fn set_rows(rows: Int) { @session.set_rows(rows) }
+pub fn set_rows(rows: Int) { @saved.change(it => it.set_rows(rows)) }
 
-pub fn set_count(counted: Count?) { @session.counted = counted }
+pub fn set_count(counted: Count?) { @saved.change(it => it.counted = counted) }
 
 pub fn preview(choice: Int?) { @previewed = choice }
 
 pub fn answer(answer: Answer) {
-  @session.answer(answer)
+  @saved.change(it => it.answer(answer))
   turn_page()
 }
 
 pub fn reconsider(position: Int) {
-  @session.reconsider(position)
+  @saved.change(it => it.reconsider(position))
   turn_page()
 }
 
 pub fn pin(place: Place) {
   // A stray tap mustn't lose her place in a repair.
   if @repair is not none { return }
-  @session.pin(@piece, place)
+  knitted = @piece
+  @saved.change(it => it.pin(knitted, place))
   @previewed = none
 }
 
@@ -60,12 +65,13 @@ pub fn nudge(direction: Direction) {
 }
 
 pub fn begin(remedy: Remedy) {
-  @session.progress = Progress { remedy }
+  @saved.change(it => it.progress = Progress { remedy })
   turn_page()
 }
 
 pub fn go_to(step: Int) {
-  @session.progress = Progress { remedy: (@repair else return).remedy, step }
+  remedy = (@repair else return).remedy
+  @saved.change(it => it.progress = Progress { remedy, step })
 }
 
 pub fn step_by(steps: Int) {
@@ -76,12 +82,12 @@ pub fn step_by(steps: Int) {
 }
 
 pub fn leave_repair() {
-  @session.progress = none
+  @saved.change(it => it.progress = none)
   turn_page()
 }
 
 pub fn start_over() {
-  @session.start_over()
+  @saved.change(it => it.start_over())
   turn_page()
 }
 
