@@ -27,7 +27,7 @@ h2:focus { outline: none }
 
 .page {
   display: grid;
-  grid-template-rows: auto minmax(0, 1fr);
+  grid-template: auto minmax(0, 1fr) / minmax(0, 1fr);
   gap: 0.9rem;
   max-width: 110rem;
   height: 100dvh;
@@ -43,6 +43,8 @@ h2:focus { outline: none }
 .panel { display: flex; flex-direction: column; gap: 0.9rem; padding: 3px; overflow-y: auto }
 .panel > * { flex: none }
 
+.examples { display: grid; justify-items: start; gap: 0.35rem; padding-top: 0.9rem; border-top: 1px solid var(--border) }
+
 .figures { display: flex; gap: 1.6rem; margin: 0 }
 .figures div { display: flex; flex-direction: column-reverse; justify-content: start }
 .figures dt { color: var(--muted-foreground); font-size: 0.85rem; font-weight: 400 }
@@ -52,6 +54,7 @@ h2:focus { outline: none }
 @media (width < 52rem) {
   .page { gap: 0.4rem; padding: 0.4rem 0.6rem 0 }
   .page > header h1 { font-size: 1.25rem }
+  .page > header { gap: 0.25rem }
   .page > header p { display: none }
   .page > main { grid-template: min(44dvh, 88vw) minmax(0, 1fr) / minmax(0, 1fr); gap: 0.5rem }
   .panel { padding-bottom: 1rem }

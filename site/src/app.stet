@@ -1,8 +1,10 @@
 import icons { Icon }
+import ./examples { Example }
 import ./picture { Picture }
 import ./questions { Asking, Stumped, Trail }
 import ./samples { Sample }
 import ./state
+import ./symbol_key { SymbolKey }
 import ./verdict { Verdict }
 import ./walkthrough { Walkthrough }
 
@@ -21,8 +23,13 @@ view Page() {
       >
         for sample in Sample.all { <option value={sample.name}>{sample.label}</option> }
       </select>
-      <button class="ghost" disabled={state.answers.is_empty()} on.click={state.start_over()}>
-        <Icon name={icons.rotate_ccw}/>"Start over"
+      <button
+        class="ghost"
+        aria-label="Start over"
+        disabled={state.answers.is_empty()}
+        on.click={state.start_over()}
+      >
+        <Icon name={icons.rotate_ccw}/><span class="wide-only">"Start over"</span>
       </button>
     </header>
     <main>
@@ -38,6 +45,8 @@ view Panel() {
   } else {
     <Troubleshooter/>
   }
+  if state.answers.is_empty() { <Examples/> }
+  if state.style == :charted { <SymbolKey chart={state.whole.chart}/> }
 }
 
 view Troubleshooter() {
@@ -49,4 +58,13 @@ view Troubleshooter() {
   } else {
     <Stumped/>
   }
+}
+
+view Examples() {
+  <aside class="examples">
+    <p class="muted">"No knitting to hand? Try one of these."</p>
+    for example in Example.all {
+      <button class="link" on.click={state.try_example(example)}>{example.label}</button>
+    }
+  </aside>
 }

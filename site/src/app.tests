@@ -57,3 +57,32 @@ test "pressing things at random never breaks the page" with test_tabs {
   set_time_limit(3m)
   after([]).run_random_steps(60)
 }
+
+test "the examples are what they say, and each has its own remedy" with test_tabs {
+  tab = after(["A red spot on an alpaca"])
+  expect tab.has_text(css(".story"), "a knit stitch in cream")
+  expect tab.texts(css(".advised h3")) == ["Cover it Advised"]
+  tab.click("Start over")
+  tab.click("A cable that twists backward")
+  expect tab.texts(css(".advised h3")) == ["Drop down to it Advised"]
+  tab.click("Start over")
+  tab.click("A dropped stitch under a plait")
+  expect tab.texts(css(".advised h3")) == ["Unravel whole rows Advised"]
+}
+
+test "the chart's key has just the symbols that it uses" with test_tabs {
+  tab = after(["As charted", "Key to the chart"])
+  expect tab.count(css(".key li")) == 13
+  tab.type("What you're knitting", "Sleeve")
+  expect tab.texts(css(".key b")) == ["k", "p", "k1 tbl", "kfb", "2/2 RC", "2/2 LC"]
+}
+
+test "each screen fits a phone" with test_tabs {
+  tab = after([])
+  tab.resize(360, 700)
+  for label in backward_cable[..] + ["Show me: Drop down to it", "Next"] {
+    tab.click(label)
+    expect not tab.overflows_horizontally(css("html"))
+      and not tab.overflows_horizontally(css(".panel"))
+  }
+}

@@ -1,4 +1,4 @@
-.picture { display: grid; grid-template-rows: minmax(0, 1fr) auto; gap: 0.6rem; min-width: 0 }
+.picture { display: grid; grid-template: minmax(0, 1fr) auto / minmax(0, 1fr); gap: 0.6rem; min-width: 0 }
 
 .felt {
   min-height: 0;
@@ -15,3 +15,10 @@
 .rows { display: flex; flex: 1; align-items: center; gap: 0.6rem; white-space: nowrap; min-width: 0 }
 .rows input { flex: 1; min-width: 3rem }
 .rows output { min-width: 2ch; font-weight: 600; font-variant-numeric: tabular-nums }
+
+@media (width < 52rem) {
+  .picture { gap: 0.3rem }
+  .controls { gap: 0.6rem; font-size: 0.85rem }
+  .controls button { padding-inline: 0.45rem; font-size: inherit }
+  .rows { gap: 0.3rem; font-size: inherit }
+}

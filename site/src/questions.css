@@ -33,5 +33,5 @@
 
 .words small { color: var(--muted-foreground); font-size: 0.85rem; line-height: 1.25 }
 .ball { width: 1.9rem; height: 1.9rem; border: 1px solid #0003; border-radius: 50%; background: var(--yarn) }
-.tiled { grid-template-columns: repeat(auto-fill, minmax(13rem, 1fr)) }
+.tiled { grid-template-columns: repeat(auto-fill, minmax(11rem, 1fr)) }
 .tiled .choice { gap: 0.6rem; padding: 0.35rem }

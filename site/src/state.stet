@@ -4,6 +4,7 @@ import ./advice { Remedy }
 import ./chart { Direction, Place }
 import ./clue
 import ./clue { Answer }
+import ./examples { Example }
 import ./interview { next_question }
 import ./layout { Style }
 import ./samples { Sample }
@@ -83,6 +84,11 @@ pub fn step_by(steps: Int) {
 
 pub fn leave_repair() {
   @saved.change(it => it.progress = none)
+  turn_page()
+}
+
+pub fn try_example(example: Example) {
+  @saved.set(example.session())
   turn_page()
 }
 
