@@ -39,7 +39,7 @@ h2:focus { outline: none }
 .page > header hgroup { display: flex; flex: 1; align-items: baseline; gap: 0 1rem }
 .page > header h1 { white-space: nowrap }
 .page > header select { width: auto }
-.page > main { display: grid; grid-template: minmax(0, 1fr) / minmax(0, 1fr) 28rem; gap: 1.25rem }
+.page > main { display: grid; grid-template: minmax(0, 1fr) / minmax(0, 1fr) clamp(20rem, 36vw, 28rem); gap: 1.25rem }
 .panel { display: flex; flex-direction: column; gap: 0.9rem; padding: 3px; overflow-y: auto }
 .panel > * { flex: none }
 
@@ -50,13 +50,16 @@ h2:focus { outline: none }
 .figures dt { color: var(--muted-foreground); font-size: 0.85rem; font-weight: 400 }
 .figures dd { margin: 0; font: 700 1.7rem/1.15 var(--font-heading) }
 
-/* On a phone, the picture stays in view while the panel scrolls below it. */
-@media (width < 52rem) {
+@media (width < 52rem), (height < 30rem) {
   .page { gap: 0.4rem; padding: 0.4rem 0.6rem 0 }
-  .page > header h1 { font-size: 1.25rem }
   .page > header { gap: 0.25rem }
+  .page > header h1 { font-size: 1.25rem }
   .page > header p { display: none }
-  .page > main { grid-template: min(44dvh, 88vw) minmax(0, 1fr) / minmax(0, 1fr); gap: 0.5rem }
   .panel { padding-bottom: 1rem }
   h2 { font-size: 1.3rem }
+}
+
+/* On an upright phone, the picture stays in view while the panel scrolls below it. */
+@media (width < 52rem) and (height >= 30rem), (width < 36rem) {
+  .page > main { grid-template: min(44dvh, 88vw) minmax(0, 1fr) / minmax(0, 1fr); gap: 0.5rem }
 }

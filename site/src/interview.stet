@@ -110,4 +110,4 @@ fn bands(positions: [Int]) -> List<Span> {
   spans
 }
 
-pub fn capitalized(words: Str) -> Text { words[..1].upper_ascii() + words[1..] }
+fn capitalized(words: Str) -> Text { words[..1].upper_ascii() + words[1..] }

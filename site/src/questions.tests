@@ -69,3 +69,12 @@ test "every motif and every look has a picture" {
   tab.click("I'm not sure")
   expect tab.count(css(".choice .swatch")) == 11
 }
+
+test "pointing at a choice lights up its stitches, and no others" {
+  tab = after(["As charted", "Rope cables", "A backward cable"])
+  boxes = css(".lit .boxes")
+  expect (tab.attribute(boxes, "d") else "").bytes.count(letter => letter == 'M') == 8
+  tab.hover("The right cable")
+  expect tab.attribute(boxes, "d")
+    == [870, 1050, 1230, 1410].map(y => "M-240 -{y}v30h-160v-30z").join("")
+}

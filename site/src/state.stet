@@ -75,6 +75,11 @@ pub fn go_to(step: Int) {
   @saved.change(it => it.progress = Progress { remedy, step })
 }
 
+pub fn jump_to(step: Int) {
+  go_to(step)
+  turn_page()
+}
+
 pub fn step_by(steps: Int) {
   go_to((@repair else return).current + steps)
 
@@ -97,7 +102,8 @@ pub fn start_over() {
   turn_page()
 }
 
-// The button that was pressed has gone, so the focus moves to the heading that replaces it.
+// The panel shows something new, so the focus moves to its heading, which also scrolls that into
+// view.
 fn turn_page() {
   @previewed = none
   Window.focus("heading")

@@ -1,7 +1,10 @@
+import ./advice { Remedy }
 import ./chart { Place }
 import ./layout { lay_out }
 import ./mistake { Look }
 import ./notation { read_chart }
+import ./repair { steps_for, tally_after }
+import ./samples { Sample }
 import ./scene { scene_after }
 
 fn cabled(look: Look, counted: Int? = none) -> Diagnosis {
@@ -30,4 +33,28 @@ test "pins go in the loops beside the patch, in the row below the cable" {
   pins =
     pinned_loops(diagnosis, lay_out(diagnosis.chart, :charted), Freed { row: 1, right: 1, left: 2 })
   expect pins.map(pin => (pin.x, pin.y)) == [(-60.0, -23.0), (-140.0, -23.0), (-180.0, -23.0)]
+}
+
+test "at every step of any repair, the picture has as many loops as the tally" (
+  sample: Sample,
+  pick: u16,
+) {
+  chart = sample.piece().chart
+  places = chart.places()
+  fault = places[Int(pick) % places.size]
+  layout = lay_out(chart, :charted)
+  for look in Look.all.filter(look => look.can_be_at(chart, fault)) {
+    diagnosis = Diagnosis(chart, fault, look, none)
+    for remedy in Remedy.all.filter(remedy => diagnosis.offers(remedy)) {
+      steps = steps_for(diagnosis, remedy)
+      for done in 0..=steps.size {
+        scene = scene_after(diagnosis, steps[..done])
+        tally = tally_after(steps[..done], diagnosis.counted)
+        expect needle_wraps(diagnosis, scene).size == tally.on_needle
+        on_pins = scene.pins.sum(freed => pinned_loops(diagnosis, layout, freed).size)
+        on_spare = scene.spare_row.map(row => spare_wraps(diagnosis, row).size) else 0
+        expect remedy != :drop or on_pins + on_spare == tally.held
+      }
+    }
+  }
 }

@@ -39,7 +39,7 @@ pub view Walkthrough(diagnosis: Diagnosis, repair: Repair) {
           <button
             class="link"
             aria-label="Step {i + 1}: {direction.title}"
-            on.click={state.go_to(i)}
+            on.click={state.jump_to(i)}
           >
             {direction.title}
           </button>

@@ -94,3 +94,14 @@ test "a stray tap or slide doesn't lose her place in a repair" {
   tab.click("Remedies")
   expect heading(tab) == "Row 35, stitches 7–10" and trail(tab).size == 4
 }
+
+test "a mistake in the very first row is mended from the cast-on edge" {
+  tab = pinned(1, 2, "A ladder")
+  tab.click("Show me: Drop down to it")
+  tab.click("Step 3: Catch the foot of the ladder")
+  expect tab.has_text(css(".step"), "the cast-on edge") and tab.count(css(".spare .wrap")) == 1
+  tab.click("Remedies")
+  tab.click("Show me: Unravel whole rows")
+  tab.click("Step 3: Back on the needle")
+  expect counts(tab) == ("49", 49, "0") and tab.is_focused(css("h2"))
+}
