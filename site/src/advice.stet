@@ -24,6 +24,7 @@ pub type Diagnosis {
 pub fn Diagnosis.new(take chart: Chart, fault: Place, look: Look, counted: Int?) -> Diagnosis {
   require chart.has(fault)
   claim result.patch == find_patch(chart, fault) and result.chart == chart and result.look == look
+  claim if counted is some(count) { result.counted == count }
 
   patch = find_patch(chart, fault)
   expected = chart.needle_count() + look.surplus(chart.at(fault))

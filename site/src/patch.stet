@@ -15,9 +15,22 @@ pub fn Patch.rows(self) -> Span { Span { from: @fault.row, to: @runs.size } }
 pub fn Patch.loops(self, chart: Chart, row: Int) -> Span { chart.rows[row].made_by(@runs[row]) }
 
 pub fn Patch.places(self) -> List<Place> {
+  claim every place: Place {
+    result.has(place) == (0 <= place.row < @runs.size and @has(place))
+  }
+
   var places = List<Place>()
   for row, run in @runs {
-    for index in run.from..run.to { places.push(Place { row, index }) }
+    invariant every place: Place { places.has(place) == (0 <= place.row < row and @has(place)) }
+
+    for index in run.from..run.to {
+      invariant every place: Place {
+        places.has(place)
+          == (0 <= place.row and (place.row, place.index) < (row, index) and @has(place))
+      }
+
+      places.push(Place { row, index })
+    }
   }
 
   places

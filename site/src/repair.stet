@@ -83,6 +83,9 @@ pub fn steps_for(diagnosis: Diagnosis, remedy: Remedy) -> List<Step> {
   // After the repair, the needle holds exactly the chart's number of stitches.
   claim diagnosis.counted + result.sum(needle_gain) == diagnosis.chart.needle_count()
 
+  // The last step has her check that.
+  claim result.last() == some(Step.count(diagnosis.chart.needle_count()))
+
   // No loop is left behind on a pin, where it would run.
   claim result.sum(held_gain) == 0
 
