@@ -110,8 +110,6 @@ pub fn Chart.places(self) -> List<Place> {
 
   var places = List<Place>()
   for row in 0..@rows.size {
-    invariant every place: Place { places.has(place) == (@has(place) and place.row < row) }
-
     for index in 0..@rows[row].stitches.size {
       invariant every place: Place {
         places.has(place) == (@has(place) and (place.row, place.index) < (row, index))

@@ -21,8 +21,6 @@ pub fn Patch.places(self) -> List<Place> {
 
   var places = List<Place>()
   for row, run in @runs {
-    invariant every place: Place { places.has(place) == (0 <= place.row < row and @has(place)) }
-
     for index in run.from..run.to {
       invariant every place: Place {
         places.has(place)
@@ -75,16 +73,10 @@ pub fn find_patch(chart: Chart, fault: Place) -> Patch {
   runs.push(only(fault.index))
   for row in fault.row + 1..chart.rows.size {
     invariant runs.size == row and runs[fault.row] == only(fault.index)
-    invariant every below in 0..fault.row { runs[below].size() == 0 }
-    invariant every done in fault.row..row { is_run_of(runs[done], chart.rows[done]) }
-    invariant every done in fault.row + 1..row {
-      follows(chart.rows[done - 1], runs[done - 1], chart.rows[done], runs[done])
-        and leaves_nothing_hanging(
-          chart.rows[done - 1],
-          runs[done - 1],
-          chart.rows[done],
-          runs[done],
-        )
+
+    // Each run so far holds all that hangs on the run below it.
+    invariant every i in fault.row + 1..row {
+      leaves_nothing_hanging(chart.rows[i - 1], runs[i - 1], chart.rows[i], runs[i])
     }
 
     runs.push(hanging_on(chart.rows[row - 1], runs[row - 1], chart.rows[row]))

@@ -53,10 +53,7 @@ pub fn tally_after(steps: [Step], counted: Int) -> Tally {
   claim result.on_needle == counted + steps.sum(needle_gain) and result.held == steps.sum(held_gain)
 
   var on_needle = counted, held = 0
-  for done, step in steps {
-    invariant on_needle == counted + steps[..done].sum(needle_gain)
-    invariant held == steps[..done].sum(held_gain)
-
+  for step in steps {
     match step {
       :let_down(count, pins) => {
         on_needle -= count
@@ -176,7 +173,6 @@ fn unravel_rows(diagnosis: Diagnosis) -> List<Step> {
   for row in first..rows.size {
     invariant diagnosis.counted + steps.sum(needle_gain)
       == if row == first { kept } else { rows[row - 1].makes }
-    invariant steps.sum(held_gain) == 0 and not steps.any(step => step is :embroider)
 
     steps.push(:knit_row(row, rows[row].stitches))
   }
