@@ -75,3 +75,8 @@ test "every path of answers ends at one stitch, and loses none on the way" {
     }
   }
 }
+
+test "a part of a figure is just its own rows" {
+  labels = ["Alpacas", "Wrong color", "The far left alpaca", "Level with its body", "Cream"]
+  expect offered_after(Sample.front.piece(), labels) == "Row 17, Row 16, Row 15, Row 14"
+}

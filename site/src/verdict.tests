@@ -30,6 +30,9 @@ test "a wrong color far below is covered" {
 
 test "a mistake under a leaf spreads too wide to drop" {
   tab = pinned(20, 26, "A stray bump")
+
+  // Each of the two leaves has one increase, five decreases and four eyelets.
+  expect tab.has_text(css(".story"), "up through 2 increases, 10 decreases and 8 eyelets.")
   expect remedies(tab)[0].starts_with("Unravel whole rows Advised Take out 31 rows")
   expect remedies(tab)[2]
     == "Drop down to it Past 6 columns, the loose strands won't knit up evenly."
@@ -73,4 +76,12 @@ test "the picture pins the stitch, outlines its patch and shows the needle as it
   expect tab.attribute(css(".outline"), "points")
     == "-160 -1440, -160 -1470, -160 -1470, -160 -1500, -200 -1500, -200 -1470, -200 -1470, -200 -1440"
   expect tab.count(css(".rung")) == 1 and tab.count(css(".needle .wrap")) == 46
+}
+
+test "starting over forgets the count, which a repair may have changed" {
+  tab = after(backward_cable)
+  count_needle(tab, "45")
+  tab.click("Start over")
+  for label in backward_cable { tab.click(label) }
+  expect tab.value("Count the stitches on your needle") == ""
 }

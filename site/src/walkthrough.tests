@@ -28,6 +28,9 @@ test "a cable is let down and reworked" {
     == ["2/2 RC Hold two behind, knit two, and then knit the two held."]
   expect tab.count(css(".rung")) == 15
 
+  // The middle of row 35 is at -1035, and the spare needle rests just above it.
+  expect tab.attribute(css(".spare"), "transform") == "translate(0 -1057) scale(1 0.7)"
+
   tab.type("Step", "21")
   expect heading(tab) == "Count, and carry on" and tab.is_disabled("Next")
   expect counts(tab) == ("47", 47, "0") and tab.count(css(".rung, .pin, .spare, .dimmed")) == 0
@@ -53,6 +56,7 @@ test "unraveling goes back to the count of a lower row, and knits up to the char
   expect tab.has_text(css(".step"), "all 51 stitches of row 34")
     and tab.count(css(".lifeline")) == 1
   expect counts(tab) == ("50", 50, "51")
+  expect tab.attribute(css(".lifeline"), "d") == "M-2060 -1005H-20"
   tab.click("Next")
   expect heading(tab) == "Unravel rows 35–50" and counts(tab) == ("0", 0, "51")
   tab.click("Step 12: Knit row 43")
