@@ -78,3 +78,10 @@ test "pointing at a choice lights up its stitches, and no others" {
   expect tab.attribute(boxes, "d")
     == [870, 1050, 1230, 1410].map(y => "M-240 -{y}v30h-160v-30z").join("")
 }
+
+test "a purl in the ribbed hem is pinned on its own row" {
+  tab = after(["Ribbed hem", "A stray bump", "Cream"])
+  expect heading(tab) == "Which row is it in?"
+  for label in ["Row 3", "Stitches 11–19", "Stitch 13"] { tab.click(label) }
+  expect heading(tab) == "Row 3, stitch 13"
+}

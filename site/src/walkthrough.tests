@@ -9,6 +9,8 @@ fn counts(tab: BrowserTab) -> (Text, Int, Text) {
   (figures[0], tab.count(css(".needle .wrap")), figures[1])
 }
 
+fn advice(tab: BrowserTab) -> Text { tab.texts(css(".advised > div")).join(" and ") }
+
 test "a cable is let down and reworked" {
   tab = after(backward_cable)
   tab.click("Show me: Drop down to it")
@@ -108,4 +110,37 @@ test "a mistake in the very first row is mended from the cast-on edge" {
   tab.click("Show me: Unravel whole rows")
   tab.click("Step 3: Back on the needle")
   expect counts(tab) == ("49", 49, "0") and tab.is_focused(css("h2"))
+}
+
+test "a purl in the hem is dropped down to, and reworked as a twisted knit" {
+  tab = pinned(3, 14, "A stray bump")
+  expect heading(tab) == "Row 3, stitch 13"
+  expect tab.texts(css(".patch-size dd")) == ["48", "1", "48"]
+  expect tab.texts(css(".count small")) == ["The chart has 47."]
+  expect advice(tab)
+    == "Drop down to it Advised Let down 1 column, and rework 48 stitches. About 20 min."
+  expect tab.texts(css(".ruled-out h3")) == ["Cover it"]
+  tab.click("Show me: Drop down to it")
+  expect tab.has_text(
+    css(".step"),
+    "10 stitches in from the right edge, and another 36 stitches in",
+  )
+  tab.click("Step 4: Rework row 3")
+  expect tab.texts(css(".pattern")) == ["k1 tbl"]
+}
+
+test "a purl in the cuff is found and dropped down to" {
+  tab = after([])
+  tab.type("What you're knitting", "Sleeve")
+  tab.type("Rows knitted", "10")
+  for label in ["Ribbed cuff", "A stray bump", "Cream", "Row 2", "Stitches 1–5", "Stitch 5"] {
+    tab.click(label)
+  }
+
+  expect heading(tab) == "Row 2, stitch 5" and tab.texts(css(".patch-size dd")) == ["9", "1", "9"]
+  expect advice(tab)
+    == "Drop down to it Advised Let down 1 column, and rework 9 stitches. About 5 min."
+  tab.click("Show me: Drop down to it")
+  tab.click("Step 14: Count, and carry on")
+  expect counts(tab) == ("24", 24, "0")
 }
