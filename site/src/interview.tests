@@ -1,5 +1,6 @@
 import ./clue { look_in, pinned_at, suspects }
 import ./samples { Sample }
+import ./stitch { Kind }
 
 // Gives these answers in turn, and returns them.
 fn answering(piece: Piece, labels: [Str]) -> List<Answer> {
@@ -41,6 +42,13 @@ test "pointing at a stitch keeps how it looks, unless that can't be so there" {
   expect on_a_cable.map(answer => answer.label) == ["Row 35, stitches 7–10"]
 }
 
+// A question's choices, and "I'm not sure" if she may say that.
+fn with_passing(question: Question, left: [Place]) -> List<Choice> {
+  if not question.is_optional() { return question.choices }
+  pass = Answer { topic: question.topic, label: "", clue: :unsure }
+  question.choices + [Choice { answer: pass, suspects: left }]
+}
+
 // Goes down every path of questions from here, and returns the length of the longest.
 fn explore(piece: Piece, answers: [Answer], left: [Place], may_pass: Bool) -> Int {
   question = next_question(piece, answers, left) else {
@@ -52,14 +60,7 @@ fn explore(piece: Piece, answers: [Answer], left: [Place], may_pass: Bool) -> In
   kept = Set.of(question.choices.flat_map(choice => choice.suspects))
   expect left.all(place => kept.has(place))
 
-  var choices = copy question.choices
-  if may_pass and question.is_optional() {
-    choices.push(Choice {
-      answer: Answer { topic: question.topic, label: "", clue: :unsure },
-      suspects: left,
-    })
-  }
-
+  choices = if may_pass { with_passing(question, left) } else { question.choices }
   choices.map(choice => explore(piece, answers + [choice.answer], choice.suspects, may_pass)).max()
     else 0
 }
@@ -79,4 +80,75 @@ test "every path of answers ends at one stitch, and loses none on the way" {
 test "a part of a figure is just its own rows" {
   labels = ["Alpacas", "Wrong color", "The far left alpaca", "Level with its body", "Cream"]
   expect offered_after(Sample.front.piece(), labels) == "Row 17, Row 16, Row 15, Row 14"
+}
+
+// The numbers that a label such as "Row 3" or "Stitches 7–10" runs from and to.
+fn numbers_in(label: Str) -> (Int, Int) {
+  numbers = label.replace("–", " ").split(' ').list().filter_map(word => word.to_int())
+  (numbers[0], numbers[numbers.size - 1])
+}
+
+// Whether a knitter with this mistake could truthfully give an answer. She goes by its words,
+// except that it's for the sample to say how far a motif reaches.
+fn is_true(answer: Answer, piece: Piece, look: Look, place: Place) -> Bool {
+  stitch = piece.chart.at(place)
+  match answer.topic {
+    _ if answer.clue is :unsure => true
+    :motif | :figure | :part => answer.clue.fits(piece, place)
+    :look => answer.label == look.label
+    :yarn => answer.label.lower_ascii() == stitch.yarn.name
+    :row => {
+      (first, last) = numbers_in(answer.label)
+      first <= place.row + 1 <= last
+    }
+    :stitch => {
+      (first, last) = numbers_in(answer.label)
+      first <= stitch.above.from + 1 and stitch.above.to <= last
+    }
+  }
+}
+
+// Goes down every path of true answers. `culprits` is the stitches that those so far are true of.
+fn answer_truthfully(
+  piece: Piece,
+  look: Look,
+  culprits: [Place],
+  answers: [Answer],
+  left: [Place],
+) {
+  if culprits.is_empty() { return }
+  question = next_question(piece, answers, left) else {
+    expect left.size == 1 and left == culprits and look_in(answers) == look
+    return
+  }
+
+  lost = culprits.first_where(
+    place => not question.choices.any(choice => is_true(choice.answer, piece, look, place))
+  )
+
+  expect lost == none
+  for choice in with_passing(question, left) {
+    still = culprits.filter(place => is_true(choice.answer, piece, look, place))
+    answer_truthfully(piece, look, still, answers + [choice.answer], choice.suspects)
+  }
+}
+
+// Makes the mistake at each stitch where it can happen, at several heights of the needle.
+fn expect_found(look: Look, can_happen: fn(Kind) -> Bool) {
+  for sample in Sample.all {
+    whole = sample.piece()
+    for rows in [1, 2, 7, 13, 29, whole.chart.rows.size] {
+      piece = whole.first_rows(rows)
+      places = piece.chart.places()
+      culprits = places.filter(place => can_happen(piece.chart.at(place).kind))
+      answer_truthfully(piece, look, culprits, [], places)
+    }
+  }
+}
+
+test "true answers about a stray bump end on the stitch that was purled" {
+  set_time_limit(2m)
+
+  // A purl makes one loop from one, so it can stand in for any other stitch that does.
+  expect_found(:bump, kind => kind.takes == 1 and kind.makes == 1 and kind != :purl)
 }

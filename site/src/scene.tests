@@ -1,3 +1,4 @@
+import ./layout { lay_out }
 import ./notation { read_chart }
 import ./repair { steps_for }
 
@@ -28,4 +29,15 @@ test "the mistake is knitted into its own stitch, and no other" {
   expect as_knitted(cabled(:bump)) == read_chart("......\n.RRRR.\n...-..\n......")
   striped = Diagnosis(read_chart("#.#"), Place { row: 0, index: 0 }, :wrong_color, none)
   expect as_knitted(striped) == read_chart("#..")
+}
+
+test "a stray bump is drawn as a purl that sticks out, in any column that it fits" (kind: Kind) {
+  if kind.takes != 1 or kind.makes != 1 { return }
+  var row = Row(), chart = Chart()
+  row.add(Symbol { kind, yarn: :cream, column: 0 })
+  for _ in 0..3 { chart.add(row) }
+  fault = Place { row: 1, index: 0 }
+  if not Look.bump.can_be_at(chart, fault) { return }
+  layout = lay_out(as_knitted(Diagnosis(chart, fault, :bump, none)), :knitted)
+  expect layout.is_lone_purl(1, layout.rows[1][0])
 }
