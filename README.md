@@ -43,6 +43,8 @@ These are only tested.
 
 - Every path of answers ends at one stitch and loses none on the way. Every path is tried, at
   several heights of the needle.
+- True answers about a stray bump end on the stitch that's really wrong. That's tried for every knit
+  stitch of both samples, plain or twisted, at the same heights.
 - Dropping puts each loop back in its own place, and not just the right number of them. That's tried
   for every stitch of both samples that can be dropped down to, with all of the rows knitted, against
   a model in which each loop has a name.
@@ -60,6 +62,7 @@ need Chromium.
   difference is carried up inside its patch. If her count says otherwise, only unraveling is offered,
   and its first step has her count the row that she's going back to. If she doesn't count, the
   needle is taken to be out by that one mistake.
+- "A stray bump" fits a knit stitch, plain or twisted, and leaves the count as it is.
 - "A few columns" is at most six.
 - The times are guesses: 20 seconds for a stitch from a loose strand, and 4 for an ordinary one. No
   knitter has tried the directions on real yarn.

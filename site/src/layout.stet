@@ -112,8 +112,8 @@ pub fn Layout.ends(self, row: Int, this: Loop) -> (F64, F64) {
 // Purls sink back in a column of their own, but one between knits sticks out.
 pub fn Layout.is_lone_purl(self, row: Int, this: Loop) -> Bool {
   this.kind == :purl
-    and linked_below(@rows, row, this).kind == :knit
-    and linked_above(@rows, row, this).kind == :knit
+    and linked_below(@rows, row, this).kind.is_knit()
+    and linked_above(@rows, row, this).kind.is_knit()
 }
 
 // The left and right edges of some loops in a row. A cable keeps its full width where it crosses.

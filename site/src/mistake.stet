@@ -21,7 +21,8 @@ pub fn Look.can_be_at(self, chart: Chart, place: Place) -> Bool {
   stitch = chart.at(place)
   match self {
     :wrong_color => chart.rows[place.row].stitches.any(other => other.yarn != stitch.yarn)
-    :bump | :twisted => stitch.kind == :knit
+    :bump => stitch.kind.is_knit()
+    :twisted => stitch.kind == :knit
     :smooth => stitch.kind == :purl
     :dropped | :doubled => stitch.kind.family == :plain
     :miscrossed => stitch.kind.family == :cable

@@ -101,7 +101,7 @@ fn spoiled(symbol: Symbol, diagnosis: Diagnosis) -> Symbol {
 
 fn misworked(look: Look, kind: Kind) -> Kind {
   match (look, kind) {
-    (:bump, :knit) => :purl
+    (:bump, :knit | :twisted) => :purl
     (:smooth, :purl) => :knit
     (:twisted, :knit) => :twisted
     (:miscrossed, :cross_right) => :cross_left

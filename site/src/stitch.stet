@@ -21,6 +21,9 @@ pub table Kind | takes: Int | makes: Int | family: Family | short: Str | phrase:
   cross_left   | 4          | 4          | :cable         | "2/2 LC"   | "a left cross"
 }
 
+// Whether it's a knit stitch, plain or twisted.
+pub fn Kind.is_knit(self) -> Bool { self is :knit | :twisted }
+
 pub type Yarn = cream | red | gold | teal
 
 // What one box of the chart asks for, or a few boxes if it makes several loops. Columns are counted
