@@ -36,3 +36,8 @@ pub fn count_needle(tab: BrowserTab, typed: Str) {
   tab.type("Count the stitches on your needle", typed)
   tab.press("enter")
 }
+
+// These true answers leave a ladder somewhere in row 35 of the right cable.
+pub const ladder_in_row_35 = [
+  "Rope cables", "A ladder", "The right cable", "The second twist", "Row 35",
+]

@@ -1,5 +1,5 @@
 import test_tabs { BrowserTab, css }
-import ./helpers { after, backward_cable, count_needle, heading, pinned, trail }
+import ./helpers { after, backward_cable, count_needle, heading, ladder_in_row_35, pinned, trail }
 
 with test_tabs
 
@@ -84,4 +84,29 @@ test "starting over forgets the count, which a repair may have changed" {
   tab.click("Start over")
   for label in backward_cable { tab.click(label) }
   expect tab.value("Count the stitches on your needle") == ""
+}
+
+test "a ladder from a crossing is dropped down to, unless no stitch is missing" {
+  tab = after(ladder_in_row_35)
+  expect tab.texts(css(".choice b"))
+    == ["Stitch 5", "Stitch 6", "Stitches 7–10", "Stitch 11", "Stitch 12"]
+  tab.click("Stitches 7–10")
+  expect tab.texts(css(".count small")) == ["The chart has 47, and this mistake leaves 46."]
+  expect tab.texts(css(".patch-size dd")) == ["16", "4", "64"]
+  dropping = "Drop down to it Advised Let down 4 columns, and rework 64 stitches. About 25 min."
+  expect remedies(tab)[0] == dropping
+  count_needle(tab, "46")
+  expect remedies(tab)[0] == dropping
+  count_needle(tab, "47")
+  expect tab.texts(css(".remedy:has(button) h3")) == ["Unravel whole rows Advised"]
+}
+
+test "a ladder from a crossing is pinned and outlined, with the needle one short" {
+  tab = after(ladder_in_row_35)
+  for label in ["Stitches 7–10", "As charted"] { tab.click(label) }
+  expect tab.attribute(css(".pin"), "transform") == "translate(-320 -1035)"
+  outline = tab.attribute(css(".outline"), "points") else ""
+  expect outline.starts_with("-240 -1020,") and outline.ends_with(", -400 -1020")
+  expect outline.contains("-240 -1500, -400 -1500")
+  expect tab.count(css(".rung")) == 1 and tab.count(css(".needle .wrap")) == 46
 }

@@ -1,5 +1,7 @@
 import test_tabs { BrowserTab, css, wait }
-import ./helpers { after, backward_cable, count_needle, heading, pinned, tap_box, trail }
+import ./helpers {
+  after, backward_cable, count_needle, heading, ladder_in_row_35, pinned, tap_box, trail,
+}
 
 with test_tabs
 
@@ -143,4 +145,49 @@ test "a purl in the cuff is found and dropped down to" {
   tab.click("Show me: Drop down to it")
   tab.click("Step 14: Count, and carry on")
   expect counts(tab) == ("24", 24, "0")
+}
+
+test "a ladder from a crossing is caught by all four loops, and crossed again" {
+  tab = after(ladder_in_row_35)
+  for label in ["Stitches 7–10", "Show me: Drop down to it"] { tab.click(label) }
+  expect tab.has_text(css(".step"), "4 stitches in from the right edge, and another 39 stitches in")
+  expect tab.has_text(css(".step"), "That leaves 3 stitches between the markers.")
+  tab.click("Step 3: Catch the foot of the ladder")
+  expect tab.has_text(css(".step"), "the 4 loops of row 34") and counts(tab) == ("43", 43, "4")
+  tab.click("Next")
+  expect heading(tab) == "Rework row 35" and tab.texts(css(".pattern")) == ["2/2 RC"]
+  tab.click("Step 21: Count, and carry on")
+  expect counts(tab) == ("47", 47, "0")
+}
+
+test "a ladder from a decrease is caught by both its loops" {
+  tab = pinned(45, 15, "A ladder")
+  expect heading(tab) == "Row 45, stitch 14" and tab.texts(css(".patch-size dd")) == ["6", "1", "6"]
+  expect tab.texts(css(".count small")) == ["The chart has 47, and this mistake leaves 46."]
+  expect advice(tab)
+    == "Drop down to it Advised Let down 1 column, and rework 6 stitches. About 4 min."
+  tab.click("Show me: Drop down to it")
+  expect tab.has_text(
+    css(".step"),
+    "14 stitches in from the right edge, and another 32 stitches in from the left edge. The markers meet",
+  )
+  tab.click("Step 3: Catch the foot of the ladder")
+  expect tab.has_text(css(".step"), "the 2 loops of row 44")
+  tab.click("Step 11: Count, and carry on")
+  expect counts(tab) == ("47", 47, "0")
+}
+
+test "a ladder from a yarn over has nothing to catch" {
+  tab = pinned(45, 14, "A ladder")
+  expect heading(tab) == "Row 45, stitch 13"
+  expect tab.texts(css(".count small")) == ["The chart has 47, and this mistake leaves 46."]
+  tab.click("Show me: Drop down to it")
+  expect tab.has_text(
+    css(".step"),
+    "11 stitches in from the right edge, and another 35 stitches in from the left edge. The markers meet",
+  )
+  tab.click("Step 3: Take a spare needle")
+  expect tab.has_text(css(".step"), "nothing to catch") and counts(tab) == ("46", 46, "0")
+  tab.click("Step 11: Count, and carry on")
+  expect counts(tab) == ("47", 47, "0")
 }
