@@ -50,6 +50,15 @@ pub fn Diagnosis.explains_count(self) -> Bool {
   @counted == @expected_count() and @split_needle().1 >= 0
 }
 
+// A knitter with a ladder, wherever it starts, can report it and her true count. She's never told
+// that something else has gone wrong too, and the lost stitch is missing from the patch.
+pub proof fn any_ladder_is_explained(chart: Chart, fault: Place) {
+  require chart.has(fault)
+  spec ladder = Diagnosis(chart, fault, :dropped, chart.needle_count() - 1)
+  claim Look.dropped.can_be_at(chart, fault) and ladder.explains_count()
+  claim ladder.split_needle().1 == ladder.patch.loops(chart, chart.rows.size - 1).size() - 1
+}
+
 pub fn Diagnosis.obstacle(self, remedy: Remedy) -> Obstacle? {
   // Embroidery is offered only for a color mistake, and never hides a wrong count.
   claim if remedy == :cover and result is none {

@@ -152,3 +152,10 @@ test "true answers about a stray bump end on the stitch that was purled" {
   // A purl makes one loop from one, so it can stand in for any other stitch that does.
   expect_found(:bump, kind => kind.takes == 1 and kind.makes == 1 and kind != :purl)
 }
+
+test "true answers about a ladder end on the stitch that it starts from" {
+  set_time_limit(2m)
+
+  // Any loop can slide off a needle.
+  expect_found(:dropped, kind => kind.makes > 0)
+}

@@ -2,6 +2,7 @@
 // which each loop has a name.
 import ./advice { Diagnosis }
 import ./chart { Chart, Place }
+import ./mistake { Look }
 import ./patch { find_patch }
 import ./repair { Step, steps_for }
 import ./stitch { Stitch }
@@ -71,7 +72,11 @@ fn names(row: Int, from: Int, to: Int) -> List<(Int, Int)> {
 // has below it, and returns what ends up on the needle.
 fn follow_drop(diagnosis: Diagnosis) -> List<(Int, Int)> {
   (chart, foot) = (diagnosis.chart, diagnosis.stitch().below)
-  var needle = names(chart.rows.size - 1, 0, chart.needle_count()), gap = 0
+  top = chart.rows.size - 1
+  var needle = names(top, 0, chart.needle_count()), gap = 0
+
+  // A ladder has taken one of the patch's loops off the needle.
+  if diagnosis.look == :dropped { _ = needle.remove(diagnosis.patch.loops(chart, top).from) }
   var spare = List<(Int, Int)>(), pinned = Map<Int, (Int, Int)>()
   for step in steps_for(diagnosis, :drop) {
     match step {
@@ -110,11 +115,12 @@ fn reworked(row: Int, stitches: [Stitch], waiting: [(Int, Int)]) -> List<(Int, I
 
 test "dropping down to any stitch puts every loop back where the chart has it" {
   set_time_limit(2m)
+  look = each(Look.other, Look.dropped)
   for sample in Sample.all {
     chart = sample.piece().chart
     var tried = 0
     for fault in chart.places() {
-      diagnosis = Diagnosis(chart, fault, :other, none)
+      diagnosis = Diagnosis(chart, fault, look, none)
       if not diagnosis.offers(:drop) { continue }
       expect follow_drop(diagnosis) == names(chart.rows.size - 1, 0, chart.needle_count())
       tried += 1
