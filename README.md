@@ -32,6 +32,8 @@ These are proved, for any chart whose rows fit together.
   starting from her count. Each reworked row uses just as many loops as are waiting for it.
 - **Covering is offered only for a color mistake,** and only if the needle's count is right. Nothing
   that's been saved can start a remedy that isn't on offer.
+- **A ladder can start at any stitch,** including a crossing, an increase, a decrease or a yarn over.
+  It explains a needle that's one stitch short, and that stitch is missing from its patch.
 - Unraveling is always on offer, and the advice is the remedy on offer with the least estimated time.
 - A stitch is ruled out only by an answer that doesn't fit it, and no answer on offer rules out all
   the stitches.
@@ -43,12 +45,12 @@ These are only tested.
 
 - Every path of answers ends at one stitch and loses none on the way. Every path is tried, at
   several heights of the needle.
-- True answers about a stray bump end on the stitch that's really wrong. That's tried for every knit
-  stitch of both samples, plain or twisted, at the same heights.
+- True answers about a stray bump or a ladder end on the stitch that's really wrong. That's tried on
+  both samples at the same heights, with a bump at every knit stitch and a ladder at every stitch.
 - Dropping puts each loop back in its own place, and not just the right number of them. That's tried
-  for every stitch of both samples that can be dropped down to, with all of the rows knitted, against
-  a model in which each loop has a name.
-- Reading the samples, which looks a stitch can have, what each look does to the count, and when
+  for every stitch of both samples that can be dropped down to, with all of the rows knitted, with
+  and without a ladder, against a model in which each loop has a name.
+- Reading the samples, where each look but a ladder fits and what it does to the count, and when
   covering and dropping are on offer.
 - The words of the directions, the pictures, and all that the page does when it's pressed.
 

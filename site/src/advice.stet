@@ -54,6 +54,7 @@ pub fn Diagnosis.explains_count(self) -> Bool {
 // that something else has gone wrong too, and the lost stitch is missing from the patch.
 pub proof fn any_ladder_is_explained(chart: Chart, fault: Place) {
   require chart.has(fault)
+
   spec ladder = Diagnosis(chart, fault, :dropped, chart.needle_count() - 1)
   claim Look.dropped.can_be_at(chart, fault) and ladder.explains_count()
   claim ladder.split_needle().1 == ladder.patch.loops(chart, chart.rows.size - 1).size() - 1

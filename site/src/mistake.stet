@@ -24,12 +24,12 @@ pub fn Look.can_be_at(self, chart: Chart, place: Place) -> Bool {
     :bump => stitch.kind.is_knit()
     :twisted => stitch.kind == :knit
     :smooth => stitch.kind == :purl
-    :dropped | :doubled => stitch.kind.family == :plain
+    :doubled => stitch.kind.family == :plain
     :miscrossed => stitch.kind.family == :cable
     :missed_increase => stitch.kind.makes > stitch.kind.takes
     :wrong_lean => stitch.kind is :k2tog | :ssk | :cdd
     :missed_decrease => stitch.kind.family == :decrease
-    :other => true
+    :dropped | :other => true
   }
 }
 
