@@ -191,3 +191,22 @@ test "a ladder from a yarn over has nothing to catch" {
   tab.click("Step 11: Count, and carry on")
   expect counts(tab) == ("47", 47, "0")
 }
+
+test "dropping ends with the markers off and one needle, and unraveling has no markers" {
+  tab = after(["A cable that twists backward", "Show me: Drop down to it"])
+  expect tab.count(css(".all-steps li")) == 21
+  tab.click("Step 20: Back on the needle")
+  expect tab.texts(css(".step .text")) == [
+    "Slip the 4 loops that you're holding onto the needle, with the right leg in front. Then take "
+      + "off both markers, and slip back any stitches that you moved, so that they're all on one "
+      + "needle with the working yarn at its tip.",
+  ]
+  expect counts(tab) == ("47", 47, "0") and tab.count(css(".marker, .spare")) == 0
+
+  for label in ["Remedies", "Show me: Unravel whole rows", "Step 3: Back on the needle"] {
+    tab.click(label)
+  }
+
+  expect tab.texts(css(".step .text"))
+    == ["Slip the 51 loops that you're holding onto the needle, with the right leg in front."]
+}
