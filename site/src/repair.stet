@@ -46,6 +46,14 @@ spec fn held_gain(step: Step) -> Int {
   }
 }
 
+// Marking puts in markers and parts the stitches between two needles. A later step has to undo that.
+spec fn parting_gain(step: Step) -> Int {
+  match step {
+    :mark(_, _, _) => 1
+    else => 0
+  }
+}
+
 pub data Tally { on_needle: Int, held: Int }
 
 // Where the loops are once some steps have been followed.
@@ -85,6 +93,9 @@ pub fn steps_for(diagnosis: Diagnosis, remedy: Remedy) -> List<Step> {
 
   // No loop is left behind on a pin, where it would run.
   claim result.sum(held_gain) == 0
+
+  // No marker is left in, and no stitch is left on her other needle.
+  claim result.sum(parting_gain) == 0
 
   // Nothing but a color mistake is ever embroidered over.
   claim if result.any(step => step is :embroider) { diagnosis.look == :wrong_color }
