@@ -29,7 +29,8 @@ These are proved, for any chart whose rows fit together.
   between two undone stitches. A cable's whole crossing counts as one stitch.
 - **After the repair, the needle holds exactly the chart's number of stitches,** and no loop is left
   on a pin or a spare needle. That's proved by adding up what each step takes off and puts on,
-  starting from her count. Each reworked row uses just as many loops as are waiting for it.
+  starting from her count. Each reworked row uses just as many loops as are waiting for it. A repair
+  that puts in markers and moves stitches to her other needle has a step that undoes both.
 - **Covering is offered only for a color mistake,** and only if the needle's count is right. Nothing
   that's been saved can start a remedy that isn't on offer.
 - **A ladder can start at any stitch,** including a crossing, an increase, a decrease or a yarn over.
@@ -47,6 +48,9 @@ These are only tested.
   several heights of the needle.
 - True answers about a stray bump or a ladder end on the stitch that's really wrong. That's tried on
   both samples at the same heights, with a bump at every knit stitch and a ladder at every stitch.
+- Any repair, done just as its words say, ends with the chart's number of stitches on one needle and
+  no marker in. That's tried on generated mistakes, with a model of a knitter who only reads the words.
+  When dropping, "Back on the needle" has her take off both markers and slip back the moved stitches.
 - Dropping puts each loop back in its own place, and not just the right number of them. That's tried
   for every stitch of both samples that can be dropped down to, with all of the rows knitted, with
   and without a ladder, against a model in which each loop has a name.

@@ -39,6 +39,11 @@ pub fn direction_for(step: Step, diagnosis: Diagnosis) -> Direction {
       text: "Put {the_loops(count)} of {below} at the foot of the ladder on a spare needle.",
     }
     :rework(freed, stitches) => reworking(freed, stitches, diagnosis)
+    :rejoin(count) => Direction {
+      title: "Back on the needle",
+      text: "{putting_back(count)} Then take off both markers, and slip back any stitches that you "
+        + "moved, so that they're all on one needle with the working yarn at its tip.",
+    }
     :lifeline(count) => Direction {
       title: "Put in a lifeline",
       text: "Thread smooth scrap yarn through one leg of all {stitch_count(count)} of {below}, so that "
@@ -50,11 +55,7 @@ pub fn direction_for(step: Step, diagnosis: Diagnosis) -> Direction {
       text: "Slide all {stitch_count(count)} off the needle. Pull the yarn out gently as far as the "
         + "lifeline, winding it as you go. Alpaca clings, so ease it where it catches.",
     }
-    :put_back(count) => Direction {
-      title: "Back on the needle",
-      text: "Slip {the_loops(count)} that you're holding onto the needle, with the right leg "
-        + "in front.",
-    }
+    :put_back(count) => Direction { title: "Back on the needle", text: putting_back(count) }
     :knit_row(number, stitches) => knitting(number, stitches, diagnosis)
     :count(expected) => Direction {
       title: "Count, and carry on",
@@ -68,6 +69,10 @@ fn loop_count(count: Int) -> Text { count.with_noun("loop", "loops") }
 
 fn the_loops(count: Int) -> Text {
   if count == 1 { "the loop" } else { "the {count} loops" }
+}
+
+fn putting_back(count: Int) -> Text {
+  "Slip {the_loops(count)} that you're holding onto the needle, with the right leg in front."
 }
 
 fn embroidery(diagnosis: Diagnosis) -> Text {

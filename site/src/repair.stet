@@ -11,6 +11,7 @@ pub data Freed { row: Int, right: Int, left: Int }
 
 spec fn size_of(freed: Freed) -> Int { freed.right + freed.left }
 
+// `rejoin` and `put_back` both return the held loops to the needle. `rejoin` also undoes `mark`.
 pub type Step =
   | thread_yarn
   | embroider
@@ -19,6 +20,7 @@ pub type Step =
   | let_down(count: Int, freed: List<Freed>)
   | catch_foot(count: Int)
   | rework(freed: Freed, stitches: List<Stitch>)
+  | rejoin(count: Int)
   | lifeline(count: Int)
   | rip_back(count: Int)
   | put_back(count: Int)
@@ -29,7 +31,7 @@ pub type Step =
 spec fn needle_gain(step: Step) -> Int {
   match step {
     :let_down(count, _) | :rip_back(count) => -count
-    :put_back(count) => count
+    :rejoin(count) | :put_back(count) => count
     :knit_row(_, stitches) => stitches.sum(makes) - stitches.sum(takes)
     else => 0
   }
@@ -41,15 +43,17 @@ spec fn held_gain(step: Step) -> Int {
     :let_down(_, freed) => freed.sum(size_of)
     :catch_foot(count) | :lifeline(count) => count
     :rework(_, stitches) => stitches.sum(makes) - stitches.sum(takes)
-    :put_back(count) => -count
+    :rejoin(count) | :put_back(count) => -count
     else => 0
   }
 }
 
-// Marking puts in markers and parts the stitches between two needles. A later step has to undo that.
+// Marking puts in markers and parts the stitches between two needles. A later step has to undo
+// that.
 spec fn parting_gain(step: Step) -> Int {
   match step {
     :mark(_, _, _) => 1
+    :rejoin(_) => -1
     else => 0
   }
 }
@@ -67,7 +71,7 @@ pub fn tally_after(steps: [Step], counted: Int) -> Tally {
         on_needle -= count
         for freed in pins { held += freed.right + freed.left }
       }
-      :put_back(count) => {
+      :rejoin(count) | :put_back(count) => {
         on_needle += count
         held -= count
       }
@@ -112,7 +116,7 @@ pub fn steps_for(diagnosis: Diagnosis, remedy: Remedy) -> List<Step> {
 
 fn drop_columns(diagnosis: Diagnosis) -> List<Step> {
   claim diagnosis.counted + result.sum(needle_gain) == diagnosis.chart.needle_count()
-  claim result.sum(held_gain) == 0
+  claim result.sum(held_gain) == 0 and result.sum(parting_gain) == 0
   claim not result.any(step => step is :embroider)
 
   (chart, patch) = (diagnosis.chart, diagnosis.patch)
@@ -122,6 +126,7 @@ fn drop_columns(diagnosis: Diagnosis) -> List<Step> {
     invariant on_spare == waiting_for(chart, patch, row)
     invariant foot + pins.sum(size_of) + reworks.sum(held_gain) == on_spare
     invariant reworks.sum(needle_gain) == 0 and not reworks.any(step => step is :embroider)
+    invariant reworks.sum(parting_gain) == 0
 
     freed = freed_by(chart, patch, row)
     if freed.right > 0 or freed.left > 0 { pins.push(freed) }
@@ -132,7 +137,7 @@ fn drop_columns(diagnosis: Diagnosis) -> List<Step> {
   (right, between, left) = diagnosis.split_needle()
   var steps: List<Step> = [:mark(right, between, left), :let_down(between, pins), :catch_foot(foot)]
   steps.append(reworks)
-  steps.push(:put_back(on_spare))
+  steps.push(:rejoin(on_spare))
   steps
 }
 
@@ -175,7 +180,7 @@ proof fn run_adds_up(row: Row, run: Span) {
 
 fn unravel_rows(diagnosis: Diagnosis) -> List<Step> {
   claim diagnosis.counted + result.sum(needle_gain) == diagnosis.chart.needle_count()
-  claim result.sum(held_gain) == 0
+  claim result.sum(held_gain) == 0 and result.sum(parting_gain) == 0
   claim not result.any(step => step is :embroider)
 
   (rows, first) = (diagnosis.chart.rows, diagnosis.patch.fault.row)

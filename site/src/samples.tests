@@ -92,7 +92,7 @@ fn follow_drop(diagnosis: Diagnosis) -> List<(Int, Int)> {
         expect (right, left) == (freed.right, freed.left)
         spare = reworked(freed.row, stitches, with_neighbors(spare, right, left))
       }
-      :put_back(count) => {
+      :rejoin(count) => {
         expect count == spare.size and pinned.size == 0
         needle = needle[..gap] + spare + needle[gap..]
       }

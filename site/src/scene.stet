@@ -47,9 +47,10 @@ fn Scene.follow(edit self, step: Step, fault_row: Int) {
       @spare_row = freed.row
       @pins.retain(pin => pin.row != freed.row)
     }
+    :rejoin(_) => (@has_markers, @spare_row) = (false, none)
     :lifeline(_) => @has_lifeline = true
     :rip_back(_) => (@is_mended, @ladder, @rows) = (true, no_rows, fault_row)
-    :put_back(_) => (@has_markers, @has_lifeline, @spare_row) = (false, false, none)
+    :put_back(_) => @has_lifeline = false
     :knit_row(row, _) => @rows = row + 1
     :thread_yarn | :weave_in | :count(_) => {}
   }
