@@ -30,7 +30,8 @@ These are proved, for any chart whose rows fit together.
 - **After the repair, the needle holds exactly the chart's number of stitches,** and no loop is left
   on a pin or a spare needle. That's proved by adding up what each step takes off and puts on,
   starting from her count. Each reworked row uses just as many loops as are waiting for it. A repair
-  that puts in markers and moves stitches to her other needle has a step that undoes both.
+  that puts in markers and moves stitches to her other needle has a step that undoes both. That
+  step's place in the order, and its words, are only tested.
 - **Covering is offered only for a color mistake,** and only if the needle's count is right. Nothing
   that's been saved can start a remedy that isn't on offer.
 - **A ladder can start at any stitch,** including a crossing, an increase, a decrease or a yarn over.
@@ -49,8 +50,9 @@ These are only tested.
 - True answers about a stray bump or a ladder end on the stitch that's really wrong. That's tried on
   both samples at the same heights, with a bump at every knit stitch and a ladder at every stitch.
 - Any repair, done just as its words say, ends with the chart's number of stitches on one needle and
-  no marker in. That's tried on generated mistakes, with a model of a knitter who only reads the words.
-  When dropping, "Back on the needle" has her take off both markers and slip back the moved stitches.
+  no marker in. When dropping, "Back on the needle" has her take off both markers and slip back the
+  stitches that she moved. That's tried on generated mistakes, with a model of a knitter who only
+  reads the words.
 - Dropping puts each loop back in its own place, and not just the right number of them. That's tried
   for every stitch of both samples that can be dropped down to, with all of the rows knitted, with
   and without a ladder, against a model in which each loop has a name.
@@ -68,7 +70,9 @@ need Chromium.
   difference is carried up inside its patch. If her count says otherwise, only unraveling is offered,
   and its first step has her count the row that she's going back to. If she doesn't count, the
   needle is taken to be out by that one mistake.
-- "A stray bump" fits a knit stitch, plain or twisted, and leaves the count as it is.
+- "A stray bump" fits a knit stitch, plain or twisted, and leaves the count as it is. A purl worked in
+  place of an increase, a decrease or a crossing has to be reported by another look.
+- A stitch is near a motif if its rightmost loop is within the margin that the sample gives it.
 - "A few columns" is at most six.
 - The times are guesses: 20 seconds for a stitch from a loose strand, and 4 for an ordinary one. No
   knitter has tried the directions on real yarn.
