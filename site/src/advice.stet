@@ -1,7 +1,7 @@
 // Decides which remedies are open to a knitter, and which one to advise.
 import ./chart { Chart, Place }
 import ./mistake { Look }
-import ./patch { Patch, find_patch, is_traced }
+import ./patch { Patch, columns_in, find_patch, is_traced }
 import ./stitch { Stitch }
 
 // Past this many columns, the loose strands are too long to reknit evenly.
@@ -25,6 +25,9 @@ pub fn Diagnosis.new(take chart: Chart, fault: Place, look: Look, counted: Int?)
   require chart.has(fault)
   claim result.patch == find_patch(chart, fault) and result.chart == chart and result.look == look
   claim if counted is some(count) { result.counted == count }
+  claim if counted is none {
+    result.counted == chart.needle_count() + gained(look, chart.at(fault))
+  }
 
   patch = find_patch(chart, fault)
   expected = chart.needle_count() + look.surplus(chart.at(fault))
@@ -69,6 +72,14 @@ pub fn Diagnosis.obstacle(self, remedy: Remedy) -> Obstacle? {
   // There's always a way out.
   claim if remedy == :unravel { result is none }
 
+  // The reason that she's given is true.
+  claim match result {
+    some(:not_a_color_mistake) => remedy == :cover and @look != :wrong_color
+    some(:count_is_off) => not is_accounted_for(self)
+    some(:too_wide) => remedy == :drop and not is_a_few_columns(self)
+    none => true
+  }
+
   match remedy {
     :cover if @look != :wrong_color => :not_a_color_mistake
     :cover | :drop if not @explains_count() => :count_is_off
@@ -77,7 +88,41 @@ pub fn Diagnosis.obstacle(self, remedy: Remedy) -> Obstacle? {
   }
 }
 
-pub fn Diagnosis.offers(self, remedy: Remedy) -> Bool { @obstacle(remedy) is none }
+pub fn Diagnosis.offers(self, remedy: Remedy) -> Bool {
+  claim result == match remedy {
+    :cover => @look == :wrong_color and @counted == @chart.needle_count()
+    :drop => is_accounted_for(self) and is_a_few_columns(self)
+    :unravel => true
+  }
+
+  @obstacle(remedy) is none
+}
+
+// The stitches that a mistake leaves over on the needle. Where an increase or a decrease was
+// missed, each loop below it went on as one loop. This is kept apart from `Look.surplus`, which it
+// checks.
+spec fn gained(look: Look, stitch: Stitch) -> Int {
+  match look {
+    :dropped => -1
+    :doubled => 1
+    :missed_increase | :missed_decrease => stitch.kind.takes - stitch.kind.makes
+    :wrong_color | :bump | :smooth | :twisted | :miscrossed | :wrong_lean | :other => 0
+  }
+}
+
+// Her count is out by just this mistake, and the patch isn't short of more stitches than it has.
+spec fn is_accounted_for(diagnosis: Diagnosis) -> Bool {
+  (chart, patch) = (diagnosis.chart, diagnosis.patch)
+  extra = gained(diagnosis.look, chart.at(patch.fault))
+  diagnosis.counted == chart.needle_count() + extra
+    and columns_in(patch, chart, chart.rows.size - 1) + extra >= 0
+}
+
+// The six is written out, so that a change to the code's limit is noticed.
+spec fn is_a_few_columns(diagnosis: Diagnosis) -> Bool {
+  (chart, patch) = (diagnosis.chart, diagnosis.patch)
+  every row in patch.fault.row..chart.rows.size { columns_in(patch, chart, row) <= 6 }
+}
 
 // The loops that have to be made again, or embroidered.
 pub fn Diagnosis.loops_to_redo(self, remedy: Remedy) -> Int {

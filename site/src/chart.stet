@@ -137,3 +137,8 @@ pub proof fn is_in_order(row: Row) {
     }
   }
 }
+
+// The claims about the needle all rest on `needle_count`, so this ties it to the stitches.
+pub proof fn needle_holds_top_row(chart: Chart) {
+  claim if chart.rows.last() is some(top) { chart.needle_count() == top.stitches.sum(makes) }
+}

@@ -1,7 +1,7 @@
 // Follows a faulty stitch upward, to find the smallest patch that must be undone to reach it.
 import ./chart { Chart, Place, Row, is_in_order }
 import ./span { Span, only }
-import ./stitch { Stitch }
+import ./stitch { Stitch, makes, takes }
 
 // `runs` has the stitches to undo in each row of the chart, and is empty below the fault. A run has
 // no gaps, since it's reknitted from one loose strand.
@@ -36,9 +36,28 @@ pub fn Patch.places(self) -> List<Place> {
 
 // The number of columns at the patch's widest.
 pub fn Patch.width(self, chart: Chart) -> Int {
+  proved require is_traced(self, chart)
+  claim every row in @fault.row..@runs.size { columns_in(self, chart, row) <= result }
+  claim any row in @fault.row..@runs.size { columns_in(self, chart, row) == result }
+
   var widest = 0
-  for row in @fault.row..@runs.size { widest = max(widest, @loops(chart, row).size()) }
+  for row in @fault.row..@runs.size {
+    invariant if row == @fault.row {
+      widest == 0
+    } else {
+      any done in @fault.row..row { columns_in(self, chart, done) == widest }
+    }
+
+    proof run_adds_up(chart.rows[row], @runs[row])
+    widest = max(widest, @loops(chart, row).size())
+  }
+
   widest
+}
+
+// The columns that a patch takes up in one row, counted stitch by stitch.
+pub spec fn columns_in(patch: Patch, chart: Chart, row: Int) -> Int {
+  chart.rows[row].stitches[patch.runs[row].from..patch.runs[row].to].sum(makes)
 }
 
 pub spec fn is_worked_through(upper: Stitch, lower: Stitch) -> Bool {
@@ -98,6 +117,12 @@ fn hanging_on(lower: Row, undone: Span, upper: Row) -> Span {
 }
 
 pub spec fn is_run_of(run: Span, row: Row) -> Bool { 0 <= run.from < run.to <= row.stitches.size }
+
+pub proof fn run_adds_up(row: Row, run: Span) {
+  require is_run_of(run, row)
+  claim row.stitches[run.from..run.to].sum(takes) == row.taken_by(run).size()
+  claim row.stitches[run.from..run.to].sum(makes) == row.made_by(run).size()
+}
 
 // Whether a run begins and ends with the stitches that hold the outermost undone loops.
 pub spec fn follows(lower: Row, undone: Span, upper: Row, run: Span) -> Bool {

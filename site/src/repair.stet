@@ -1,8 +1,7 @@
 // Works out the steps of each remedy, and keeps account of every loop while they're followed.
 import ./advice { Diagnosis, Remedy }
 import ./chart { Chart, Row, is_in_order }
-import ./patch { Patch, is_run_of, is_traced }
-import ./span { Span }
+import ./patch { Patch, is_traced, run_adds_up }
 import ./stitch { Stitch, makes, takes }
 
 // Undoing a decrease or a cable in `row` can free loops beside the patch, which need no repair
@@ -170,12 +169,6 @@ fn stitches_to_rework(chart: Chart, patch: Patch, row: Int) -> List<Stitch> {
   run = patch.runs[row]
   proof run_adds_up(chart.rows[row], run)
   chart.rows[row].stitches[run.from..run.to]
-}
-
-proof fn run_adds_up(row: Row, run: Span) {
-  require is_run_of(run, row)
-  claim row.stitches[run.from..run.to].sum(takes) == row.taken_by(run).size()
-  claim row.stitches[run.from..run.to].sum(makes) == row.made_by(run).size()
 }
 
 fn unravel_rows(diagnosis: Diagnosis) -> List<Step> {

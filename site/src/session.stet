@@ -37,6 +37,16 @@ pub fn Session.rows_knitted(self, whole: Piece) -> Int {
 
 // There's a diagnosis once one stitch is left, and it's known how that looks.
 pub fn Session.diagnosis(self, piece: Piece, suspects: [Place]) -> Diagnosis? {
+  claim (result is not none) == (suspects.size == 1 and look_in(@answers) is not none)
+
+  // It's about her stitch, and goes by what she has said and counted.
+  claim if result is some(found) {
+    found.chart == piece.chart
+      and found.patch.fault == suspects[0]
+      and @answers.any(answer => answer.clue == :looks(found.look))
+      and if @counted is some(count) { found.counted == count }
+  }
+
   [fault] = suspects else return none
   Diagnosis(piece.chart, fault, try look_in(@answers), @counted.map(count => Int(count)))
 }
@@ -45,6 +55,11 @@ pub fn Session.diagnosis(self, piece: Piece, suspects: [Place]) -> Diagnosis? {
 pub fn Session.repair(self, diagnosis: Diagnosis) -> Repair? {
   claim if result is some(repair) {
     diagnosis.offers(repair.remedy) and repair.steps == steps_for(diagnosis, repair.remedy)
+  }
+
+  // One that she has chosen and that's on offer is always followed.
+  claim if @progress is some(chosen) and diagnosis.offers(chosen.remedy) {
+    result is some(repair) and repair.remedy == chosen.remedy
   }
 
   progress = try @progress
