@@ -2,6 +2,7 @@
 import ./advice { Diagnosis, Remedy }
 import ./chart { Chart, Row, is_in_order }
 import ./patch { Patch, is_traced, run_adds_up }
+import ./sequence { joins_up, never_runs_short }
 import ./stitch { Stitch, makes, takes }
 
 // Undoing a decrease or a cable in `row` can free loops beside the patch, which need no repair
@@ -27,7 +28,7 @@ pub type Step =
   | count(expected: Int)
 
 // How many stitches a step adds to the needle.
-spec fn needle_gain(step: Step) -> Int {
+pub spec fn needle_gain(step: Step) -> Int {
   match step {
     :let_down(count, _) | :rip_back(count) => -count
     :rejoin(count) | :put_back(count) => count
@@ -37,7 +38,7 @@ spec fn needle_gain(step: Step) -> Int {
 }
 
 // How many loops a step adds to those that wait on pins, a spare needle or a lifeline.
-spec fn held_gain(step: Step) -> Int {
+pub spec fn held_gain(step: Step) -> Int {
   match step {
     :let_down(_, freed) => freed.sum(size_of)
     :catch_foot(count) | :lifeline(count) => count
@@ -103,6 +104,9 @@ pub fn steps_for(diagnosis: Diagnosis, remedy: Remedy) -> List<Step> {
   // Nothing but a color mistake is ever embroidered over.
   claim if result.any(step => step is :embroider) { diagnosis.look == :wrong_color }
 
+  // No step takes more loops than are there by then.
+  claim never_runs_short(result, diagnosis.counted)
+
   var steps: List<Step> = match remedy {
     :cover => [:thread_yarn, :embroider, :weave_in]
     :drop => drop_columns(diagnosis)
@@ -114,9 +118,11 @@ pub fn steps_for(diagnosis: Diagnosis, remedy: Remedy) -> List<Step> {
 }
 
 fn drop_columns(diagnosis: Diagnosis) -> List<Step> {
+  proved require diagnosis.split_needle().1 >= 0
   claim diagnosis.counted + result.sum(needle_gain) == diagnosis.chart.needle_count()
   claim result.sum(held_gain) == 0 and result.sum(parting_gain) == 0
   claim not result.any(step => step is :embroider)
+  claim never_runs_short(result, diagnosis.counted)
 
   (chart, patch) = (diagnosis.chart, diagnosis.patch)
   foot = diagnosis.stitch().below.size()
@@ -126,6 +132,11 @@ fn drop_columns(diagnosis: Diagnosis) -> List<Step> {
     invariant foot + pins.sum(size_of) + reworks.sum(held_gain) == on_spare
     invariant reworks.sum(needle_gain) == 0 and not reworks.any(step => step is :embroider)
     invariant reworks.sum(parting_gain) == 0
+    invariant every freed in pins { freed.right >= 0 and freed.left >= 0 }
+    invariant every i, step in reworks {
+      step is :rework(_, stitches)
+        and stitches.sum(takes) <= foot + pins.sum(size_of) + reworks[..i].sum(held_gain)
+    }
 
     freed = freed_by(chart, patch, row)
     if freed.right > 0 or freed.left > 0 { pins.push(freed) }
@@ -135,6 +146,7 @@ fn drop_columns(diagnosis: Diagnosis) -> List<Step> {
 
   (right, between, left) = diagnosis.split_needle()
   var steps: List<Step> = [:mark(right, between, left), :let_down(between, pins), :catch_foot(foot)]
+  proof joins_up(steps, reworks, diagnosis.counted)
   steps.append(reworks)
   steps.push(:rejoin(on_spare))
   steps
@@ -175,6 +187,7 @@ fn unravel_rows(diagnosis: Diagnosis) -> List<Step> {
   claim diagnosis.counted + result.sum(needle_gain) == diagnosis.chart.needle_count()
   claim result.sum(held_gain) == 0 and result.sum(parting_gain) == 0
   claim not result.any(step => step is :embroider)
+  claim never_runs_short(result, diagnosis.counted)
 
   (rows, first) = (diagnosis.chart.rows, diagnosis.patch.fault.row)
   kept = rows[first].takes
