@@ -2,7 +2,7 @@
 import ./advice { Diagnosis, Remedy }
 import ./chart { Chart, Row, is_in_order }
 import ./patch { Patch, is_traced, run_adds_up }
-import ./sequence { joins_up, never_runs_short }
+import ./sequence { is_in_sequence, joins_up, never_runs_short }
 import ./stitch { Stitch, makes, takes }
 
 // Undoing a decrease or a cable in `row` can free loops beside the patch, which need no repair
@@ -107,6 +107,9 @@ pub fn steps_for(diagnosis: Diagnosis, remedy: Remedy) -> List<Step> {
   // No step takes more loops than are there by then.
   claim never_runs_short(result, diagnosis.counted)
 
+  // The steps come in an order that can be followed.
+  claim is_in_sequence(result, diagnosis, remedy)
+
   var steps: List<Step> = match remedy {
     :cover => [:thread_yarn, :embroider, :weave_in]
     :drop => drop_columns(diagnosis)
@@ -123,6 +126,7 @@ fn drop_columns(diagnosis: Diagnosis) -> List<Step> {
   claim result.sum(held_gain) == 0 and result.sum(parting_gain) == 0
   claim not result.any(step => step is :embroider)
   claim never_runs_short(result, diagnosis.counted)
+  claim is_in_sequence(result, diagnosis, :drop) and result.last() is some(:rejoin(_))
 
   (chart, patch) = (diagnosis.chart, diagnosis.patch)
   foot = diagnosis.stitch().below.size()
@@ -188,6 +192,8 @@ fn unravel_rows(diagnosis: Diagnosis) -> List<Step> {
   claim result.sum(held_gain) == 0 and result.sum(parting_gain) == 0
   claim not result.any(step => step is :embroider)
   claim never_runs_short(result, diagnosis.counted)
+  claim is_in_sequence(result, diagnosis, :unravel)
+  claim result.last() is some(:knit_row(row, _)) and row == diagnosis.chart.rows.size - 1
 
   (rows, first) = (diagnosis.chart.rows, diagnosis.patch.fault.row)
   kept = rows[first].takes

@@ -27,6 +27,54 @@ pub spec fn finds_its_loops(step: Step, on_needle: Int, held: Int) -> Bool {
   }
 }
 
+// Whether the steps open as their remedy does, and each carries on from the one before it.
+pub spec fn is_in_sequence(steps: [Step], diagnosis: Diagnosis, remedy: Remedy) -> Bool {
+  steps.size > 0
+    and opens(steps[0], remedy)
+    and every i in 1..steps.size { carries_on(steps[i - 1], steps[i], diagnosis) }
+}
+
+pub spec fn opens(step: Step, remedy: Remedy) -> Bool {
+  match remedy {
+    :cover => step is :thread_yarn
+    :drop => step is :mark(_, _, _)
+    :unravel => step is :lifeline(_)
+  }
+}
+
+// Rows are worked again one at a time, from the mistake's up to the needle's, with none left out.
+pub spec fn carries_on(before: Step, step: Step, diagnosis: Diagnosis) -> Bool {
+  (lowest, top) = (diagnosis.patch.fault.row, diagnosis.chart.rows.size - 1)
+  match before {
+    :thread_yarn => step is :embroider
+    :embroider => step is :weave_in
+    :mark(_, between, _) => step is :let_down(count, _) and count == between
+    :let_down(_, _) => step is :catch_foot(_)
+    :catch_foot(_) =>
+      step is :rework(freed, _) and freed.row == lowest and freed.right == 0 and freed.left == 0
+    :rework(lower, _) if lower.row == top => step is :rejoin(_)
+    :rework(lower, made) => step is :rework(freed, stitches)
+      and freed.row == lower.row + 1
+      and goes_into(stitches, made, freed)
+    :lifeline(_) => step is :rip_back(_)
+    :rip_back(_) => step is :put_back(_)
+    :put_back(_) => step is :knit_row(row, _) and row == lowest
+    :knit_row(lower, _) if lower == top => step is :count(_)
+    :knit_row(lower, _) => step is :knit_row(row, _) and row == lower + 1
+    :weave_in | :rejoin(_) => step is :count(_)
+    :count(_) => false
+  }
+}
+
+// Whether stitches go into the very loops that the lower ones made, with the pinned loops on the
+// sides where they're named.
+pub spec fn goes_into(upper: [Stitch], lower: [Stitch], pinned: Freed) -> Bool {
+  upper.size > 0
+    and lower.size > 0
+    and upper[0].below.from == lower[0].above.from - pinned.right
+    and upper[upper.size - 1].below.to == lower[lower.size - 1].above.to + pinned.left
+}
+
 // Two lists of steps can be joined if the second can start from where the first leaves off.
 pub proof fn joins_up(first: [Step], second: [Step], counted: Int) {
   require never_runs_short(first, counted)
