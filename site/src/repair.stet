@@ -2,7 +2,9 @@
 import ./advice { Diagnosis, Remedy }
 import ./chart { Chart, Row, is_in_order }
 import ./patch { Patch, is_traced, run_adds_up }
-import ./sequence { is_in_sequence, joins_up, never_runs_short }
+import ./sequence {
+  is_in_sequence, is_on_target, joins_up, never_runs_short, pins_asked_for, takes_back_its_pins,
+}
 import ./stitch { Stitch, makes, takes }
 
 // Undoing a decrease or a cable in `row` can free loops beside the patch, which need no repair
@@ -110,6 +112,12 @@ pub fn steps_for(diagnosis: Diagnosis, remedy: Remedy) -> List<Step> {
   // The steps come in an order that can be followed.
   claim is_in_sequence(result, diagnosis, remedy)
 
+  // The markers enclose just the top of the patch, and what's worked again is what's charted.
+  claim every step in result { is_on_target(step, diagnosis) }
+
+  // She's told to pin just the loops that she'll be told to take back, row by row.
+  claim takes_back_its_pins(result)
+
   var steps: List<Step> = match remedy {
     :cover => [:thread_yarn, :embroider, :weave_in]
     :drop => drop_columns(diagnosis)
@@ -127,6 +135,8 @@ fn drop_columns(diagnosis: Diagnosis) -> List<Step> {
   claim not result.any(step => step is :embroider)
   claim never_runs_short(result, diagnosis.counted)
   claim is_in_sequence(result, diagnosis, :drop) and result.last() is some(:rejoin(_))
+  claim every step in result { is_on_target(step, diagnosis) }
+  claim takes_back_its_pins(result)
 
   (chart, patch) = (diagnosis.chart, diagnosis.patch)
   foot = diagnosis.stitch().below.size()
@@ -136,6 +146,8 @@ fn drop_columns(diagnosis: Diagnosis) -> List<Step> {
     invariant foot + pins.sum(size_of) + reworks.sum(held_gain) == on_spare
     invariant reworks.sum(needle_gain) == 0 and not reworks.any(step => step is :embroider)
     invariant reworks.sum(parting_gain) == 0
+    invariant pins == reworks.flat_map(pins_asked_for)
+    invariant every step in reworks { is_on_target(step, diagnosis) }
     invariant every freed in pins { freed.right >= 0 and freed.left >= 0 }
     invariant every i, step in reworks {
       step is :rework(_, stitches)
@@ -194,6 +206,9 @@ fn unravel_rows(diagnosis: Diagnosis) -> List<Step> {
   claim never_runs_short(result, diagnosis.counted)
   claim is_in_sequence(result, diagnosis, :unravel)
   claim result.last() is some(:knit_row(row, _)) and row == diagnosis.chart.rows.size - 1
+  claim every step in result {
+    is_on_target(step, diagnosis) and step is not :let_down(_, _)
+  }
 
   (rows, first) = (diagnosis.chart.rows, diagnosis.patch.fault.row)
   kept = rows[first].takes

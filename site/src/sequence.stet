@@ -75,6 +75,36 @@ pub spec fn goes_into(upper: [Stitch], lower: [Stitch], pinned: Freed) -> Bool {
     and upper[upper.size - 1].below.to == lower[lower.size - 1].above.to + pinned.left
 }
 
+// Whether a step works on the right part of the knitting.
+pub spec fn is_on_target(step: Step, diagnosis: Diagnosis) -> Bool {
+  (rows, runs) = (diagnosis.chart.rows, diagnosis.patch.runs)
+  fault = diagnosis.patch.fault
+  match step {
+    // Outside the markers are all the loops of the needle's row that aren't in the patch, and no
+    // others.
+    :mark(right, _, left) => right
+        == rows[rows.size - 1].stitches[..runs[rows.size - 1].from].sum(makes)
+      and left == rows[rows.size - 1].stitches[runs[rows.size - 1].to..].sum(makes)
+    :catch_foot(count) => count == rows[fault.row].stitches[fault.index].kind.takes
+    :rework(freed, stitches) => fault.row <= freed.row < rows.size
+      and stitches == rows[freed.row].stitches[runs[freed.row].from..runs[freed.row].to]
+    :lifeline(count) => count == rows[fault.row].stitches.sum(takes)
+    :knit_row(row, stitches) => fault.row <= row < rows.size and stitches == rows[row].stitches
+    else => true
+  }
+}
+
+// Whether the loops that are pinned on the way down are just those that the reworked rows ask for.
+pub spec fn takes_back_its_pins(steps: [Step]) -> Bool {
+  every step in steps {
+    if step is :let_down(_, pins) { pins == steps.flat_map(pins_asked_for) }
+  }
+}
+
+pub spec fn pins_asked_for(step: Step) -> [Freed] {
+  if step is :rework(freed, _) and (freed.right != 0 or freed.left != 0) { [freed] } else { [] }
+}
+
 // Two lists of steps can be joined if the second can start from where the first leaves off.
 pub proof fn joins_up(first: [Step], second: [Step], counted: Int) {
   require never_runs_short(first, counted)
