@@ -5,7 +5,7 @@ import ./chart { Chart, Place }
 import ./mistake { Look }
 import ./patch { find_patch }
 import ./repair { Step, steps_for }
-import ./stitch { Stitch }
+import ./stitch { Kind, Stitch }
 
 test "the front grows above its hem, and narrows at the armholes" {
   rows = Sample.front.piece().chart.rows
@@ -68,21 +68,32 @@ fn names(row: Int, from: Int, to: Int) -> List<(Int, Int)> {
   List.filled_by(to - from, i => (row, from + i))
 }
 
-// Follows the steps for dropping, checking that each stitch goes into the very loops that the chart
-// has below it, and returns what ends up on the needle.
-fn follow_drop(diagnosis: Diagnosis) -> List<(Int, Int)> {
-  (chart, foot) = (diagnosis.chart, diagnosis.stitch().below)
-  top = chart.rows.size - 1
-  var needle = names(top, 0, chart.needle_count()), gap = 0
+// A loop at the top of the patch, which has the mistake under it.
+const spoiled = (-1, -1)
 
-  // A ladder has taken one of the patch's loops off the needle.
-  if diagnosis.look == :dropped { _ = needle.remove(diagnosis.patch.loops(chart, top).from) }
+// The needle as she finds it. Whatever the mistake has added or lost is among the loops in `top`.
+fn needle_with(chart: Chart, top: Span, extra: Int) -> List<(Int, Int)> {
+  row = chart.rows.size - 1
+  names(row, 0, top.from)
+    + List.filled(top.size() + extra, spoiled)
+    + names(row, top.to, chart.rows[row].makes)
+}
+
+// Follows the steps for dropping, checking that just the spoiled loops are let down and that each
+// stitch goes into the very loops that the chart has below it. Returns what ends up on the needle.
+fn follow_drop(diagnosis: Diagnosis, take needle: List<(Int, Int)>) -> List<(Int, Int)> {
+  foot = diagnosis.stitch().below
+  var markers = Span { from: 0, to: 0 }
   var spare = List<(Int, Int)>(), pinned = Map<Int, (Int, Int)>()
   for step in steps_for(diagnosis, :drop) {
     match step {
-      :mark(right, _, _) => gap = right
+      :mark(right, between, left) => {
+        markers = Span { from: right, to: needle.size - left }
+        expect markers.size() == between
+      }
       :let_down(count, pins) => {
-        needle.remove_range(gap, gap + count)
+        expect needle[markers.from..markers.to] == List.filled(count, spoiled)
+        needle.remove_range(markers.from, markers.to)
         for freed in pins { pinned[freed.row] = (freed.right, freed.left) }
       }
       :catch_foot(count) =>
@@ -94,7 +105,7 @@ fn follow_drop(diagnosis: Diagnosis) -> List<(Int, Int)> {
       }
       :rejoin(count) => {
         expect count == spare.size and pinned.size == 0
-        needle = needle[..gap] + spare + needle[gap..]
+        needle = needle[..markers.from] + spare + needle[markers.from..]
       }
       else => {}
     }
@@ -113,19 +124,53 @@ fn reworked(row: Int, stitches: [Stitch], waiting: [(Int, Int)]) -> List<(Int, I
   stitches.flat_map(stitch => names(row, stitch.above.from, stitch.above.to))
 }
 
-test "dropping down to any stitch puts every loop back where the chart has it" {
-  set_time_limit(2m)
-  look = each(Look.other, Look.dropped)
-  for sample in Sample.all {
-    chart = sample.piece().chart
-    var tried = 0
-    for fault in chart.places() {
-      diagnosis = Diagnosis(chart, fault, look, none)
-      if not diagnosis.offers(:drop) { continue }
-      expect follow_drop(diagnosis) == names(chart.rows.size - 1, 0, chart.needle_count())
-      tried += 1
-    }
-
-    expect tried > 300
+// A mistake for each way that a stitch can leave the count, with the loops that it adds.
+fn miscounts(kind: Kind) -> List<(Look, Int)> {
+  anywhere: List<(Look, Int)> = [(:other, 0), (:dropped, -1), (:doubled, 1)]
+  match kind {
+    :yarn_over | :kfb | :pfb => anywhere + [(Look.missed_increase, -1)]
+    :kyok => anywhere + [(Look.missed_increase, -2)]
+    :k2tog | :ssk | :p2tog => anywhere + [(Look.missed_decrease, 1)]
+    :cdd => anywhere + [(Look.missed_decrease, 2)]
+    :knit | :purl | :twisted | :cross_right | :cross_left => anywhere
   }
+}
+
+// The loops that the model undoes in each row, from the fault's up.
+fn loops_undone_by_model(chart: Chart, fault: Place) -> List<Span> {
+  var rows = List<Span>()
+  for place in undone_by_model(chart, fault) {
+    made = chart.at(place).above
+    if place.row - fault.row == rows.size {
+      rows.push(made)
+    } else {
+      rows[rows.size - 1].to = made.to
+    }
+  }
+
+  rows
+}
+
+test "dropping down to any stitch, from any height, puts every loop back where the chart has it" {
+  set_time_limit(5m)
+  whole = each(Sample.front, Sample.sleeve).piece().chart
+  charts = List.filled_by(whole.rows.size, top => whole.first_rows(top + 1))
+  var tried = Map<Look, Int>()
+  for fault in whole.places() {
+    var widest = 0
+    for depth, top in loops_undone_by_model(whole, fault) {
+      chart = charts[fault.row + depth]
+      widest = max(widest, top.size())
+      for (look, extra) in miscounts(chart.at(fault).kind) {
+        diagnosis = Diagnosis(chart, fault, look, chart.needle_count() + extra)
+        expect diagnosis.offers(:drop) == (widest <= 6)
+        if widest > 6 { continue }
+        expect follow_drop(diagnosis, needle_with(chart, top, extra))
+          == names(chart.rows.size - 1, 0, chart.needle_count())
+        tried.get_or_insert(look, 0) += 1
+      }
+    }
+  }
+
+  expect tried.values().all(count => count > 50)
 }
