@@ -1,3 +1,4 @@
+import ./chart { Row }
 import ./clue { look_in, pinned_at, suspects }
 import ./samples { Sample }
 import ./stitch { Kind }
@@ -133,29 +134,57 @@ fn answer_truthfully(
   }
 }
 
-// Makes the mistake at each stitch where it can happen, at several heights of the needle.
-fn expect_found(look: Look, can_happen: fn(Kind) -> Bool) {
+// Makes the mistake at each stitch where it can happen, at several heights of the needle. The tests
+// say where that is from how a stitch is worked, and never ask the program where a look fits.
+fn expect_found(look: Look, can_happen: fn(Kind, Row) -> Bool) {
+  var tried = 0
   for sample in Sample.all {
     whole = sample.piece()
     for rows in [1, 2, 7, 13, 29, whole.chart.rows.size] {
       piece = whole.first_rows(rows)
       places = piece.chart.places()
-      culprits = places.filter(place => can_happen(piece.chart.at(place).kind))
+      culprits =
+        places.filter(place => can_happen(piece.chart.at(place).kind, piece.chart.rows[place.row]))
       answer_truthfully(piece, look, culprits, [], places)
+      tried += culprits.size
     }
   }
+
+  expect tried > 0
 }
 
 test "true answers about a stray bump end on the stitch that was purled" {
   set_time_limit(2m)
 
   // A purl makes one loop from one, so it can stand in for any other stitch that does.
-  expect_found(:bump, kind => kind.takes == 1 and kind.makes == 1 and kind != :purl)
+  expect_found(:bump, (kind, _) => kind.takes == 1 and kind.makes == 1 and kind != :purl)
 }
 
 test "true answers about a ladder end on the stitch that it starts from" {
   set_time_limit(2m)
 
   // Any loop can slide off a needle.
-  expect_found(:dropped, kind => kind.makes > 0)
+  expect_found(:dropped, (kind, _) => kind.makes > 0)
+}
+
+test "true answers about a wrong color end on the stitch that has it" {
+  set_time_limit(2m)
+
+  // She can mix up any two yarns that she has in hand for a row.
+  expect_found(:wrong_color, (_, row) => Set.of(row.stitches.map(stitch => stitch.yarn)).size > 1)
+}
+
+test "true answers about a backward cable end on its crossing" {
+  // Only a stitch that takes several loops and keeps them apart can put them in the wrong order.
+  expect_found(:miscrossed, (kind, _) => kind.takes > 1 and kind.makes > 1)
+}
+
+test "true answers about a missing hole or decrease end where the count should have changed" {
+  expect_found(:missed_increase, (kind, _) => kind.makes > kind.takes)
+  expect_found(:missed_decrease, (kind, _) => kind.makes < kind.takes)
+}
+
+test "true answers about anything else end on its stitch" {
+  set_time_limit(2m)
+  expect_found(:other, (_, _) => true)
 }
