@@ -63,6 +63,15 @@ pub proof fn any_ladder_is_explained(chart: Chart, fault: Place) {
   claim ladder.split_needle().1 == ladder.patch.loops(chart, chart.rows.size - 1).size() - 1
 }
 
+// So can one with an extra column, and the extra stitch is in the patch.
+pub proof fn any_extra_column_is_explained(chart: Chart, fault: Place) {
+  require chart.has(fault)
+
+  spec column = Diagnosis(chart, fault, :doubled, chart.needle_count() + 1)
+  claim Look.doubled.can_be_at(chart, fault) and column.explains_count()
+  claim column.split_needle().1 == column.patch.loops(chart, chart.rows.size - 1).size() + 1
+}
+
 pub fn Diagnosis.obstacle(self, remedy: Remedy) -> Obstacle? {
   // Embroidery is offered only for a color mistake, and never hides a wrong count.
   claim if remedy == :cover and result is none {

@@ -1,5 +1,6 @@
 import ./chart { Row }
 import ./clue { look_in, pinned_at, suspects }
+import ./pattern { how_to }
 import ./samples { Sample }
 import ./stitch { Kind }
 
@@ -187,4 +188,30 @@ test "true answers about a missing hole or decrease end where the count should h
 test "true answers about anything else end on its stitch" {
   set_time_limit(2m)
   expect_found(:other, (_, _) => true)
+}
+
+test "true answers about a missing bump end on the stitch that was knitted" {
+  set_time_limit(2m)
+
+  // Whatever she's told to purl, she can knit instead.
+  expect_found(:smooth, (kind, _) => how_to(kind).starts_with("Purl"))
+}
+
+test "true answers about a broken slant end on its decrease" {
+  // Wherever loops are joined, the wrong one can end up on top.
+  expect_found(:wrong_lean, (kind, _) => kind.makes < kind.takes)
+}
+
+test "true answers about a twisted stitch end on the stitch that has the twist" {
+  set_time_limit(2m)
+
+  // Any loop can sit backward on a needle, which is a mistake unless the chart asks for a twist.
+  expect_found(:twisted, (kind, _) => not kind.short.ends_with("tbl"))
+}
+
+test "true answers about an extra column end on the stitch that it starts from" {
+  set_time_limit(2m)
+
+  // Any loop can be split, or worked twice.
+  expect_found(:doubled, (kind, _) => kind.makes > 0)
 }

@@ -22,14 +22,12 @@ pub fn Look.can_be_at(self, chart: Chart, place: Place) -> Bool {
   match self {
     :wrong_color => chart.rows[place.row].stitches.any(other => other.yarn != stitch.yarn)
     :bump => stitch.kind.is_knit()
-    :twisted => stitch.kind == :knit
-    :smooth => stitch.kind == :purl
-    :doubled => stitch.kind.family == :plain
+    :twisted => stitch.kind != :twisted
+    :smooth => stitch.kind is :purl | :pfb | :p2tog
     :miscrossed => stitch.kind.family == :cable
     :missed_increase => stitch.kind.makes > stitch.kind.takes
-    :wrong_lean => stitch.kind is :k2tog | :ssk | :cdd
-    :missed_decrease => stitch.kind.family == :decrease
-    :dropped | :other => true
+    :wrong_lean | :missed_decrease => stitch.kind.family == :decrease
+    :dropped | :doubled | :other => true
   }
 }
 

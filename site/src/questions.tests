@@ -85,3 +85,15 @@ test "a purl in the ribbed hem is pinned on its own row" {
   for label in ["Row 3", "Stitches 11–19", "Stitch 13"] { tab.click(label) }
   expect heading(tab) == "Row 3, stitch 13"
 }
+
+test "a twisted loop in a crossing is pinned on the crossing" {
+  tab = after(["Rope cables", "A twisted stitch", "The right cable", "The second twist"])
+  for label in ["Row 35", "Stitches 7–10"] { tab.click(label) }
+  expect heading(tab) == "Row 35, stitches 7–10"
+}
+
+test "a purl decrease that was knitted is pinned on the decrease" {
+  tab = after(["Coca leaves", "A missing bump", "The lower leaf", "Its base", "Row 27"])
+  tab.click("Stitch 24")
+  expect tab.has_text(css(".story"), "where the chart has a purl decrease")
+}

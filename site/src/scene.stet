@@ -104,6 +104,8 @@ fn misworked(look: Look, kind: Kind) -> Kind {
   match (look, kind) {
     (:bump, :knit | :twisted) => :purl
     (:smooth, :purl) => :knit
+    (:smooth, :pfb) => :kfb
+    (:smooth, :p2tog) => :k2tog
     (:twisted, :knit) => :twisted
     (:miscrossed, :cross_right) => :cross_left
     (:miscrossed, :cross_left) => :cross_right

@@ -41,3 +41,9 @@ test "a stray bump is drawn as a purl that sticks out, in any column that it fit
   layout = lay_out(as_knitted(Diagnosis(chart, fault, :bump, none)), :knitted)
   expect layout.is_lone_purl(1, layout.rows[1][0])
 }
+
+test "a missing bump is drawn as the knit version of its purl, increase or decrease" {
+  chart = read_chart("%pp-")
+  drawn = chart.places().map(fault => as_knitted(Diagnosis(chart, fault, :smooth, none)))
+  expect drawn == ["%pp.", "%kk-", "/pp-"].map(picture => read_chart(picture))
+}

@@ -210,3 +210,17 @@ test "dropping ends with the markers off and one needle, and unraveling has no m
   expect tab.texts(css(".step .text"))
     == ["Slip the 51 loops that you're holding onto the needle, with the right leg in front."]
 }
+
+test "an extra column from a crossing is dropped down to, and the needle loses its extra stitch" {
+  tab = after(["Rope cables", "An extra column", "The right cable", "The second twist", "Row 35"])
+  tab.click("Stitches 7–10")
+  count_needle(tab, "48")
+  expect tab.texts(css(".count small")) == ["The chart has 47, and this mistake leaves 48."]
+  tab.click("Show me: Drop down to it")
+  expect tab.has_text(css(".step"), "That leaves 5 stitches between the markers.")
+  expect counts(tab) == ("48", 48, "0")
+  tab.click("Next")
+  expect counts(tab) == ("43", 43, "0")
+  tab.click("Step 21: Count, and carry on")
+  expect counts(tab) == ("47", 47, "0")
+}
