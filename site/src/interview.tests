@@ -72,7 +72,7 @@ test "every path of answers ends at one stitch, and loses none on the way" {
   for sample in Sample.all {
     whole = sample.piece()
     expect explore(whole, [], whole.chart.places(), false) <= 9
-    for rows in [1, 2, 7, 13, 29, whole.chart.rows.size] {
+    for rows in 1..=whole.chart.rows.size {
       piece = whole.first_rows(rows)
       expect explore(piece, [], piece.chart.places(), true) <= 11
     }
@@ -135,13 +135,13 @@ fn answer_truthfully(
   }
 }
 
-// Makes the mistake at each stitch where it can happen, at several heights of the needle. The tests
+// Makes the mistake at each stitch where it can happen, at every height of the needle. The tests
 // say where that is from how a stitch is worked, and never ask the program where a look fits.
 fn expect_found(look: Look, can_happen: fn(Kind, Row) -> Bool) {
   var tried = 0
   for sample in Sample.all {
     whole = sample.piece()
-    for rows in [1, 2, 7, 13, 29, whole.chart.rows.size] {
+    for rows in 1..=whole.chart.rows.size {
       piece = whole.first_rows(rows)
       places = piece.chart.places()
       culprits =
@@ -176,11 +176,14 @@ test "true answers about a wrong color end on the stitch that has it" {
 }
 
 test "true answers about a backward cable end on its crossing" {
+  set_time_limit(2m)
+
   // Only a stitch that takes several loops and keeps them apart can put them in the wrong order.
   expect_found(:miscrossed, (kind, _) => kind.takes > 1 and kind.makes > 1)
 }
 
 test "true answers about a missing hole or decrease end where the count should have changed" {
+  set_time_limit(2m)
   expect_found(:missed_increase, (kind, _) => kind.makes > kind.takes)
   expect_found(:missed_decrease, (kind, _) => kind.makes < kind.takes)
 }
@@ -198,6 +201,8 @@ test "true answers about a missing bump end on the stitch that was knitted" {
 }
 
 test "true answers about a broken slant end on its decrease" {
+  set_time_limit(2m)
+
   // Wherever loops are joined, the wrong one can end up on top.
   expect_found(:wrong_lean, (kind, _) => kind.makes < kind.takes)
 }

@@ -174,3 +174,42 @@ test "dropping down to any stitch, from any height, puts every loop back where t
 
   expect tried.values().all(count => count > 50)
 }
+
+// The tests of true answers take a sample's word for where its figures and their parts are.
+test "figures are where their names say, as she looks at the right side" (sample: Sample) {
+  for motif in sample.piece().motifs {
+    for one in motif.figures {
+      for other in motif.figures {
+        if one.name.contains("left") and other.name.contains("right") {
+          expect one.area.columns.from >= other.area.columns.to
+        }
+
+        if one.name.contains("upper") and other.name.contains("lower") {
+          expect one.area.rows.from >= other.area.rows.to
+        }
+
+        if one.name.contains("far left") and other.name.contains("middle left")
+            or one.name.contains("middle right") and other.name.contains("far right") {
+          expect one.area.columns.from >= other.area.columns.to
+        }
+      }
+    }
+  }
+}
+
+test "each twist of a cable has its own crossing, counted from the bottom" {
+  Piece { chart, motifs } = Sample.front.piece()
+  cables =
+    motifs.first_where(motif => motif.name == "Rope cables") else panic("the front has cables")
+  for figure in cables.figures {
+    crossings = chart.places()
+      .filter(place => figure.area.has(chart, place) and chart.at(place).kind.family == :cable)
+
+    holders = crossings.flat_map(
+      place => cables.parts.filter(part => part.rows.has(place.row - figure.area.rows.from))
+    )
+
+    expect holders.map(part => part.name)
+      == ["first", "second", "third", "fourth"].map(nth => "The {nth} twist")
+  }
+}
