@@ -48,6 +48,10 @@ pub fn motif_in(answers: [Answer]) -> Int? {
 // Pointing at a stitch overrules all that was said about where the mistake is. How it looks still
 // stands, if that could be true of this stitch.
 pub fn pinned_at(piece: Piece, answers: [Answer], place: Place) -> List<Answer> {
+  // The stitch that she points at is the one that's left.
+  claim result.any(answer => answer.clue == :at(place))
+  claim every answer in result { answer.clue.fits(piece, place) }
+
   label = "Row {place.row + 1}, {stitch_numbers(piece.chart, place)}"
   pin: List<Answer> = [Answer { topic: :stitch, label, clue: :at(place) }]
   pin + answers.filter(answer => answer.topic == :look and answer.clue.fits(piece, place))

@@ -22,6 +22,13 @@ pub fn next_question(piece: Piece, answers: [Answer], suspects: [Place]) -> Ques
     every choice in question.choices { not choice.suspects.is_empty() }
   }
 
+  // Each choice keeps just the stitches that its answer fits, which is what giving it will do.
+  claim if result is some(question) {
+    every choice in question.choices {
+      choice.suspects == suspects.filter(place => choice.answer.clue.fits(piece, place))
+    }
+  }
+
   if suspects.is_empty() { return none }
   for topic in Topic.all {
     if topic is not :row | :stitch and answers.any(answer => answer.topic == topic) { continue }
@@ -35,6 +42,9 @@ pub fn next_question(piece: Piece, answers: [Answer], suspects: [Place]) -> Ques
 
 fn choices_on(topic: Topic, piece: Piece, answers: [Answer], suspects: [Place]) -> List<Choice> {
   claim every choice in result { not choice.suspects.is_empty() }
+  claim every choice in result {
+    choice.suspects == suspects.filter(place => choice.answer.clue.fits(piece, place))
+  }
 
   motif = motif_in(answers).map(number => piece.motifs[number])
   offers: List<(Text, Clue)> = match topic {
