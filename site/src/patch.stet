@@ -91,8 +91,6 @@ pub fn find_patch(chart: Chart, fault: Place) -> Patch {
   var runs = List.filled(fault.row, Span { from: 0, to: 0 })
   runs.push(only(fault.index))
   for row in fault.row + 1..chart.rows.size {
-    invariant runs.size == row and runs[fault.row] == only(fault.index)
-
     // Each run so far holds all that hangs on the run below it.
     invariant every i in fault.row + 1..row {
       leaves_nothing_hanging(chart.rows[i - 1], runs[i - 1], chart.rows[i], runs[i])

@@ -117,6 +117,4 @@ pub proof fn joins_up(first: [Step], second: [Step], counted: Int) {
   }
 
   claim never_runs_short(first + second, counted)
-
-  prove every i in 0..second.size { (first + second)[..first.size + i] == first + second[..i] }
 }
