@@ -29,36 +29,56 @@ These are proved, for any chart whose rows fit together.
   between two undone stitches. A cable's whole crossing counts as one stitch.
 - **After the repair, the needle holds exactly the chart's number of stitches,** and no loop is left
   on a pin or a spare needle. That's proved by adding up what each step takes off and puts on,
-  starting from her count. Each reworked row uses just as many loops as are waiting for it. A repair
-  that puts in markers and moves stitches to her other needle has a step that undoes both. That
-  step's place in the order, and its words, are only tested.
-- **Covering is offered only for a color mistake,** and only if the needle's count is right. Nothing
-  that's been saved can start a remedy that isn't on offer.
-- **A ladder can start at any stitch,** including a crossing, an increase, a decrease or a yarn over.
-  It explains a needle that's one stitch short, and that stitch is missing from its patch.
-- Unraveling is always on offer, and the advice is the remedy on offer with the least estimated time.
+  starting from her count.
+- **The steps can be followed in the order given.** None takes more loops than are there by then.
+  The lifeline goes in before anything is unraveled, and the markers come off only after the top row
+  is reworked. Each row from the mistake's up to the needle's is worked again once, with the chart's
+  own stitches and yarns.
+- **When dropping, the markers enclose just the top of the patch,** and all that's between them is
+  let down. Each reworked row goes into the very loops that the chart has below it. She's told to pin
+  just the loops that she'll be told to take back, on the same sides.
+- **Covering is offered if, and only if,** she says that it's a wrong color and the needle's count is
+  right.
+- **Dropping is offered if, and only if,** no row of the patch is over six columns wide and the
+  mistake explains her count. That is, the needle is out by just what the mistake adds or loses, and
+  the top of the patch isn't short of more stitches than it has.
+- Unraveling is always on offer, and the reason given against another remedy is true. The advice is
+  the remedy on offer with the least estimated time.
+- A remedy on offer that she chooses is the one that's followed, and nothing that's been saved can
+  start one that isn't on offer.
+- **A ladder or an extra column can start at any stitch,** including a crossing, an increase, a
+  decrease or a yarn over. It explains a needle that's one stitch short or one over, and that
+  difference is in its patch.
 - A stitch is ruled out only by an answer that doesn't fit it, and no answer on offer rules out all
-  the stitches.
+  the stitches. The diagnosis is of the one stitch that's left, with her look and her count.
 
-The proofs take as given how many loops each kind of stitch takes and makes. Some say nothing of a
-call whose arithmetic overflows, which would need a chart far larger than these.
+The proofs stop at the list of steps, and don't reach its words or its pictures. They take as given
+how many loops each kind of stitch takes and makes, and what each kind of step does with its loops.
+They say nothing of a call that panics, as one would if its arithmetic overflowed on a chart far
+larger than these. Two things are checked as the page runs, wherever they aren't proved: that the
+faulty stitch is on the chart, and that steps are only worked out for a remedy that's on offer.
 
-These are only tested.
+These are only tested. "Everywhere" is at every stitch of both samples, with any number of rows
+knitted.
 
-- Every path of answers ends at one stitch and loses none on the way. Every path is tried, at
-  several heights of the needle.
-- True answers about a stray bump or a ladder end on the stitch that's really wrong. That's tried on
-  both samples at the same heights, with a bump at every knit stitch and a ladder at every stitch.
+- Every path of answers ends at one stitch and loses none on the way. That's tried everywhere.
+- True answers end on the stitch that's really wrong, for every look. That's tried everywhere that
+  the mistake can happen, as "What it assumes" has it. The tests work that out from how each stitch
+  is made, and not from the program's table. They take a sample's word for how far a motif reaches.
+- The words say what the steps do. A reader with its own glossary knits each row of an unraveling
+  from the side that's named, and has to get that line of the chart's text, color for color. It
+  reads the markers, pins and rows for dropping down to every stitch too, from the lowest and the
+  highest needle that allow it.
 - Any repair, done just as its words say, ends with the chart's number of stitches on one needle and
   no marker in. When dropping, "Back on the needle" has her take off both markers and slip back the
   stitches that she moved. That's tried on generated mistakes, with a model of a knitter who only
   reads the words.
-- Dropping puts each loop back in its own place, and not just the right number of them. That's tried
-  for every stitch of both samples that can be dropped down to, with all of the rows knitted, with
-  and without a ladder, against a model in which each loop has a name.
-- Reading the samples, where each look but a ladder fits and what it does to the count, and when
-  covering and dropping are on offer.
-- The words of the directions, the pictures, and all that the page does when it's pressed.
+- Reading the samples, the estimates of time, the pictures, and all that the page does when it's
+  pressed.
+
+As a check on the claims themselves, dropping is also acted out everywhere by a model in which each
+loop has a name: with the count right, and with a ladder, an extra column, a missed increase and a
+missed decrease.
 
 `stet prove --thorough` checks the proofs, and `stet test --thorough --scripts` runs the tests, which
 need Chromium.
@@ -72,6 +92,12 @@ need Chromium.
   needle is taken to be out by that one mistake.
 - "A stray bump" fits a knit stitch, plain or twisted, and leaves the count as it is. A purl worked in
   place of an increase, a decrease or a crossing has to be reported by another look.
+- "A missing bump" fits a purl, a purl increase or a purl decrease, and "A twisted stitch" fits all
+  but a twisted knit. "A broken slant" fits any decrease, and "A backward cable" any crossing. None
+  of them changes the count.
+- "A missing hole" fits any increase or yarn over, and "A missing decrease" any decrease. Each loop
+  below it is taken to have gone on as one loop.
+- "Wrong color" fits only in a row that has two or more yarns, since she has no other in hand.
 - A stitch is near a motif if its rightmost loop is within the margin that the sample gives it.
 - "A few columns" is at most six.
 - The times are guesses: 20 seconds for a stitch from a loose strand, and 4 for an ordinary one. No
@@ -83,7 +109,7 @@ need Chromium.
 |-|-|
 | Charts | stitch, chart, notation, piece, samples and charts/ |
 | Finding the stitch | mistake, clue and interview |
-| The rules above | patch, advice and repair |
+| The rules above | patch, advice, repair and sequence |
 | Words | words, pattern and directions |
 | Drawing | layout, ink, knitted, charted, scene, tracing, frame and camera |
 | State | session and state |
