@@ -55,8 +55,7 @@ These are proved, for any chart whose rows fit together.
 The proofs stop at the list of steps, and don't reach its words or its pictures. They take as given
 how many loops each kind of stitch takes and makes, and what each kind of step does with its loops.
 They say nothing of a call that panics, as one would if its arithmetic overflowed on a chart far
-larger than these. Two things are checked as the page runs, wherever they aren't proved: that the
-faulty stitch is on the chart, and that steps are only worked out for a remedy that's on offer.
+larger than these. That the faulty stitch is on the chart is checked as the page runs.
 
 These are only tested. "Everywhere" is at every stitch of both samples, with any number of rows
 knitted.
@@ -76,9 +75,9 @@ knitted.
 - Reading the samples, the estimates of time, the pictures, and all that the page does when it's
   pressed.
 
-As a check on the claims themselves, dropping is also acted out everywhere by a model in which each
-loop has a name: with the count right, and with a ladder, an extra column, a missed increase and a
-missed decrease.
+As a check on the claims themselves, dropping is also acted out everywhere that it's on offer, by a
+model in which each loop has a name: with the count right, and with a ladder, an extra column, a
+missed increase and a missed decrease.
 
 `stet prove --thorough` checks the proofs, and `stet test --thorough --scripts` runs the tests, which
 need Chromium.
