@@ -3,7 +3,8 @@ import ./advice { Diagnosis, Remedy }
 import ./chart { Chart, Row, is_in_order }
 import ./patch { Patch, is_traced, run_adds_up }
 import ./sequence {
-  is_in_sequence, is_on_target, joins_up, never_runs_short, pins_asked_for, takes_back_its_pins,
+  carries_on, is_in_sequence, is_on_target, joins_up, never_runs_short, pins_asked_for,
+  takes_back_its_pins,
 }
 import ./stitch { Stitch, makes, takes }
 
@@ -153,6 +154,15 @@ fn drop_columns(diagnosis: Diagnosis) -> List<Step> {
       step is :rework(_, stitches)
         and stitches.sum(takes) <= foot + pins.sum(size_of) + reworks[..i].sum(held_gain)
     }
+
+    // Each reworked row carries on from the last. The prover is slow to find this for itself.
+    invariant reworks.size == row - patch.fault.row
+    invariant every i, step in reworks {
+      step is :rework(done, _) and done.row == patch.fault.row + i
+    }
+
+    invariant reworks.is_empty() or carries_on(:catch_foot(foot), reworks[0], diagnosis)
+    invariant every i in 1..reworks.size { carries_on(reworks[i - 1], reworks[i], diagnosis) }
 
     freed = freed_by(chart, patch, row)
     if freed.right > 0 or freed.left > 0 { pins.push(freed) }
