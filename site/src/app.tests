@@ -43,6 +43,19 @@ test "a saved session can't bring back a remedy that isn't on offer" with test_t
   expect heading(tab) == "Row 35, stitches 7–10"
 }
 
+test "her place in one repair doesn't start another partway through" with test_tabs {
+  tab = after(backward_cable)
+  tab.click("Show me: Drop down to it")
+  tab.type("Step", "6")
+
+  // Saved answers fit more stitches than they did, once a new version has widened their look.
+  saved = tab.stored(:local, "session") else panic("the session is saved")
+  tab.store(:local, "session", saved.replace(`"miscrossed"`, `"twisted"`))
+  tab.reload()
+  for label in ["Row 33", "Stitches 5–7", "Stitch 5"] { tab.click(label) }
+  expect heading(tab) == "Row 33, stitch 5"
+}
+
 test "a saved session that makes no sense still leaves a page that works" with test_tabs {
   tab = after([])
   tab.store(:local, "session", "knit one, purl one")
