@@ -57,7 +57,8 @@ pub fn Session.repair(self, diagnosis: Diagnosis) -> Repair? {
     diagnosis.offers(repair.remedy) and repair.steps == steps_for(diagnosis, repair.remedy)
   }
 
-  // One that she has chosen and that's on offer is always followed.
+  // None is followed unless she has chosen it, and one that's chosen and on offer always is.
+  claim if @progress is none { result is none }
   claim if @progress is some(chosen) and diagnosis.offers(chosen.remedy) {
     result is some(repair) and repair.remedy == chosen.remedy
   }
@@ -68,19 +69,44 @@ pub fn Session.repair(self, diagnosis: Diagnosis) -> Repair? {
   Repair { remedy: progress.remedy, steps, current: progress.step.clamp(0, steps.size - 1) }
 }
 
+// Her place in a repair is only good for the stitch, the look, the rows and the count that it began
+// with. So no repair is under way after any of these changes, until she chooses one.
+
 // A count that was taken on another row means nothing on this one.
 pub fn Session.set_rows(edit self, rows: Int) {
+  claim @progress is none
+
   @rows = rows
   @counted = none
 }
 
-pub fn Session.answer(edit self, take answer: Answer) { @answers.push(answer) }
+pub fn Session.set_count(edit self, counted: Count?) {
+  claim @progress is none
+
+  @counted = counted
+}
+
+pub fn Session.answer(edit self, take answer: Answer) {
+  claim @progress is none
+
+  @answers.push(answer)
+}
 
 // Takes back an answer, and all those after it.
-pub fn Session.reconsider(edit self, position: Int) { @answers.truncate(position) }
+pub fn Session.reconsider(edit self, position: Int) {
+  claim @progress is none
+
+  @answers.truncate(position)
+}
 
 pub fn Session.pin(edit self, piece: Piece, place: Place) {
+  claim @progress is none
+
   @answers = pinned_at(piece, @answers, place)
 }
 
-pub fn Session.start_over(edit self) { self = Session { sample: @sample, rows: @rows } }
+pub fn Session.start_over(edit self) {
+  claim @progress is none
+
+  self = Session { sample: @sample, rows: @rows }
+}

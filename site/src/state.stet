@@ -37,7 +37,7 @@ pub fn set_sample(sample: Sample) {
 
 pub fn set_rows(rows: Int) { @saved.change(it => it.set_rows(rows)) }
 
-pub fn set_count(counted: Count?) { @saved.change(it => it.counted = counted) }
+pub fn set_count(counted: Count?) { @saved.change(it => it.set_count(counted)) }
 
 pub fn preview(choice: Int?) { @previewed = choice }
 
