@@ -78,18 +78,21 @@ pub fn Session.set_rows(edit self, rows: Int) {
 
   @rows = rows
   @counted = none
+  @progress = none
 }
 
 pub fn Session.set_count(edit self, counted: Count?) {
   claim @progress is none
 
   @counted = counted
+  @progress = none
 }
 
 pub fn Session.answer(edit self, take answer: Answer) {
   claim @progress is none
 
   @answers.push(answer)
+  @progress = none
 }
 
 // Takes back an answer, and all those after it.
@@ -97,12 +100,14 @@ pub fn Session.reconsider(edit self, position: Int) {
   claim @progress is none
 
   @answers.truncate(position)
+  @progress = none
 }
 
 pub fn Session.pin(edit self, piece: Piece, place: Place) {
   claim @progress is none
 
   @answers = pinned_at(piece, @answers, place)
+  @progress = none
 }
 
 pub fn Session.start_over(edit self) {
