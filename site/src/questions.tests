@@ -97,3 +97,19 @@ test "a purl decrease that was knitted is pinned on the decrease" {
   tab.click("Stitch 24")
   expect tab.has_text(css(".story"), "where the chart has a purl decrease")
 }
+
+test "a decrease that was purled is pinned on the decrease" {
+  tab = after(["Armhole edges", "A stray bump", "The right edge", "In the shaping"])
+  for label in ["Rows 46–48", "Row 47"] { tab.click(label) }
+  expect heading(tab) == "Which stitch is it?"
+  tab.click("Stitch 2")
+  expect tab.has_text(css(".story"), "where the chart has a left-leaning decrease")
+  expect tab.texts(css(".count small")) == ["The chart has 47."]
+}
+
+test "a purl inside a crossing is pinned on the crossing" {
+  tab = after(["Rope cables", "A stray bump", "The right cable", "The second twist"])
+  expect tab.texts(css(".choice b")).has("Row 35")
+  tab.click("Row 35")
+  expect heading(tab) == "Row 35, stitches 7–10"
+}
