@@ -157,8 +157,8 @@ fn expect_found(look: Look, can_happen: fn(Kind, Row) -> Bool) {
 test "true answers about a stray bump end on the stitch that was purled" {
   set_time_limit(2m)
 
-  // A purl makes one loop from one, so it can stand in for any other stitch that does.
-  expect_found(:bump, (kind, _) => kind.takes == 1 and kind.makes == 1 and kind != :purl)
+  // Whatever she's told to knit, she can purl instead.
+  expect_found(:bump, (kind, _) => how_to(kind).lower_ascii().contains("knit"))
 }
 
 test "true answers about a ladder end on the stitch that it starts from" {

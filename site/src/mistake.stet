@@ -31,6 +31,13 @@ pub fn Look.can_be_at(self, chart: Chart, place: Place) -> Bool {
   }
 }
 
+// Whatever is worked through a loop is knitted or purled, and can be done the other way by mistake.
+// So there's always a look for that, and only one.
+pub proof fn any_knit_or_purl_can_be_swapped(chart: Chart, place: Place) {
+  require chart.has(place) and chart.at(place).kind.takes > 0
+  claim Look.bump.can_be_at(chart, place) != Look.smooth.can_be_at(chart, place)
+}
+
 // How many stitches too many this leaves on the needle, which is negative if it leaves too few.
 pub fn Look.surplus(self, stitch: Stitch) -> Int {
   match self {
