@@ -89,11 +89,9 @@ need Chromium.
   difference is carried up inside its patch. If her count says otherwise, only unraveling is offered,
   and its first step has her count the row that she's going back to. If she doesn't count, the
   needle is taken to be out by that one mistake.
-- "A stray bump" fits a knit stitch, plain or twisted, and leaves the count as it is. A purl worked in
-  place of an increase, a decrease or a crossing has to be reported by another look.
-- "A missing bump" fits a purl, a purl increase or a purl decrease, and "A twisted stitch" fits all
-  but a twisted knit. "A broken slant" fits any decrease, and "A backward cable" any crossing. None
-  of them changes the count.
+- "A missing bump" fits a purl, a purl increase or a purl decrease, and "A stray bump" fits every
+  other stitch but a yarn over. "A twisted stitch" fits all but a twisted knit. "A broken slant" fits
+  any decrease, and "A backward cable" any crossing. None of them changes the count.
 - "A missing hole" fits any increase or yarn over, and "A missing decrease" any decrease. Each loop
   below it is taken to have gone on as one loop.
 - "Wrong color" fits only in a row that has two or more yarns, since she has no other in hand.

@@ -21,7 +21,7 @@ pub fn Look.can_be_at(self, chart: Chart, place: Place) -> Bool {
   stitch = chart.at(place)
   match self {
     :wrong_color => chart.rows[place.row].stitches.any(other => other.yarn != stitch.yarn)
-    :bump => stitch.kind.is_knit()
+    :bump => stitch.kind is not :purl | :pfb | :p2tog | :yarn_over
     :twisted => stitch.kind != :twisted
     :smooth => stitch.kind is :purl | :pfb | :p2tog
     :miscrossed => stitch.kind.family == :cable

@@ -16,9 +16,9 @@ test "only a row with a second yarn can have a stitch in the wrong color" {
 test "each kind of stitch goes wrong in its own ways" {
   expect looks_at("-", 0, 0) == "smooth twisted dropped doubled other"
   expect looks_at("t", 0, 0) == "bump dropped doubled other"
-  expect looks_at("RRRR", 0, 0) == "twisted dropped doubled miscrossed other"
+  expect looks_at("RRRR", 0, 0) == "bump twisted dropped doubled miscrossed other"
   expect looks_at("/o", 0, 0) == "twisted dropped doubled missed_increase other"
-  expect looks_at("/o", 0, 1) == "twisted dropped doubled wrong_lean missed_decrease other"
+  expect looks_at("/o", 0, 1) == "bump twisted dropped doubled wrong_lean missed_decrease other"
   expect looks_at("%pp", 0, 0) == "smooth twisted dropped doubled missed_increase other"
   expect looks_at("%pp", 0, 1) == "smooth twisted dropped doubled wrong_lean missed_decrease other"
 }

@@ -103,6 +103,8 @@ fn spoiled(symbol: Symbol, diagnosis: Diagnosis) -> Symbol {
 fn misworked(look: Look, kind: Kind) -> Kind {
   match (look, kind) {
     (:bump, :knit | :twisted) => :purl
+    (:bump, :kfb) => :pfb
+    (:bump, :k2tog | :ssk) => :p2tog
     (:smooth, :purl) => :knit
     (:smooth, :pfb) => :kfb
     (:smooth, :p2tog) => :k2tog

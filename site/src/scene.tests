@@ -47,3 +47,9 @@ test "a missing bump is drawn as the knit version of its purl, increase or decre
   drawn = chart.places().map(fault => as_knitted(Diagnosis(chart, fault, :smooth, none)))
   expect drawn == ["%pp.", "%kk-", "/pp-"].map(picture => read_chart(picture))
 }
+
+test "a stray bump is drawn as the purl version of its increase or decrease" {
+  chart = read_chart("\\/kk")
+  drawn = chart.places().map(fault => as_knitted(Diagnosis(chart, fault, :bump, none)))
+  expect drawn == ["\\/pp", "\\%kk", "%/kk"].map(picture => read_chart(picture))
+}
