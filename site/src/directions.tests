@@ -40,6 +40,11 @@ test "even rows are reknitted from the wrong side, but reworked from the right s
   expect directions(diagnosis, :drop)[4].pattern == "p1 cream"
 }
 
+test "after the sleeve's red row, she's told to go back to cream" {
+  sleeve = Diagnosis(Sample.sleeve.piece().chart, Place { row: 10, index: 4 }, :bump, none)
+  expect directions(sleeve, :unravel)[3..5].map(it => it.pattern) == ["k24 red", "p24 cream"]
+}
+
 test "any mistake in a sample has directions that end on the chart's count" (
   sample: Sample,
   rows: u8,
