@@ -71,19 +71,20 @@ fn unfolded(pattern: Str) -> List<Text> {
   terms
 }
 
-// Reads such as "k3 red" or "ssk". With no yarn named, she works in cream.
-fn read_term(term: Str, is_wrong_side: Bool) -> List<Worked> {
-  yarn = Yarn.all.first_where(it => term.ends_with(" {it.name}")) else :cream
-  bare = term.strip_suffix(" {yarn.name}") else term
+// Reads such as "k3 red" or "ssk". With no yarn named, she carries on in the one that's in hand.
+fn read_term(term: Str, is_wrong_side: Bool, edit in_hand: Yarn) -> List<Worked> {
+  in_hand = Yarn.all.first_where(it => term.ends_with(" {it.name}")) else in_hand
+  bare = term.strip_suffix(" {in_hand.name}") else term
   count = bare[1..].to_int()
   kind = glossary(if count is none { bare } else { bare[..1] }, is_wrong_side)
     else panic("{term} isn't a stitch")
-  List.filled(count else 1, Worked { kind, yarn })
+  List.filled(count else 1, Worked { kind, yarn: in_hand })
 }
 
 // The stitches that a pattern makes, from the right edge of the right side.
-fn read_pattern(pattern: Str, is_wrong_side: Bool) -> List<Worked> {
-  worked = unfolded(pattern).flat_map(term => read_term(term, is_wrong_side))
+fn read_pattern(pattern: Str, is_wrong_side: Bool, first_yarn: Yarn = :cream) -> List<Worked> {
+  var worked = List<Worked>(), in_hand = first_yarn
+  for term in unfolded(pattern) { worked.append(read_term(term, is_wrong_side, edit in_hand)) }
   if is_wrong_side { worked.reversed() } else { worked }
 }
 
@@ -121,10 +122,10 @@ fn drawn_rows(sample: Sample) -> List<Text> {
 }
 
 // Works a direction's pattern from the side that it says, and draws the loops that come of it.
-fn knitted_from(direction: Direction) -> Text {
+fn knitted_from(direction: Direction, in_hand: Yarn) -> Text {
   is_wrong_side = direction.text.contains("wrong side facing you")
   expect is_wrong_side != direction.text.contains("right side facing you")
-  worked = read_pattern(direction.pattern, is_wrong_side)
+  worked = read_pattern(direction.pattern, is_wrong_side, first_yarn: in_hand)
 
   // If one stitch's yarn is named then all are, or she'd carry on in the last that was.
   terms = unfolded(direction.pattern)
@@ -138,6 +139,18 @@ fn knitted_from(direction: Direction) -> Text {
   }
 
   worked.reversed().map(it => letters(it.kind, it.yarn)).join("")
+}
+
+// The yarn that a letter is drawn in.
+fn yarn_of(letter: u8) -> Yarn {
+  Yarn.all.first_where(yarn => letters(:knit, yarn)[0] == letter) else :cream
+}
+
+// The yarn that she has in hand as she starts a row is the one that ended the row below. An odd row
+// ends at the left, and the cast-on is cream.
+fn yarn_before(drawn: [Text], number: Int) -> Yarn {
+  below = drawn.get(number - 2) else return :cream
+  yarn_of(if number % 2 == 0 { below[0] } else { below[below.size - 1] })
 }
 
 fn directions(diagnosis: Diagnosis, remedy: Remedy) -> List<Direction> {
@@ -168,7 +181,7 @@ test "unraveling to any row, from any height, reknits each row just as it's draw
         number = lowest + i
         expect direction.title == "Knit row {number}"
         expect direction.text.contains("right side") == (number % 2 == 1)
-        expect knitted_from(direction) == drawn[number - 1]
+        expect knitted_from(direction, yarn_before(drawn, number)) == drawn[number - 1]
       }
 
       expect all[all.size - 1].text
@@ -222,7 +235,7 @@ fn read_dropping(diagnosis: Diagnosis, drawn: [Text], extra: Int) {
   for i, direction in reworks {
     (row, line) = (lowest - 1 + i, drawn[lowest - 1 + i])
     loops = patch.loops(chart, row)
-    made = knitted_from(direction)
+    made = knitted_from(direction, :cream)
     expect direction.title == "Rework row {row + 1}"
     expect direction.text.contains("work from right to left")
     expect made == line[line.size - loops.to..line.size - loops.from]
