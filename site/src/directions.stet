@@ -158,15 +158,18 @@ fn reworking(freed: Freed, stitches: [Stitch], diagnosis: Diagnosis) -> Directio
 
 fn knitting(row: Int, stitches: [Stitch], diagnosis: Diagnosis) -> Direction {
   is_wrong_side = row % 2 == 1
+
+  // The row below may have left her with another yarn in hand.
+  names_yarn = is_in_color(diagnosis, row) or (row > 0 and is_in_color(diagnosis, row - 1))
   Direction {
     title: "Knit row {row + 1}",
     text: "Work this row with the {if is_wrong_side { "wrong" } else { "right" }} side facing you.",
-    pattern: written(stitches, is_in_color(diagnosis, row), is_wrong_side: is_wrong_side),
+    pattern: written(stitches, names_yarn, is_wrong_side: is_wrong_side),
     terms: if is_wrong_side { [] } else { terms_in(stitches) },
   }
 }
 
-// Cream is the main yarn, and goes without saying in a row that has no other.
+// Whether a row has any yarn but cream, which is the main one.
 fn is_in_color(diagnosis: Diagnosis, row: Int) -> Bool {
   diagnosis.chart.rows[row].stitches.any(stitch => stitch.yarn != :cream)
 }
