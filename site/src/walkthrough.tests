@@ -86,6 +86,16 @@ test "covering changes the stitch's color, and nothing on the needle" {
   expect heading(tab) == "Which motif is it near?"
 }
 
+test "a wrong color is reworked with its row's float, since its loose strand is the wrong yarn" {
+  tab = after(["A red spot on an alpaca", "Show me: Drop down to it", "Step 4: Rework row 19"])
+  expect tab.texts(css(".pattern")) == ["k1 cream"]
+  expect tab.texts(css(".step .text")) == [
+    "This row's loose strand is the wrong yarn, so push it to the back and leave it there. With the "
+      + "right side facing you, work from right to left with the float of the color that's named, "
+      + "which runs behind this row.",
+  ]
+}
+
 test "there's no way to embroider over anything but a wrong color" {
   tab = pinned(25, 1, "A stray bump")
   expect tab.texts(css(".remedy:has(button) h3"))
