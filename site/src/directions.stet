@@ -134,15 +134,20 @@ fn sides(freed: Freed) -> Text {
 }
 
 fn reworking(freed: Freed, stitches: [Stitch], diagnosis: Diagnosis) -> Direction {
-  has_pins = freed.right > 0 or freed.left > 0
-  first = if has_pins {
+  // The mistake's own row never has pins.
+  is_miscolored = diagnosis.look == :wrong_color and freed.row == diagnosis.patch.fault.row
+  first = if is_miscolored {
+    "This row's loose strand is the wrong yarn, so push it to the back and leave it there. "
+  } else if freed.right > 0 or freed.left > 0 {
     "From this row's pins, add {sides(freed)} to the spare needle. "
   } else {
     ""
   }
 
   is_colored = is_in_color(diagnosis, freed.row)
-  strand = if is_colored {
+  strand = if is_miscolored {
+    "the float of the color that's named, which runs behind this row"
+  } else if is_colored {
     "the lowest loose strand of the color that's named"
   } else {
     "the lowest loose strand"
