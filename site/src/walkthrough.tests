@@ -124,6 +124,15 @@ test "a mistake in the very first row is mended from the cast-on edge" {
   expect counts(tab) == ("49", 49, "0") and tab.is_focused(css("h2"))
 }
 
+test "a twisted stitch is explained as it's worked from each side" {
+  tab = pinned(1, 2, "A stray bump")
+  for label in ["Show me: Unravel whole rows", "Step 4: Knit row 1"] { tab.click(label) }
+  expect tab.texts(css(".term")) == ["k1 tbl Knit through the back loop."]
+  tab.click("Next")
+  expect tab.texts(css(".pattern")) == ["(p1 tbl, k1) × 24, p1 tbl"]
+  expect tab.texts(css(".term")) == ["p1 tbl Purl through the back loop."]
+}
+
 test "a purl in the hem is dropped down to, and reworked as a twisted knit" {
   tab = pinned(3, 14, "A stray bump")
   expect heading(tab) == "Row 3, stitch 13"
