@@ -71,10 +71,14 @@ fn unfolded(pattern: Str) -> List<Text> {
   terms
 }
 
+fn without_yarn(term: Text) -> Text {
+  Yarn.all.filter_map(yarn => term.strip_suffix(" {yarn.name}")).first() else term
+}
+
 // Reads such as "k3 red" or "ssk". With no yarn named, she carries on in the one that's in hand.
 fn read_term(term: Str, is_wrong_side: Bool, edit in_hand: Yarn) -> List<Worked> {
   in_hand = Yarn.all.first_where(it => term.ends_with(" {it.name}")) else in_hand
-  bare = term.strip_suffix(" {in_hand.name}") else term
+  bare = without_yarn(term)
   count = bare[1..].to_int()
   kind = glossary(if count is none { bare } else { bare[..1] }, is_wrong_side)
     else panic("{term} isn't a stitch")
@@ -132,11 +136,9 @@ fn knitted_from(direction: Direction, in_hand: Yarn) -> Text {
   named = terms.count(term => Yarn.all.any(yarn => term.ends_with(" {yarn.name}")))
   expect named == 0 or named == terms.size
 
-  if not is_wrong_side {
-    unusual =
-      Kind.all.filter(kind => kind is not :knit | :purl and worked.any(it => it.kind == kind))
-    expect direction.terms == unusual
-  }
+  // Each abbreviation but a plain knit or purl is explained, once, and no other is.
+  unusual = Set.of(terms.map(without_yarn).filter(term => term[1..].to_int() is none))
+  expect direction.terms.size == unusual.size and direction.terms.all(it => unusual.has(it.short))
 
   worked.reversed().map(it => letters(it.kind, it.yarn)).join("")
 }
