@@ -1,8 +1,8 @@
 // Puts each step of a repair into words.
 import ./advice { Diagnosis }
-import ./pattern { written }
+import ./pattern { Term, terms_in, written }
 import ./repair { Freed, Step }
-import ./stitch { Kind, Stitch }
+import ./stitch { Stitch }
 import ./words { listed, stitch_count }
 
 // `pattern` is the stitches to work, and `terms` is those of them that may need explaining.
@@ -11,7 +11,7 @@ pub data Direction {
   text: Text,
   notes: List<Text> = [],
   pattern: Text = "",
-  terms: List<Kind> = [],
+  terms: List<Term> = [],
 }
 
 pub fn direction_for(step: Step, diagnosis: Diagnosis) -> Direction {
@@ -170,15 +170,11 @@ fn knitting(row: Int, stitches: [Stitch], diagnosis: Diagnosis) -> Direction {
     title: "Knit row {row + 1}",
     text: "Work this row with the {if is_wrong_side { "wrong" } else { "right" }} side facing you.",
     pattern: written(stitches, names_yarn, is_wrong_side: is_wrong_side),
-    terms: if is_wrong_side { [] } else { terms_in(stitches) },
+    terms: terms_in(stitches, is_wrong_side: is_wrong_side),
   }
 }
 
 // Whether a row has any yarn but cream, which is the main one.
 fn is_in_color(diagnosis: Diagnosis, row: Int) -> Bool {
   diagnosis.chart.rows[row].stitches.any(stitch => stitch.yarn != :cream)
-}
-
-fn terms_in(stitches: [Stitch]) -> List<Kind> {
-  Kind.all.filter(kind => kind is not :knit | :purl and stitches.any(stitch => stitch.kind == kind))
 }

@@ -4,6 +4,7 @@ import ./mistake { Look }
 import ./notation { read_chart }
 import ./repair { steps_for }
 import ./samples { Sample }
+import ./stitch { Kind }
 
 fn directions(diagnosis: Diagnosis, remedy: Remedy) -> List<Direction> {
   steps_for(diagnosis, remedy).map(step => direction_for(step, diagnosis))

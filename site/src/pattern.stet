@@ -3,6 +3,12 @@ import ./stitch { Kind, Stitch, Yarn }
 
 const longest_repeat = 8
 
+// An abbreviation, and how to work it.
+pub data Term { short: Text, meaning: Text }
+
+// A twisted knit, as it's worked from the wrong side.
+const twisted_purl = Term { short: "p1 tbl", meaning: "Purl through the back loop." }
+
 data Run { kind: Kind, yarn: Yarn, count: Int }
 
 // The stitches are given from right to left. From the wrong side, she meets them in the other
@@ -41,7 +47,7 @@ fn from_behind(run: Run) -> Text {
   match run.kind {
     :knit => "p{run.count}"
     :purl => "k{run.count}"
-    :twisted => "p1 tbl"
+    :twisted => twisted_purl.short
     else => panic("a sample has only plain stitches in its wrong-side rows")
   }
 }
@@ -73,6 +79,17 @@ fn repeats(terms: [Text], length: Int) -> Int {
   }
 
   count
+}
+
+// The abbreviations in some written stitches that may need explaining.
+pub fn terms_in(stitches: [Stitch], is_wrong_side: Bool = false) -> List<Term> {
+  Kind.all
+    .filter(kind => kind is not :knit | :purl and stitches.any(stitch => stitch.kind == kind))
+    .map(kind => if is_wrong_side and kind == :twisted {
+      twisted_purl
+    } else {
+      Term { short: kind.short, meaning: how_to(kind) }
+    })
 }
 
 pub table how_to(kind: Kind) -> Str {

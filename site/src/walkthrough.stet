@@ -3,7 +3,6 @@ import icons { Icon }
 import ./advice { Diagnosis }
 import ./clue { stitch_numbers }
 import ./directions { Direction, direction_for }
-import ./pattern { how_to }
 import ./repair { tally_after }
 import ./session { Repair }
 import ./state
@@ -77,8 +76,8 @@ view Instructions(direction: Direction) {
     </ul>
   }
   if not direction.pattern.is_empty() { <p class="pattern">{direction.pattern}</p> }
-  for kind in direction.terms {
-    <p class="term"><b>{kind.short}</b> " {how_to(kind)}"</p>
+  for term in direction.terms key term.short {
+    <p class="term"><b>{term.short}</b> " {term.meaning}"</p>
   }
 }
 
