@@ -7,6 +7,16 @@ through the quickest repair, with a picture of the knitting at every step.
 It runs in the browser, with no server. It's written in Stet, whose pages are experimental, and has
 only been tried in Chromium.
 
+## Open questions for the owner
+
+- **Should "Wrong color" fit a row that has just one yarn?** It doesn't, so for a cream stitch in the
+  front's all-red row 24, true answers lead to row 25, and tapping the stitch never offers covering.
+  It could fit any row that's next to another yarn.
+- **Should an edge stitch be dropped?** It's advised like any other, but in flat knitting the yarn
+  turns there, so its rows don't each leave a strand as the words say. It could be left to unraveling.
+- **Should leaving a repair ask first?** One press of "Start over" forgets the mistake and her step.
+  "Remedies" forgets her step, and has to be pressed before she can pin another stitch.
+
 ## Using it
 
     stet run --watch    # serves it at http://127.0.0.1:8080
@@ -45,10 +55,13 @@ These are proved, for any chart whose rows fit together.
 - Unraveling is always on offer, and the reason given against another remedy is true. The advice is
   the remedy on offer with the least estimated time.
 - A remedy on offer that she chooses is the one that's followed, and nothing that's been saved can
-  start one that isn't on offer.
+  start one that isn't on offer. Once she changes an answer, the pin, the rows or the count, no
+  repair is under way until she chooses one.
 - **A ladder or an extra column can start at any stitch,** including a crossing, an increase, a
   decrease or a yarn over. It explains a needle that's one stitch short or one over, and that
   difference is in its patch.
+- Any stitch but a yarn over can be reported as either a stray bump or a missing one. Which of the
+  two is only tested.
 - A stitch is ruled out only by an answer that doesn't fit it, and no answer on offer rules out all
   the stitches. The diagnosis is of the one stitch that's left, with her look and her count.
 
@@ -65,9 +78,11 @@ knitted.
   the mistake can happen, as "What it assumes" has it. The tests work that out from how each stitch
   is made, and not from the program's table. They take a sample's word for how far a motif reaches.
 - The words say what the steps do. A reader with its own glossary knits each row of an unraveling
-  from the side that's named, and has to get that line of the chart's text, color for color. It
-  reads the markers, pins and rows for dropping down to every stitch too, from the lowest and the
-  highest needle that allow it.
+  from the side that's named, changing yarn only when it's told to, and has to get that line of the
+  chart's text, color for color. It reads the markers, pins and rows for dropping down to every stitch
+  too, from the lowest and the highest needle that allow it. Each abbreviation has to be explained.
+- Dropping reworks each row with that row's own yarn, and leaves no strand hanging. That's tried at
+  every stitch, made in each yarn of its row, from the highest needle that allows it.
 - Any repair, done just as its words say, ends with the chart's number of stitches on one needle and
   no marker in. When dropping, "Back on the needle" has her take off both markers and slip back the
   stitches that she moved. That's tried on generated mistakes, with a model of a knitter who only
@@ -94,7 +109,8 @@ need Chromium.
   any decrease, and "A backward cable" any crossing. None of them changes the count.
 - "A missing hole" fits any increase or yarn over, and "A missing decrease" any decrease. Each loop
   below it is taken to have gone on as one loop.
-- "Wrong color" fits only in a row that has two or more yarns, since she has no other in hand.
+- "Wrong color" fits only in a row that has two or more yarns, since she has no other in hand. Each
+  is carried across the back of the whole row, so the right one is there to rework the stitch with.
 - A stitch is near a motif if its rightmost loop is within the margin that the sample gives it.
 - "A few columns" is at most six.
 - The times are guesses: 20 seconds for a stitch from a loose strand, and 4 for an ordinary one. No
