@@ -1,4 +1,5 @@
 import ./notation { read_chart }
+import ./samples { Sample }
 
 fn looks_at(picture: Str, row: Int, index: Int) -> Text {
   chart = read_chart(picture)
@@ -11,6 +12,21 @@ fn looks_at(picture: Str, row: Int, index: Int) -> Text {
 test "only a row with a second yarn can have a stitch in the wrong color" {
   expect looks_at("#.\n..", 1, 0) == "wrong_color bump twisted dropped doubled other"
   expect looks_at("#.\n..", 0, 0) == "bump twisted dropped doubled other"
+}
+
+// How many stitches of a row can be a wrong color. Rows are numbered from 1.
+fn miscolorable(chart: Chart, row: Int) -> Int {
+  chart.places().count(place => place.row == row - 1 and Look.wrong_color.can_be_at(chart, place))
+}
+
+test "a wrong color fits the plain knits of a sample's rows that are next to another yarn" {
+  (front, sleeve) = (Sample.front.piece().chart, Sample.sleeve.piece().chart)
+  expect [4, 5, 6, 11, 24, 26, 27].map(row => miscolorable(front, row))
+    == [0, 47, 51, 51, 51, 51, 0]
+  expect [0, 1].map(index => Look.wrong_color.can_be_at(front, Place { row: 4, index }))
+    == [true, false]
+  expect miscolorable(front.first_rows(5), 5) == 0
+  expect [5, 6, 11, 12, 13].map(row => miscolorable(sleeve, row)) == [0, 24, 24, 24, 0]
 }
 
 test "each kind of stitch goes wrong in its own ways" {

@@ -28,6 +28,34 @@ test "a wrong color far below is covered" {
     == "Cover it Advised Embroider one teal stitch over it, and undo nothing. About 5 min."
 }
 
+const tall_ear = [
+  "Alpacas", "Wrong color", "The far right alpaca", "Above its ears", "Red", "Row 24",
+  "Stitches 10–12", "Stitch 10",
+]
+
+test "a cream stitch in an all-red row is found and covered, or dropped if it's on the needle" {
+  tab = after(tall_ear)
+  expect heading(tab) == "Row 24, stitch 10"
+  expect tab.texts(css(".patch-size dd")) == ["27", "4", "93"]
+  expect remedies(tab)[..2] == [
+    "Cover it Advised Embroider one red stitch over it, and undo nothing. About 5 min.",
+    "Drop down to it Let down 4 columns, and rework 93 stitches. About 35 min.",
+  ]
+  for label in ["Show me: Drop down to it", "Step 4: Rework row 24"] { tab.click(label) }
+  expect tab.texts(css(".pattern")) == ["k1 red"]
+
+  for label in ["Step 1: Mark the place", "Remedies"] { tab.click(label) }
+  tab.type("Rows knitted", "24")
+  expect tab.texts(css(".patch-size dd")) == ["1", "1", "1"]
+  expect tab.texts(css(".advised h3")) == ["Drop down to it Advised"]
+}
+
+test "a tapped stitch in a one-yarn row is covered in that yarn" {
+  (row, yarn) = each((11, "red"), (26, "cream"))
+  expect remedies(pinned(row, 3, "Wrong color"))[0]
+    == "Cover it Advised Embroider one {yarn} stitch over it, and undo nothing. About 5 min."
+}
+
 test "a mistake under a leaf spreads too wide to drop" {
   tab = pinned(20, 26, "A stray bump")
 
