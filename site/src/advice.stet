@@ -72,6 +72,17 @@ pub proof fn any_extra_column_is_explained(chart: Chart, fault: Place) {
   claim column.split_needle().1 == column.patch.loops(chart, chart.rows.size - 1).size() + 1
 }
 
+// A plain knit can come out in any yarn of its own row, of the row below or of the row above. She
+// can always report that as a wrong color, and is offered covering.
+pub proof fn any_stray_yarn_can_be_covered(chart: Chart, fault: Place, source: Place) {
+  require chart.has(fault) and chart.at(fault).kind == :knit
+  require chart.has(source) and fault.row - 1 <= source.row <= fault.row + 1
+  require chart.at(source).yarn != chart.at(fault).yarn
+
+  claim Look.wrong_color.can_be_at(chart, fault)
+  claim Diagnosis(chart, fault, :wrong_color, chart.needle_count()).offers(:cover)
+}
+
 pub fn Diagnosis.obstacle(self, remedy: Remedy) -> Obstacle? {
   // Embroidery is offered only for a color mistake, and never hides a wrong count.
   claim if remedy == :cover and result is none {

@@ -1,4 +1,6 @@
 import test_tabs { BrowserTab, css, open_tab }
+import ./chart { Chart, Place }
+import ./stitch { Yarn }
 
 // Opens the page, and presses these buttons in turn.
 pub fn after(labels: [Str]) -> BrowserTab {
@@ -41,3 +43,12 @@ pub fn count_needle(tab: BrowserTab, typed: Str) {
 pub const ladder_in_row_35 = [
   "Rope cables", "A ladder", "The right cable", "The second twist", "Row 35",
 ]
+
+// The yarns that a stitch could be made in, right or wrong. She can mix up any that she has in hand
+// for its row. In a row with just one, a plain knit can also take one from a row next to it.
+pub fn yarns_to_hand(chart: Chart, place: Place) -> Set<Yarn> {
+  own = Set.of(chart.rows[place.row].stitches.map(stitch => stitch.yarn))
+  if own.size > 1 or chart.at(place).kind != :knit { return own }
+  rows = chart.rows[max(place.row - 1, 0)..min(place.row + 2, chart.rows.size)]
+  Set.of(rows.flat_map(row => row.stitches.map(stitch => stitch.yarn)))
+}

@@ -1,5 +1,6 @@
-import ./chart { Row }
+import ./chart { Chart }
 import ./clue { look_in, pinned_at, suspects }
+import ./helpers { yarns_to_hand }
 import ./pattern { how_to }
 import ./samples { Sample }
 import ./stitch { Kind }
@@ -137,15 +138,14 @@ fn answer_truthfully(
 
 // Makes the mistake at each stitch where it can happen, at every height of the needle. The tests
 // say where that is from how a stitch is worked, and never ask the program where a look fits.
-fn expect_found(look: Look, can_happen: fn(Kind, Row) -> Bool) {
+fn expect_found_at(look: Look, can_happen: fn(Chart, Place) -> Bool) {
   var tried = 0
   for sample in Sample.all {
     whole = sample.piece()
     for rows in 1..=whole.chart.rows.size {
       piece = whole.first_rows(rows)
       places = piece.chart.places()
-      culprits =
-        places.filter(place => can_happen(piece.chart.at(place).kind, piece.chart.rows[place.row]))
+      culprits = places.filter(place => can_happen(piece.chart, place))
       answer_truthfully(piece, look, culprits, [], places)
       tried += culprits.size
     }
@@ -154,69 +154,71 @@ fn expect_found(look: Look, can_happen: fn(Kind, Row) -> Bool) {
   expect tried > 0
 }
 
+fn expect_found(look: Look, can_happen: fn(Kind) -> Bool) {
+  expect_found_at(look, (chart, place) => can_happen(chart.at(place).kind))
+}
+
 test "true answers about a stray bump end on the stitch that was purled" {
   set_time_limit(2m)
 
   // Whatever she's told to knit, she can purl instead.
-  expect_found(:bump, (kind, _) => how_to(kind).lower_ascii().contains("knit"))
+  expect_found(:bump, kind => how_to(kind).lower_ascii().contains("knit"))
 }
 
 test "true answers about a ladder end on the stitch that it starts from" {
   set_time_limit(2m)
 
   // Any loop can slide off a needle.
-  expect_found(:dropped, (kind, _) => kind.makes > 0)
+  expect_found(:dropped, kind => kind.makes > 0)
 }
 
 test "true answers about a wrong color end on the stitch that has it" {
   set_time_limit(2m)
-
-  // She can mix up any two yarns that she has in hand for a row.
-  expect_found(:wrong_color, (_, row) => Set.of(row.stitches.map(stitch => stitch.yarn)).size > 1)
+  expect_found_at(:wrong_color, (chart, place) => yarns_to_hand(chart, place).size > 1)
 }
 
 test "true answers about a backward cable end on its crossing" {
   set_time_limit(2m)
 
   // Only a stitch that takes several loops and keeps them apart can put them in the wrong order.
-  expect_found(:miscrossed, (kind, _) => kind.takes > 1 and kind.makes > 1)
+  expect_found(:miscrossed, kind => kind.takes > 1 and kind.makes > 1)
 }
 
 test "true answers about a missing hole or decrease end where the count should have changed" {
   set_time_limit(2m)
-  expect_found(:missed_increase, (kind, _) => kind.makes > kind.takes)
-  expect_found(:missed_decrease, (kind, _) => kind.makes < kind.takes)
+  expect_found(:missed_increase, kind => kind.makes > kind.takes)
+  expect_found(:missed_decrease, kind => kind.makes < kind.takes)
 }
 
 test "true answers about anything else end on its stitch" {
   set_time_limit(2m)
-  expect_found(:other, (_, _) => true)
+  expect_found(:other, _ => true)
 }
 
 test "true answers about a missing bump end on the stitch that was knitted" {
   set_time_limit(2m)
 
   // Whatever she's told to purl, she can knit instead.
-  expect_found(:smooth, (kind, _) => how_to(kind).starts_with("Purl"))
+  expect_found(:smooth, kind => how_to(kind).starts_with("Purl"))
 }
 
 test "true answers about a broken slant end on its decrease" {
   set_time_limit(2m)
 
   // Wherever loops are joined, the wrong one can end up on top.
-  expect_found(:wrong_lean, (kind, _) => kind.makes < kind.takes)
+  expect_found(:wrong_lean, kind => kind.makes < kind.takes)
 }
 
 test "true answers about a twisted stitch end on the stitch that has the twist" {
   set_time_limit(2m)
 
   // Any loop can sit backward on a needle, which is a mistake unless the chart asks for a twist.
-  expect_found(:twisted, (kind, _) => not kind.short.ends_with("tbl"))
+  expect_found(:twisted, kind => not kind.short.ends_with("tbl"))
 }
 
 test "true answers about an extra column end on the stitch that it starts from" {
   set_time_limit(2m)
 
   // Any loop can be split, or worked twice.
-  expect_found(:doubled, (kind, _) => kind.makes > 0)
+  expect_found(:doubled, kind => kind.makes > 0)
 }

@@ -4,6 +4,7 @@
 import ./advice { Diagnosis, Remedy }
 import ./chart { Chart, Place, Row }
 import ./directions { Direction, direction_for }
+import ./helpers { yarns_to_hand }
 import ./mistake { Look }
 import ./pattern { how_to, written }
 import ./repair { steps_for }
@@ -321,6 +322,7 @@ fn use_up_strands(diagnosis: Diagnosis, used: Yarn) {
     (row, text) = (diagnosis.patch.fault.row + i, direction.text)
     if text.contains("push it to the back") { expect loose.remove(0) == Strand { row, yarn: used } }
     for yarn in Set.of(read_pattern(direction.pattern, false).map(it => it.yarn)) {
+      if text.contains("color that's named") { expect direction.pattern.contains(yarn.name) }
       if text.contains("with the float") {
         // A yarn floats behind the stitches of its own row that are made in another.
         expect yarn != used and diagnosis.chart.rows[row].stitches.any(it => it.yarn == yarn)
@@ -341,9 +343,9 @@ test "dropping reworks each row with its own yarn, and leaves no strand hanging"
   whole = each(Sample.front, Sample.sleeve).piece().chart
   charts = List.filled_by(whole.rows.size, top => whole.first_rows(top + 1))
 
-  // The stitch can have been made in any yarn of its row, and is a wrong color in all but its own.
+  // The stitch can have been made in any yarn to hand, and is a wrong color in all but its own.
   for fault in whole.places() {
-    for used in Set.of(whole.rows[fault.row].stitches.map(stitch => stitch.yarn)) {
+    for used in yarns_to_hand(whole, fault) {
       look = if used == whole.at(fault).yarn { Look.other } else { Look.wrong_color }
       highest = charts.last_where(it => Diagnosis(it, fault, look, none).offers(:drop))
         else panic("a stitch on the needle can be dropped")

@@ -1,6 +1,8 @@
+import ./helpers { yarns_to_hand }
 import ./layout { lay_out }
 import ./notation { read_chart }
 import ./repair { steps_for }
+import ./samples { Sample }
 
 fn cabled(look: Look) -> Diagnosis {
   Diagnosis(read_chart("......\n.RRRR.\n......\n......"), Place { row: 1, index: 2 }, look, none)
@@ -29,6 +31,18 @@ test "the mistake is knitted into its own stitch, and no other" {
   expect as_knitted(cabled(:bump)) == read_chart("......\n.RRRR.\n...-..\n......")
   striped = Diagnosis(read_chart("#.#"), Place { row: 0, index: 0 }, :wrong_color, none)
   expect as_knitted(striped) == read_chart("#..")
+}
+
+test "a wrong color fits just where another yarn is to hand, and is drawn in such a yarn" {
+  set_time_limit(2m)
+  chart = each(Sample.front, Sample.sleeve).piece().chart
+  for fault in chart.places() {
+    yarns = yarns_to_hand(chart, fault)
+    expect Look.wrong_color.can_be_at(chart, fault) == (yarns.size > 1)
+    if yarns.size == 1 { continue }
+    drawn = as_knitted(Diagnosis(chart, fault, :wrong_color, none)).at(fault).yarn
+    expect drawn != chart.at(fault).yarn and yarns.has(drawn)
+  }
 }
 
 test "a stray bump is drawn as a purl that sticks out, in any column that it fits" (kind: Kind) {
