@@ -9,9 +9,6 @@ only been tried in Chromium.
 
 ## Open questions for the owner
 
-- **Should "Wrong color" fit a row that has just one yarn?** It doesn't, so for a cream stitch in the
-  front's all-red row 24, true answers lead to row 25, and tapping the stitch never offers covering.
-  It could fit any row that's next to another yarn.
 - **Should an edge stitch be dropped?** It's advised like any other, but in flat knitting the yarn
   turns there, so its rows don't each leave a strand as the words say. It could be left to unraveling.
 - **Should leaving a repair ask first?** One press of "Start over" forgets the mistake and her step.
@@ -60,6 +57,8 @@ These are proved, for any chart whose rows fit together.
 - **A ladder or an extra column can start at any stitch,** including a crossing, an increase, a
   decrease or a yarn over. It explains a needle that's one stitch short or one over, and that
   difference is in its patch.
+- A plain knit can be reported as a wrong color, and covered if the count is right, whenever its own
+  row or a knitted row next to it has another yarn. Where else that look fits is only tested.
 - Any stitch but a yarn over can be reported as either a stray bump or a missing one. Which of the
   two is only tested.
 - A stitch is ruled out only by an answer that doesn't fit it, and no answer on offer rules out all
@@ -82,7 +81,7 @@ knitted.
   chart's text, color for color. It reads the markers, pins and rows for dropping down to every stitch
   too, from the lowest and the highest needle that allow it. Each abbreviation has to be explained.
 - Dropping reworks each row with that row's own yarn, and leaves no strand hanging. That's tried at
-  every stitch, made in each yarn of its row, from the highest needle that allows it.
+  every stitch, made in each yarn that's to hand, from the highest needle that allows it.
 - Any repair, done just as its words say, ends with the chart's number of stitches on one needle and
   no marker in. When dropping, "Back on the needle" has her take off both markers and slip back the
   stitches that she moved. That's tried on generated mistakes, with a model of a knitter who only
@@ -109,8 +108,9 @@ need Chromium.
   any decrease, and "A backward cable" any crossing. None of them changes the count.
 - "A missing hole" fits any increase or yarn over, and "A missing decrease" any decrease. Each loop
   below it is taken to have gone on as one loop.
-- "Wrong color" fits only in a row that has two or more yarns, since she has no other in hand. Each
-  is carried across the back of the whole row, so the right one is there to rework the stitch with.
+- "Wrong color" fits every stitch of a row that has two or more yarns. In a one-yarn row it fits each
+  plain knit, if the row just below or just above has been knitted and has another yarn. A row's own
+  yarns are carried across the back of all of it, so the right one is there to rework the stitch with.
 - A stitch is near a motif if its rightmost loop is within the margin that the sample gives it.
 - "A few columns" is at most six.
 - The times are guesses: 20 seconds for a stitch from a loose strand, and 4 for an ordinary one. No

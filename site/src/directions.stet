@@ -144,7 +144,7 @@ fn reworking(freed: Freed, stitches: [Stitch], diagnosis: Diagnosis) -> Directio
     ""
   }
 
-  is_colored = is_in_color(diagnosis, freed.row)
+  is_colored = is_miscolored or is_in_color(diagnosis, freed.row)
   strand = if is_miscolored {
     "the float of the color that's named, which runs behind this row"
   } else if is_colored {

@@ -1,6 +1,6 @@
 // What can go wrong with a stitch, by how it looks to the knitter.
 import ./chart { Chart, Place }
-import ./stitch { Stitch }
+import ./stitch { Stitch, Yarn }
 
 pub table Look    | label: Str           | hint: Str {
   wrong_color     | "Wrong color"        | "A well-made stitch, in the wrong yarn"
@@ -20,7 +20,7 @@ pub table Look    | label: Str           | hint: Str {
 pub fn Look.can_be_at(self, chart: Chart, place: Place) -> Bool {
   stitch = chart.at(place)
   match self {
-    :wrong_color => chart.rows[place.row].stitches.any(other => other.yarn != stitch.yarn)
+    :wrong_color => stray_yarn(chart, place) is not none
     :bump => stitch.kind is not :purl | :pfb | :p2tog | :yarn_over
     :twisted => stitch.kind != :twisted
     :smooth => stitch.kind is :purl | :pfb | :p2tog
@@ -29,6 +29,19 @@ pub fn Look.can_be_at(self, chart: Chart, place: Place) -> Bool {
     :wrong_lean | :missed_decrease => stitch.kind.family == :decrease
     :dropped | :doubled | :other => true
   }
+}
+
+// A yarn that the stitch at a place could have been made in by mistake. That's another of its own
+// row's, or for a plain knit, one that she carried up too far or started a row early.
+pub fn stray_yarn(chart: Chart, place: Place) -> Yarn? {
+  stitch = chart.at(place)
+  if other_yarn(chart, place.row, stitch.yarn) is some(yarn) { return yarn }
+  if stitch.kind != :knit { return none }
+  other_yarn(chart, place.row - 1, stitch.yarn) else other_yarn(chart, place.row + 1, stitch.yarn)
+}
+
+fn other_yarn(chart: Chart, row: Int, yarn: Yarn) -> Yarn? {
+  (try chart.rows.get(row)).stitches.first_where(stitch => stitch.yarn != yarn)?.yarn
 }
 
 // Whatever is worked through a loop is knitted or purled, and can be done the other way by mistake.

@@ -9,9 +9,12 @@ fn looks_at(picture: Str, row: Int, index: Int) -> Text {
     .join(" ")
 }
 
-test "only a row with a second yarn can have a stitch in the wrong color" {
+test "a wrong color needs a second yarn in its row, or for a plain knit, in the next row" {
   expect looks_at("#.\n..", 1, 0) == "wrong_color bump twisted dropped doubled other"
-  expect looks_at("#.\n..", 0, 0) == "bump twisted dropped doubled other"
+  expect looks_at("#-\n..", 1, 0) == "wrong_color smooth twisted dropped doubled other"
+  expect looks_at("#.\n..", 0, 0) == "wrong_color bump twisted dropped doubled other"
+  expect looks_at("#.\n.-", 0, 0) == "smooth twisted dropped doubled other"
+  expect looks_at("#.\n..\n..", 0, 0) == "bump twisted dropped doubled other"
 }
 
 // How many stitches of a row can be a wrong color. Rows are numbered from 1.

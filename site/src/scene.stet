@@ -1,7 +1,7 @@
 // What the knitting looks like partway through a repair.
 import ./advice { Diagnosis }
 import ./chart { Chart, Place, Row }
-import ./mistake { Look }
+import ./mistake { Look, stray_yarn }
 import ./repair { Freed, Step, tally_after }
 import ./span { Span, only }
 import ./stitch { Kind, Symbol }
@@ -95,9 +95,7 @@ fn spoiled(symbol: Symbol, diagnosis: Diagnosis) -> Symbol {
     return Symbol { ..symbol, kind: misworked(diagnosis.look, symbol.kind) }
   }
 
-  row = diagnosis.chart.rows[diagnosis.patch.fault.row]
-  other = row.stitches.first_where(stitch => stitch.yarn != symbol.yarn) else return symbol
-  Symbol { ..symbol, yarn: other.yarn }
+  Symbol { ..symbol, yarn: stray_yarn(diagnosis.chart, diagnosis.patch.fault) else symbol.yarn }
 }
 
 fn misworked(look: Look, kind: Kind) -> Kind {

@@ -86,14 +86,13 @@ test "a count is forgotten when the needle moves to another row" {
 }
 
 test "the pin moves a stitch at a time, and asks again if the look no longer fits" {
-  tab = pinned(12, 1, "Wrong color")
+  tab = pinned(25, 1, "Wrong color")
   expect tab.is_disabled("Move the pin right")
   tab.click("Move the pin left")
-  tab.click("Move the pin up")
-  expect heading(tab) == "Row 13, stitch 2"
   tab.click("Move the pin down")
-  tab.click("Move the pin down")
-  expect trail(tab) == ["Row 11, stitch 2"] and tab.is_focused(css("h2"))
+  expect heading(tab) == "Row 24, stitch 2"
+  for _ in 0..3 { tab.click("Move the pin up") }
+  expect trail(tab) == ["Row 27, stitch 2"] and tab.is_focused(css("h2"))
   expect heading(tab) == "What does it look like?"
 }
 
