@@ -34,8 +34,10 @@ pub const backward_cable = [
   "Rope cables", "A backward cable", "The right cable", "The second twist",
 ]
 
+pub const count_field = "Count the stitches on your needle"
+
 pub fn count_needle(tab: BrowserTab, typed: Str) {
-  tab.type("Count the stitches on your needle", typed)
+  tab.type(count_field, typed)
   tab.press("enter")
 }
 

@@ -1,5 +1,7 @@
 import test_tabs { BrowserTab, css }
-import ./helpers { after, backward_cable, count_needle, heading, ladder_in_row_35, pinned, trail }
+import ./helpers {
+  after, backward_cable, count_field, count_needle, heading, ladder_in_row_35, pinned, trail,
+}
 
 with test_tabs
 
@@ -76,11 +78,41 @@ test "a count that the mistake doesn't explain rules out all but unraveling" {
   expect tab.texts(css(".ruled-out h3")) == ["Cover it"]
 }
 
+// Presses where the button is as the mouse goes down, and lets go there, wherever the button goes.
+fn press_once(tab: BrowserTab, button: Str) {
+  tab.point_at(button, 10.0, 10.0)
+  tab.pointer_down()
+  tab.pointer_up()
+}
+
+test "one press starts a remedy with the count that's in the field" {
+  tab = after(["A cable that twists backward"])
+  tab.type(count_field, "45")
+  press_once(tab, "Show me: Unravel whole rows")
+  expect tab.texts(css(".step small")) == ["Step 1 of 20"]
+  tab.click("Next")
+  expect tab.has_text(css(".step"), "Slide all 45 stitches off the needle.")
+
+  for label in ["Back", "Remedies"] { tab.click(label) }
+  expect tab.value(count_field) == "45"
+  expect tab.texts(css(".remedy:has(button) h3")) == ["Unravel whole rows Advised"]
+  tab.type(count_field, "47")
+  press_once(tab, "Show me: Drop down to it")
+  expect tab.texts(css(".step small")) == ["Step 1 of 21"]
+}
+
+test "Tab goes from a typed count to the first remedy" {
+  tab = after(["A cable that twists backward"])
+  tab.type(count_field, "45")
+  tab.press("tab")
+  expect tab.is_focused("Show me: Unravel whole rows")
+}
+
 test "a count is forgotten when the needle moves to another row" {
   tab = after(backward_cable)
   count_needle(tab, "47")
   tab.type("Rows knitted", "35")
-  expect tab.value("Count the stitches on your needle") == ""
+  expect tab.value(count_field) == ""
   expect tab.texts(css(".patch-size dd")) == ["1", "4", "4"]
   expect tab.texts(css(".count small")) == ["The chart has 51."]
 }
@@ -110,7 +142,7 @@ test "starting over forgets the count, which a repair may have changed" {
   count_needle(tab, "45")
   tab.click("Start over")
   for label in backward_cable { tab.click(label) }
-  expect tab.value("Count the stitches on your needle") == ""
+  expect tab.value(count_field) == ""
 }
 
 test "a ladder from a crossing is dropped down to, unless no stitch is missing" {
