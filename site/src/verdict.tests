@@ -108,6 +108,39 @@ test "Tab goes from a typed count to the first remedy" {
   expect tab.is_focused("Show me: Unravel whole rows")
 }
 
+// Text that isn't a count is taken as none, and not as the digits that it starts with.
+table count_meant(typed: Str) -> Str {
+  "" or "1000" or "4.5" => "47"
+  else                  => typed
+}
+
+test "whatever is typed, the cards go by it at once, and each one's button takes a single press" {
+  set_time_limit(2m)
+  (before, typed) = (each("", "45"), each("", "4", "47", "48", "1000", "4.5"))
+  offered: List<Text> = if count_meant(typed) == "47" {
+    ["Cover it", "Drop down to it", "Unravel whole rows"]
+  } else {
+    ["Unravel whole rows"]
+  }
+
+  tab = after(["A red spot on an alpaca"])
+  for remedy in offered {
+    count_needle(tab, before)
+    tab.type(count_field, typed)
+    expect tab.value(count_field) == typed and tab.count(css(".remedy button")) == offered.size
+    expect tab.count(css(".ruled-out"), showing: "stitch count right") == 3 - offered.size
+    press_once(tab, "Show me: {remedy}")
+    expect tab.has_text(css(".context"), remedy)
+    expect tab.texts(css(".tally dd"))[0] == count_meant(typed)
+    tab.click("Remedies")
+  }
+
+  count_needle(tab, before)
+  tab.type(count_field, typed)
+  tab.press("tab")
+  expect tab.is_focused("Show me: {offered[0]}")
+}
+
 test "a count is forgotten when the needle moves to another row" {
   tab = after(backward_cable)
   count_needle(tab, "47")
