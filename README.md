@@ -23,7 +23,8 @@ only been tried in Chromium.
 2. Say which motif the mistake is near and what it looks like, until one stitch is left. Or tap it
    in the picture, or try one of the examples.
 3. Count the stitches on your needle, and choose a remedy: cover it, drop down to it, or unravel
-   whole rows.
+   whole rows. The remedies follow the count as you type it, and text that isn't a count is taken
+   as none.
 4. Follow the steps. The browser remembers your place.
 
 ## The rules that it keeps

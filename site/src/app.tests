@@ -1,5 +1,5 @@
 import test_tabs { becomes_true, css, open_tab }
-import ./helpers { after, backward_cable, heading }
+import ./helpers { after, backward_cable, count_field, heading }
 
 test "the sample is drawn as knitting or as a chart" with test_tabs {
   tab = open_tab("/")
@@ -32,6 +32,15 @@ test "her place in a repair outlasts a reload, and is the same in another tab" w
   other = open_tab("/")
   other.click("Next")
   expect becomes_true(2s, () => heading(tab) == "Rework row 38")
+}
+
+test "a count that's typed in one tab is in the field of another" with test_tabs {
+  tab = after(backward_cable)
+  other = open_tab("/")
+  tab.type(count_field, "45")
+  expect becomes_true(2s, () => other.value(count_field) == "45")
+  other.type(count_field, "47")
+  expect becomes_true(2s, () => tab.value(count_field) == "47")
 }
 
 test "a saved session can't bring back a remedy that isn't on offer" with test_tabs {

@@ -51,7 +51,19 @@ view Nudges(diagnosis: Diagnosis) {
   </div>
 }
 
+// The count is taken at each key. If that waited until she left the field, the cards would move
+// under the very press or Tab that she left it by.
 view CountField(diagnosis: Diagnosis) {
+  // This is none while the text isn't a count, so "1000" isn't left standing as 100.
+  var typed = state.session.counted
+
+  // The count can also be changed by the rows, or in another tab.
+  task follow_count {
+    restart on state.session.counted
+
+    @typed = state.session.counted
+  }
+
   <div class="count">
     <span>
       <label for="count">"Count the stitches on your needle"</label>
@@ -63,8 +75,8 @@ view CountField(diagnosis: Diagnosis) {
       inputmode="numeric"
       id="count"
       placeholder="{diagnosis.expected_count()}"
-      value={state.session.counted}
-      on.change={state.set_count(value)}
+      value={edit @typed}
+      on.input={state.set_count(@typed)}
     />
   </div>
 }
