@@ -1,0 +1,51 @@
+// These are about keeping her place in a repair.
+import test_tabs { BrowserTab, css }
+import ./helpers { after, heading, trail }
+
+with test_tabs
+
+const dropping = ["A cable that twists backward", "Show me: Drop down to it"]
+
+fn at_step_7() -> BrowserTab { after(dropping[..] + ["Step 7: Rework row 38"]) }
+
+fn place(tab: BrowserTab) -> List<Text> { tab.texts(css(".step small")) }
+
+fn is_asking(tab: BrowserTab) -> Bool { tab.count(css("dialog")) > 0 }
+
+test "partway through a repair, both buttons ask first, and she can stay" {
+  (button, answer) = (each("Remedies", "Start over"), each("Stay", "escape", "reload"))
+  tab = at_step_7()
+  tab.click(button)
+  expect is_asking(tab) and tab.has_text(css("dialog"), "step 7 of 21")
+  match answer {
+    "escape" => tab.press("escape")
+    "reload" => tab.reload()
+    else => tab.click(answer)
+  }
+
+  expect not is_asking(tab) and place(tab) == ["Step 7 of 21"] and heading(tab) == "Rework row 38"
+}
+
+test "Leave does what the button that asked is for" {
+  (button, shown, kept) =
+    each(("Remedies", "Row 35, stitches 7–10", 2), ("Start over", "Which motif is it near?", 0))
+
+  tab = at_step_7()
+  for label in [button, "Leave"] { tab.click(label) }
+  expect heading(tab) == shown and trail(tab).size == kept and tab.is_focused(css("h2"))
+}
+
+test "nothing asks at the first step or the last" {
+  (step, button, shown) = each(
+    ("1", "Remedies", "Row 35, stitches 7–10"),
+    ("1", "Start over", "Which motif is it near?"),
+    ("21", "Remedies", "Row 35, stitches 7–10"),
+    ("21", "Start over", "Which motif is it near?"),
+    ("21", "Find another mistake", "Which motif is it near?"),
+  )
+
+  tab = after(dropping)
+  tab.type("Step", step)
+  tab.click(button)
+  expect not is_asking(tab) and heading(tab) == shown
+}
