@@ -49,3 +49,41 @@ test "nothing asks at the first step or the last" {
   tab.click(button)
   expect not is_asking(tab) and heading(tab) == shown
 }
+
+// The names of all the controls that Tab reaches, so that one that's added later is tried too.
+fn controls(tab: BrowserTab) -> List<Text> {
+  var names = List<Text>()
+  tab.reload()
+  loop {
+    tab.press("tab")
+    if tab.count(css(":focus")) == 0 or names.has(tab.name_of(css(":focus"))) { return names }
+    names.push(tab.name_of(css(":focus")))
+  }
+}
+
+test "no single press of any control loses her place partway through a repair" {
+  set_time_limit(2m)
+  (remedy, step, steps) = each(
+    ("Cover it", 2, 4),
+    ("Cover it", 3, 4),
+    ("Drop down to it", 2, 7),
+    ("Unravel whole rows", 5, 6),
+  )
+
+  tab = after(["A red spot on an alpaca"])
+  tab.type("Rows knitted", "20")
+  tab.click("Show me: {remedy}")
+  tab.type("Step", "{step}")
+  names = controls(tab)
+  expect names.has("Start over") and names.has("Step {steps}: Count, and carry on")
+
+  for name in names {
+    tab.click(name)
+
+    // These are for going to another step, and she can go straight back.
+    if name is "Back" | "Next" or name.starts_with("Step") { tab.type("Step", "{step}") }
+    expect (name, place(tab)) == (name, ["Step {step} of {steps}"])
+    tab.reload()
+    expect (name, place(tab)) == (name, ["Step {step} of {steps}"])
+  }
+}
