@@ -11,8 +11,6 @@ only been tried in Chromium.
 
 - **Should an edge stitch be dropped?** It's advised like any other, but in flat knitting the yarn
   turns there, so its rows don't each leave a strand as the words say. It could be left to unraveling.
-- **Should leaving a repair ask first?** One press of "Start over" forgets the mistake and her step.
-  "Remedies" forgets her step, and has to be pressed before she can pin another stitch.
 
 ## Using it
 
@@ -25,7 +23,8 @@ only been tried in Chromium.
 3. Count the stitches on your needle, and choose a remedy: cover it, drop down to it, or unravel
    whole rows. The remedies follow the count as you type it, and text that isn't a count is taken
    as none.
-4. Follow the steps. The browser remembers your place.
+4. Follow the steps. The browser remembers your place. After the first step and before the last,
+   "Remedies" and "Start over" ask before they forget it.
 
 ## The rules that it keeps
 
@@ -87,6 +86,9 @@ knitted.
   no marker in. When dropping, "Back on the needle" has her take off both markers and slip back the
   stitches that she moved. That's tried on generated mistakes, with a model of a knitter who only
   reads the words.
+- No single press loses her place partway through a repair. That's tried on every control that Tab
+  reaches, in each remedy. "Back", "Next", the slider and the list of steps move her without asking,
+  but only to another step of the same repair.
 - Reading the samples, the estimates of time, the pictures, and all that the page does when it's
   pressed.
 
@@ -129,6 +131,6 @@ need Chromium.
 | State | session and state |
 | Views | app, picture, mending, questions, verdict, walkthrough and the small ones that they use |
 
-Of Stet's parts, the page uses the look, icons and extra/zoomable. It leaves widgets/tabs, since the
-two pictures are one drawing with a switch and not two panels, and extra/undo, since the answers are
-already a list that's taken back from any point.
+Of Stet's parts, the page uses the look, icons, widgets/dialog and extra/zoomable. It leaves
+widgets/tabs, since the two pictures are one drawing with a switch and not two panels, and
+extra/undo, since the answers are already a list that's taken back from any point.

@@ -1,4 +1,5 @@
 import icons { Icon }
+import widgets/dialog
 import ./examples { Example }
 import ./picture { Picture }
 import ./questions { Asking, Stumped, Trail }
@@ -36,6 +37,7 @@ view Page() {
       <Picture/>
       <section class="panel" aria-label="Troubleshooter"><Panel/></section>
     </main>
+    <dialog.ConfirmDialog/>
   </div>
 }
 

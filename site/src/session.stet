@@ -31,6 +31,9 @@ pub fn Repair.so_far(self) -> [Step] { @steps[..@current + 1] }
 
 pub fn Repair.is_finished(self) -> Bool { @current == @steps.size - 1 }
 
+// Whether she's past the first step, and not yet on the last.
+pub fn Repair.is_partway(self) -> Bool { @current > 0 and not @is_finished() }
+
 pub fn Session.rows_knitted(self, whole: Piece) -> Int {
   (@rows else whole.chart.rows.size).clamp(1, whole.chart.rows.size)
 }

@@ -1,5 +1,6 @@
 // The page's state, and what follows from it.
 import storage
+import widgets/dialog
 import ./advice { Remedy }
 import ./chart { Direction, Place }
 import ./clue
@@ -84,10 +85,27 @@ pub fn step_by(steps: Int) {
   go_to((@repair else return).current + steps)
 
   // At either end, the button that was pressed is now disabled.
-  if @repair is some(repair) and (repair.current == 0 or repair.is_finished()) { turn_page() }
+  if @repair is some(repair) and not repair.is_partway() { turn_page() }
 }
 
-pub fn leave_repair() {
+// Partway through a repair she may have loops off the needle, so she's asked before her place goes.
+fn may_leave() -> Bool {
+  under_way = @repair else return true
+  if not under_way.is_partway() { return true }
+  place = "step {under_way.current + 1} of {under_way.steps.size}"
+  await dialog.confirm(
+    "Leave this repair?",
+    detail: "You're on {place}. If you leave, your place is forgotten.",
+    accept: "Leave",
+    decline: "Stay",
+    is_destructive: true,
+  )
+}
+
+pub action leave_repair() {
+  skip if running
+
+  if not await may_leave() { return }
   @saved.change(it => it.progress = none)
   turn_page()
 }
@@ -97,7 +115,10 @@ pub fn try_example(example: Example) {
   turn_page()
 }
 
-pub fn start_over() {
+pub action start_over() {
+  skip if running
+
+  if not await may_leave() { return }
   @saved.change(it => it.start_over())
   turn_page()
 }

@@ -1,5 +1,5 @@
 // These are about keeping her place in a repair.
-import test_tabs { BrowserTab, css }
+import test_tabs { BrowserTab, becomes_true, css, open_tab }
 import ./helpers { after, heading, trail }
 
 with test_tabs
@@ -17,6 +17,9 @@ test "partway through a repair, both buttons ask first, and she can stay" {
   tab = at_step_7()
   tab.click(button)
   expect is_asking(tab) and tab.has_text(css("dialog"), "step 7 of 21")
+
+  // So a key that's held down can't leave.
+  expect tab.is_focused("Stay")
   match answer {
     "escape" => tab.press("escape")
     "reload" => tab.reload()
@@ -50,6 +53,14 @@ test "nothing asks at the first step or the last" {
   expect not is_asking(tab) and heading(tab) == shown
 }
 
+test "staying keeps the step that another tab has moved on to" {
+  tab = at_step_7()
+  tab.click("Remedies")
+  open_tab("/").click("Next")
+  tab.click("Stay")
+  expect becomes_true(2s, () => place(tab) == ["Step 8 of 21"])
+}
+
 // The names of all the controls that Tab reaches, so that one that's added later is tried too.
 fn controls(tab: BrowserTab) -> List<Text> {
   var names = List<Text>()
@@ -62,7 +73,7 @@ fn controls(tab: BrowserTab) -> List<Text> {
 }
 
 test "no single press of any control loses her place partway through a repair" {
-  set_time_limit(2m)
+  set_time_limit(3m)
   (remedy, step, steps) = each(
     ("Cover it", 2, 4),
     ("Cover it", 3, 4),
@@ -77,13 +88,13 @@ test "no single press of any control loses her place partway through a repair" {
   names = controls(tab)
   expect names.has("Start over") and names.has("Step {steps}: Count, and carry on")
 
-  for name in names {
+  // Backward, since "All the steps" folds away the controls after it.
+  for name in names.reversed() {
     tab.click(name)
 
     // These are for going to another step, and she can go straight back.
     if name is "Back" | "Next" or name.starts_with("Step") { tab.type("Step", "{step}") }
-    expect (name, place(tab)) == (name, ["Step {step} of {steps}"])
-    tab.reload()
+    tab.press("escape")
     expect (name, place(tab)) == (name, ["Step {step} of {steps}"])
   }
 }

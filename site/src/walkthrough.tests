@@ -109,7 +109,7 @@ test "a stray tap or slide doesn't lose her place in a repair" {
   wait(1s)
   tap_box(tab, 40, 13)
   expect heading(tab) == "Let down to row 35" and tab.is_disabled("Rows knitted")
-  tab.click("Remedies")
+  for label in ["Remedies", "Leave"] { tab.click(label) }
   expect heading(tab) == "Row 35, stitches 7–10" and trail(tab).size == 4
 }
 
@@ -118,7 +118,7 @@ test "a mistake in the very first row is mended from the cast-on edge" {
   tab.click("Show me: Drop down to it")
   tab.click("Step 3: Catch the foot of the ladder")
   expect tab.has_text(css(".step"), "the cast-on edge") and tab.count(css(".spare .wrap")) == 1
-  tab.click("Remedies")
+  for label in ["Remedies", "Leave"] { tab.click(label) }
   tab.click("Show me: Unravel whole rows")
   tab.click("Step 3: Back on the needle")
   expect counts(tab) == ("49", 49, "0") and tab.is_focused(css("h2"))
@@ -222,7 +222,7 @@ test "dropping ends with the markers off and one needle, and unraveling has no m
   ]
   expect counts(tab) == ("47", 47, "0") and tab.count(css(".marker, .spare")) == 0
 
-  for label in ["Remedies", "Show me: Unravel whole rows", "Step 3: Back on the needle"] {
+  for label in ["Remedies", "Leave", "Show me: Unravel whole rows", "Step 3: Back on the needle"] {
     tab.click(label)
   }
 
