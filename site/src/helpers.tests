@@ -54,3 +54,6 @@ pub fn yarns_to_hand(chart: Chart, place: Place) -> Set<Yarn> {
   rows = chart.rows[max(place.row - 1, 0)..min(place.row + 2, chart.rows.size)]
   Set.of(rows.flat_map(row => row.stitches.map(stitch => stitch.yarn)))
 }
+
+pub const edge_words = "At the edge the yarn turns, so the strands of two rows can come free as one "
+  + "long loop. Use each half as its own row's strand, the lower half first."

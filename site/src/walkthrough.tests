@@ -1,6 +1,7 @@
 import test_tabs { BrowserTab, css, wait }
 import ./helpers {
-  after, backward_cable, count_needle, heading, ladder_in_row_35, pinned, tap_box, trail,
+  after, backward_cable, count_needle, edge_words, heading, ladder_in_row_35, pinned, tap_box,
+  trail,
 }
 
 with test_tabs
@@ -242,4 +243,14 @@ test "an extra column from a crossing is dropped down to, and the needle loses i
   expect counts(tab) == ("43", 43, "0")
   tab.click("Step 21: Count, and carry on")
   expect counts(tab) == ("47", 47, "0")
+}
+
+test "letting down an edge stitch tells her of the long loops, and letting down the next doesn't" {
+  (column, look, is_edge) =
+    each((1, "A ladder", true), (51, "A twisted stitch", true), (2, "A ladder", false))
+  tab = pinned(40, column, look)
+  expect heading(tab) == "Row 40, stitch {column}"
+  for label in ["Show me: Drop down to it", "Next"] { tab.click(label) }
+  expect tab.texts(css(".step small")) == ["Step 2 of 16"]
+  expect tab.has_text(css(".step"), edge_words) == is_edge
 }
