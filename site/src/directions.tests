@@ -1,5 +1,6 @@
 import ./advice { Remedy }
 import ./chart { Place }
+import ./helpers { edge_words }
 import ./mistake { Look }
 import ./notation { read_chart }
 import ./repair { steps_for }
@@ -33,6 +34,19 @@ test "a missing eyelet has nothing to drop and nothing to catch" {
   expect all[0].text.contains("The markers meet")
   expect all[1].text.starts_with("Spread the gap open")
   expect all[2].title == "Take a spare needle" and all[3].pattern == "yo"
+}
+
+test "a patch is at the edge if any of its rows is" {
+  (picture, index, is_at_edge) = each(
+    ("......\n..RRRR\n......", 2, true),
+    ("......\nRRRR..\n......", 3, true),
+    ("......\n.RRRR.\n......", 2, false),
+    ("...o\n ...", 0, true),
+    ("o...\n ...", 2, true),
+  )
+
+  letting_down = directions(on(picture, 0, index, :bump), :drop)[1]
+  expect letting_down.text.contains(edge_words) == is_at_edge
 }
 
 test "even rows are reknitted from the wrong side, but reworked from the right side" {

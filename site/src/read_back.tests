@@ -4,7 +4,7 @@
 import ./advice { Diagnosis, Remedy }
 import ./chart { Chart, Place, Row }
 import ./directions { Direction, direction_for }
-import ./helpers { yarns_to_hand }
+import ./helpers { edge_words, yarns_to_hand }
 import ./mistake { Look }
 import ./pattern { how_to, written }
 import ./repair { steps_for }
@@ -234,7 +234,7 @@ fn read_dropping(diagnosis: Diagnosis, drawn: [Text], extra: Int) {
   expect reworks.size == height - lowest + 1
 
   // Each row's words make the loops that the drawing has in the patch.
-  var waiting = diagnosis.stitch().below, made = Text(), notes = List<Text>()
+  var waiting = diagnosis.stitch().below, made = Text(), notes = List<Text>(), is_at_edge = false
   for i, direction in reworks {
     (row, line) = (lowest - 1 + i, drawn[lowest - 1 + i])
     loops = patch.loops(chart, row)
@@ -242,6 +242,7 @@ fn read_dropping(diagnosis: Diagnosis, drawn: [Text], extra: Int) {
     expect direction.title == "Rework row {row + 1}"
     expect direction.text.contains("work from right to left")
     expect made == line[line.size - loops.to..line.size - loops.from]
+    if loops.has(0) or loops.has(line.size - 1) { is_at_edge = true }
 
     // A row with two yarns leaves two strands, so she has to be told which to use.
     is_all_cream = not line.bytes.any(letter => letter is '#' | '*' | '+')
@@ -259,6 +260,10 @@ fn read_dropping(diagnosis: Diagnosis, drawn: [Text], extra: Int) {
     (right, left) = pins_in(note)
     "{(note.strip_prefix("As you undo row ") else "").cut(',').0}: {right} and {left}"
   })
+
+  // She's warned of the long loops just when she's about to meet them.
+  expect all.filter(it => it.text.contains(edge_words)).map(it => it.title)
+    == if is_at_edge { [letting_down.title] } else { [] }
 
   expect letting_down.text.contains("have pins ready") == not notes.is_empty()
   expect letting_down.text.contains("down to and including row {lowest}.")
