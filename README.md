@@ -7,11 +7,6 @@ through the quickest repair, with a picture of the knitting at every step.
 It runs in the browser, with no server. It's written in Stet, whose pages are experimental, and has
 only been tried in Chromium.
 
-## Open questions for the owner
-
-- **Should an edge stitch be dropped?** It's advised like any other, but in flat knitting the yarn
-  turns there, so its rows don't each leave a strand as the words say. It could be left to unraveling.
-
 ## Using it
 
     stet run --watch    # serves it at http://127.0.0.1:8080
@@ -82,6 +77,8 @@ knitted.
   too, from the lowest and the highest needle that allow it. Each abbreviation has to be explained.
 - Dropping reworks each row with that row's own yarn, and leaves no strand hanging. That's tried at
   every stitch, made in each yarn that's to hand, from the highest needle that allows it.
+- Letting down tells her of the long loops at the edge if, and only if, the patch includes the first
+  or last stitch of a row. That's tried at every stitch too.
 - Any repair, done just as its words say, ends with the chart's number of stitches on one needle and
   no marker in. When dropping, "Back on the needle" has her take off both markers and slip back the
   stitches that she moved. That's tried on generated mistakes, with a model of a knitter who only
@@ -101,7 +98,8 @@ need Chromium.
 
 ## What it assumes
 
-- Both samples are knitted flat, with odd rows on the right side.
+- Both samples are knitted flat, with odd rows on the right side. An edge stitch is dropped like any
+  other, with each half of a long loop as one row's strand.
 - There's one mistake, and the rest follows the chart. If the mistake adds or loses a stitch, that
   difference is carried up inside its patch. If her count says otherwise, only unraveling is offered,
   and its first step has her count the row that she's going back to. If she doesn't count, the

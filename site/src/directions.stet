@@ -29,7 +29,7 @@ pub fn direction_for(step: Step, diagnosis: Diagnosis) -> Direction {
       text: "Run both ends through the backs of a few stitches on the wrong side, and trim them.",
     }
     :mark(right, between, left) => marking(right, between, left)
-    :let_down(count, pins) => letting_down(count, pins, row)
+    :let_down(count, pins) => letting_down(count, pins, diagnosis)
     :catch_foot(0) => Direction {
       title: "Take a spare needle",
       text: "A yarn over has no loop under it, so there's nothing to catch yet.",
@@ -103,7 +103,8 @@ fn inward(count: Int, edge: Str) -> Text {
   if count == 0 { "at the {edge} edge" } else { "{stitch_count(count)} in from the {edge} edge" }
 }
 
-fn letting_down(count: Int, pins: [Freed], row: Int) -> Direction {
+fn letting_down(count: Int, pins: [Freed], diagnosis: Diagnosis) -> Direction {
+  row = diagnosis.patch.fault.row + 1
   start = if count == 0 {
     "Spread the gap open"
   } else {
@@ -116,10 +117,17 @@ fn letting_down(count: Int, pins: [Freed], row: Int) -> Direction {
     " Some loops come free beside it, so have pins ready."
   }
 
+  edge = if diagnosis.patch.reaches_edge(diagnosis.chart) {
+    " At the edge the yarn turns, so the strands of two rows can come free as one long loop. Use "
+      + "each half as its own row's strand, the lower half first."
+  } else {
+    ""
+  }
+
   Direction {
     title: "Let down to row {row}",
     text: "{start}, and undo the patch a row at a time, down to and including row {row}. Each row "
-      + "leaves a loose strand.{warning}",
+      + "leaves a loose strand.{warning}{edge}",
     notes: pins.reversed().map(freed => "As you undo row {freed.row + 1}, pin {sides(freed)}."),
   }
 }

@@ -34,6 +34,11 @@ pub fn Patch.places(self) -> List<Place> {
   places
 }
 
+// Whether it includes the first or the last stitch of any row.
+pub fn Patch.reaches_edge(self, chart: Chart) -> Bool {
+  @places().any(place => place.index == 0 or place.index == chart.rows[place.row].stitches.size - 1)
+}
+
 // The number of columns at the patch's widest.
 pub fn Patch.width(self, chart: Chart) -> Int {
   proved require is_traced(self, chart)
