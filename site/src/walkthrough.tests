@@ -254,3 +254,33 @@ test "letting down an edge stitch tells her of the long loops, and letting down 
   expect tab.texts(css(".step small")) == ["Step 2 of 16"]
   expect tab.has_text(css(".step"), edge_words) == is_edge
 }
+
+test "the lifeline stays in until the last step of unraveling, which has her pull it out" {
+  tab = after(["A cable that twists backward", "Show me: Unravel whole rows"])
+  for _ in 1..20 {
+    expect not tab.has_text(css(".step"), "lifeline out") and tab.count(css(".lifeline")) == 1
+    tab.click("Next")
+  }
+
+  expect tab.texts(css(".step small")) == ["Step 20 of 20"] and tab.count(css(".lifeline")) == 0
+  expect tab.texts(css(".step .text")) == [
+    "Your needle now holds 47 stitches, just as the chart has for row 50. Once your count is right, "
+      + "pull the lifeline out.",
+  ]
+
+  for label in ["Remedies", "Show me: Drop down to it", "Step 21: Count, and carry on"] {
+    tab.click(label)
+  }
+
+  expect tab.texts(css(".step .text"))
+    == ["Your needle now holds 47 stitches, just as the chart has for row 50."]
+}
+
+test "a lower mistake can be pinned as the first step of unraveling says" {
+  tab = after(["A cable that twists backward", "Show me: Unravel whole rows"])
+  expect tab.has_text(css(".step"), "press “Remedies”, and pin that one first")
+  tab.click("Remedies")
+  wait(1s)
+  tap_box(tab, 34, 5)
+  expect trail(tab) == ["Row 34, stitch 5"]
+}
