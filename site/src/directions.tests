@@ -82,18 +82,28 @@ test "any mistake in a sample has directions that end on the chart's count" (
 
 // A slow model of a knitter who does just what the words say, and never sees the steps behind them.
 // `held` is the loops on a spare needle or a lifeline. `to_slip` is how many stitches lie between
-// the needle's tip, where the working yarn is, and the nearer marker.
+// the needle's tip, where the working yarn is, and the nearer marker. `pinned` counts loops, and
+// `rows_with_pins` counts where the pins themselves are still in.
 data Hands {
   needle: Int,
   other_needle: Int = 0,
   held: Int = 0,
   pinned: Int = 0,
+  rows_with_pins: Int = 0,
   markers: Int = 0,
+  lifelines: Int = 0,
   to_slip: Int = 0,
 }
 
 fn Hands.follow(edit self, direction: Direction, rows_knitted: Int) {
   text = direction.text
+
+  // If she's sent off to another mistake, she needs a way to pin it, and must leave nothing behind.
+  if text.cut_text("pin that one") is (before, some(_)) {
+    expect before.contains("press “Remedies”") and not before.contains("scrap yarn")
+    expect self == Hands { needle: @needle }
+  }
+
   if number_after(text, "put one marker ") is some(right) {
     left = number_after(text, ", and another ") else panic("markers come in pairs")
     @markers += 2
@@ -109,6 +119,12 @@ fn Hands.follow(edit self, direction: Direction, rows_knitted: Int) {
   for note in direction.notes { @pinned += loops_after(note, "pin ") }
   unpinned = loops_after(text, "pins, add ")
   (@pinned, @held) = (@pinned - unpinned, @held + unpinned)
+  @rows_with_pins += direction.notes.size
+  if text.contains("Take those pins out") { @rows_with_pins -= 1 }
+
+  if text.contains("scrap yarn through") { @lifelines += 1 }
+  if text.contains("as far as the lifeline") { expect @lifelines == 1 }
+  if text.contains("pull the lifeline out") { @lifelines -= 1 }
 
   if not direction.pattern.is_empty() {
     (taken, made) = loops_in(direction.pattern)
@@ -126,7 +142,7 @@ fn Hands.follow(edit self, direction: Direction, rows_knitted: Int) {
     (@needle, @other_needle, @to_slip) = (@needle + @other_needle, 0, 0)
   }
 
-  expect [@needle, @held, @pinned, @markers].all(count => count >= 0)
+  expect [@needle, @held, @pinned, @rows_with_pins, @markers, @lifelines].all(count => count >= 0)
 }
 
 // "The loop" is one, and a marker "at" an edge is no stitches in from it.
@@ -166,7 +182,16 @@ fn loops_of_term(term: Str) -> (Int, Int) {
   (kind.takes, kind.makes)
 }
 
-test "any repair, done just as its words say, leaves one needle with the chart's count" (
+fn hands_after(diagnosis: Diagnosis, remedy: Remedy) -> Hands {
+  var hands = Hands { needle: diagnosis.counted }
+  for direction in directions(diagnosis, remedy) {
+    hands.follow(direction, diagnosis.chart.rows.size)
+  }
+
+  hands
+}
+
+test "any repair, done just as its words say, leaves the chart's count and nothing else in" (
   sample: Sample,
   rows: u8,
   pick: u16,
@@ -182,9 +207,11 @@ test "any repair, done just as its words say, leaves one needle with the chart's
   for look in Look.all.filter(look => look.can_be_at(chart, fault)) {
     diagnosis = Diagnosis(chart, fault, look, counted.map(count => Int(count)))
     for remedy in Remedy.all.filter(remedy => diagnosis.offers(remedy)) {
-      var hands = Hands { needle: diagnosis.counted }
-      for direction in directions(diagnosis, remedy) { hands.follow(direction, chart.rows.size) }
-      expect hands == Hands { needle: chart.needle_count() }
+      expect hands_after(diagnosis, remedy) == Hands { needle: chart.needle_count() }
     }
   }
+}
+
+test "the pins that a cable needs are taken out again" {
+  expect hands_after(on("..RRRR.\n.......", 0, 2, :bump), :drop) == Hands { needle: 7 }
 }

@@ -61,6 +61,14 @@ spec fn parting_gain(step: Step) -> Int {
   }
 }
 
+// A lifeline stays in her knitting until a step pulls it out.
+spec fn lifeline_gain(step: Step) -> Int {
+  match step {
+    :lifeline(_) => 1
+    else => 0
+  }
+}
+
 pub data Tally { on_needle: Int, held: Int }
 
 // Where the loops are once some steps have been followed.
@@ -103,6 +111,9 @@ pub fn steps_for(diagnosis: Diagnosis, remedy: Remedy) -> List<Step> {
 
   // No marker is left in, and no stitch is left on her other needle.
   claim result.sum(parting_gain) == 0
+
+  // No lifeline is left in.
+  claim result.sum(lifeline_gain) == 0
 
   // Nothing but a color mistake is ever embroidered over.
   claim if result.any(step => step is :embroider) { diagnosis.look == :wrong_color }
