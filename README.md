@@ -33,9 +33,9 @@ These are proved, for any chart whose rows fit together.
   on a pin or a spare needle. That's proved by adding up what each step takes off and puts on,
   starting from her count.
 - **The steps can be followed in the order given.** None takes more loops than are there by then.
-  The lifeline goes in before anything is unraveled, and the markers come off only after the top row
-  is reworked. Each row from the mistake's up to the needle's is worked again once, with the chart's
-  own stitches and yarns.
+  The lifeline goes in before anything is unraveled, and comes out at the last step. The markers come
+  off only after the top row is reworked. Each row from the mistake's up to the needle's is worked
+  again once, with the chart's own stitches and yarns.
 - **When dropping, the markers enclose just the top of the patch,** and all that's between them is
   let down. Each reworked row goes into the very loops that the chart has below it. She's told to pin
   just the loops that she'll be told to take back, on the same sides.
@@ -80,9 +80,10 @@ knitted.
 - Letting down tells her of the long loops at the edge if, and only if, the patch includes the first
   or last stitch of a row. That's tried at every stitch too.
 - Any repair, done just as its words say, ends with the chart's number of stitches on one needle and
-  no marker in. When dropping, "Back on the needle" has her take off both markers and slip back the
-  stitches that she moved. That's tried on generated mistakes, with a model of a knitter who only
-  reads the words.
+  no marker, pin or lifeline in. When dropping, "Back on the needle" has her take off both markers and
+  slip back the stitches that she moved. When unraveling, she counts the row before she threads its
+  lifeline, so none is left in if she goes to a lower mistake. That's tried on generated mistakes,
+  with a model of a knitter who only reads the words.
 - No single press loses her place partway through a repair. That's tried on every control that Tab
   reaches, in each remedy. "Back", "Next", the slider and the list of steps move her without asking,
   but only to another step of the same repair.

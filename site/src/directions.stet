@@ -44,11 +44,12 @@ pub fn direction_for(step: Step, diagnosis: Diagnosis) -> Direction {
       text: "{putting_back(count)} Then take off both markers, and slip back any stitches that you "
         + "moved, so that they're all on one needle with the working yarn at its tip.",
     }
+    // She counts before she threads it, so that going to a lower mistake leaves no lifeline in.
     :lifeline(count) => Direction {
       title: "Put in a lifeline",
-      text: "Thread smooth scrap yarn through one leg of all {stitch_count(count)} of {below}, so that "
-        + "the unraveling stops there. If that has some other number, there's a mistake lower down: "
-        + "pin that one first.",
+      text: "Count {below}. If it doesn't have {stitch_count(count)}, there's a mistake lower down: "
+        + "press “Remedies”, and pin that one first. Otherwise, thread smooth scrap yarn through one "
+        + "leg of all {stitch_count(count)} of {below}, so that the unraveling stops there.",
     }
     :rip_back(count) => Direction {
       title: "Unravel {diagnosis.patch.rows().numbered("row", "rows")}",
@@ -57,10 +58,11 @@ pub fn direction_for(step: Step, diagnosis: Diagnosis) -> Direction {
     }
     :put_back(count) => Direction { title: "Back on the needle", text: putting_back(count) }
     :knit_row(number, stitches) => knitting(number, stitches, diagnosis)
-    :count(expected) => Direction {
+    :count(expected, pulls_lifeline) => Direction {
       title: "Count, and carry on",
       text: "Your needle now holds {stitch_count(expected)}, just as the chart has for row "
-        + "{diagnosis.chart.rows.size}.",
+        + "{diagnosis.chart.rows.size}."
+        + if pulls_lifeline { " Once your count is right, pull the lifeline out." } else { "" },
     }
   }
 }
@@ -147,7 +149,7 @@ fn reworking(freed: Freed, stitches: [Stitch], diagnosis: Diagnosis) -> Directio
   first = if is_miscolored {
     "This row's loose strand is the wrong yarn, so push it to the back and leave it there. "
   } else if freed.right > 0 or freed.left > 0 {
-    "From this row's pins, add {sides(freed)} to the spare needle. "
+    "From this row's pins, add {sides(freed)} to the spare needle. Take those pins out. "
   } else {
     ""
   }

@@ -189,6 +189,7 @@ test "unraveling to any row, from any height, reknits each row just as it's draw
 
       expect all[all.size - 1].text
         == "Your needle now holds {drawn[height - 1].size} stitches, just as the chart has for row {height}."
+          + " Once your count is right, pull the lifeline out."
     }
   }
 }

@@ -28,7 +28,7 @@ pub type Step =
   | rip_back(count: Int)
   | put_back(count: Int)
   | knit_row(row: Int, stitches: List<Stitch>)
-  | count(expected: Int)
+  | count(expected: Int, pulls_lifeline: Bool)
 
 // How many stitches a step adds to the needle.
 pub spec fn needle_gain(step: Step) -> Int {
@@ -65,6 +65,7 @@ spec fn parting_gain(step: Step) -> Int {
 spec fn lifeline_gain(step: Step) -> Int {
   match step {
     :lifeline(_) => 1
+    :count(_, true) => -1
     else => 0
   }
 }
@@ -104,7 +105,7 @@ pub fn steps_for(diagnosis: Diagnosis, remedy: Remedy) -> List<Step> {
   claim diagnosis.counted + result.sum(needle_gain) == diagnosis.chart.needle_count()
 
   // The last step has her check that.
-  claim result.last() == some(Step.count(diagnosis.chart.needle_count()))
+  claim result.last() is some(:count(expected, _)) and expected == diagnosis.chart.needle_count()
 
   // No loop is left behind on a pin, where it would run.
   claim result.sum(held_gain) == 0
@@ -136,7 +137,7 @@ pub fn steps_for(diagnosis: Diagnosis, remedy: Remedy) -> List<Step> {
     :unravel => unravel_rows(diagnosis)
   }
 
-  steps.push(:count(diagnosis.chart.needle_count()))
+  steps.push(:count(diagnosis.chart.needle_count(), remedy == :unravel))
   steps
 }
 

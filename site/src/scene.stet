@@ -50,9 +50,9 @@ fn Scene.follow(edit self, step: Step, fault_row: Int) {
     :rejoin(_) => (@has_markers, @spare_row) = (false, none)
     :lifeline(_) => @has_lifeline = true
     :rip_back(_) => (@is_mended, @ladder, @rows) = (true, no_rows, fault_row)
-    :put_back(_) => @has_lifeline = false
     :knit_row(row, _) => @rows = row + 1
-    :thread_yarn | :weave_in | :count(_) => {}
+    :count(_, true) => @has_lifeline = false
+    :thread_yarn | :weave_in | :put_back(_) | :count(_, false) => {}
   }
 }
 

@@ -23,7 +23,7 @@ pub spec fn finds_its_loops(step: Step, on_needle: Int, held: Int) -> Bool {
     :rejoin(count) | :put_back(count) => count == held
     :rip_back(count) => count == on_needle
     :knit_row(_, stitches) => stitches.sum(takes) == on_needle
-    :count(expected) => expected == on_needle and held == 0
+    :count(expected, _) => expected == on_needle and held == 0
   }
 }
 
@@ -59,10 +59,10 @@ pub spec fn carries_on(before: Step, step: Step, diagnosis: Diagnosis) -> Bool {
     :lifeline(_) => step is :rip_back(_)
     :rip_back(_) => step is :put_back(_)
     :put_back(_) => step is :knit_row(row, _) and row == lowest
-    :knit_row(lower, _) if lower == top => step is :count(_)
+    :knit_row(lower, _) if lower == top => step is :count(_, _)
     :knit_row(lower, _) => step is :knit_row(row, _) and row == lower + 1
-    :weave_in | :rejoin(_) => step is :count(_)
-    :count(_) => false
+    :weave_in | :rejoin(_) => step is :count(_, _)
+    :count(_, _) => false
   }
 }
 
