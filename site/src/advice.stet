@@ -59,7 +59,8 @@ pub proof fn any_ladder_is_explained(chart: Chart, fault: Place) {
   require chart.has(fault)
 
   spec ladder = Diagnosis(chart, fault, :dropped, chart.needle_count() - 1)
-  claim Look.dropped.can_be_at(chart, fault) and ladder.explains_count()
+  claim Look.dropped.can_be_at(chart, fault)
+  claim ladder.explains_count()
   claim ladder.split_needle().1 == ladder.patch.loops(chart, chart.rows.size - 1).size() - 1
 }
 
@@ -68,7 +69,8 @@ pub proof fn any_extra_column_is_explained(chart: Chart, fault: Place) {
   require chart.has(fault)
 
   spec column = Diagnosis(chart, fault, :doubled, chart.needle_count() + 1)
-  claim Look.doubled.can_be_at(chart, fault) and column.explains_count()
+  claim Look.doubled.can_be_at(chart, fault)
+  claim column.explains_count()
   claim column.split_needle().1 == column.patch.loops(chart, chart.rows.size - 1).size() + 1
 }
 
