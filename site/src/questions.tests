@@ -113,3 +113,14 @@ test "a purl inside a crossing is pinned on the crossing" {
   tab.click("Row 35")
   expect heading(tab) == "Row 35, stitches 7–10"
 }
+
+test "a left diamond offers the increase that's half in its margin, as a right one does" {
+  tab = after(["Lace diamonds", "A missing hole", "The lower left diamond", "Where it narrows"])
+  tab.click("Row 33")
+  expect tab.texts(css(".choice b")) == ["Stitches 29–30", "Stitch 32", "Stitch 38"]
+  tab.click("Stitches 29–30")
+  expect tab.texts(css(".patch-size dd")) == ["18", "4", "48"]
+  expect tab.texts(css(".count small")) == ["The chart has 47, and this mistake leaves 46."]
+  expect tab.texts(css(".advised > div"))
+    == ["Drop down to it Advised Let down 4 columns, and rework 48 stitches. About 20 min."]
+}
