@@ -55,5 +55,6 @@ pub fn yarns_to_hand(chart: Chart, place: Place) -> Set<Yarn> {
   Set.of(rows.flat_map(row => row.stitches.map(stitch => stitch.yarn)))
 }
 
-pub const edge_words = "At the edge the yarn turns, so the strands of two rows can come free as one "
-  + "long loop. Use each half as its own row's strand, the lower half first."
+pub const edge_words =
+  "At the edge the yarn turns, so the strands of two rows can come free as one "
+    + "long loop. Use each half as its own row's strand, the lower half first."

@@ -15,6 +15,12 @@ pub data Motif { name: Text, thumbnail: Area, figures: List<Figure>, parts: List
 pub data Piece { chart: Chart, motifs: List<Motif> }
 
 pub fn Area.has(self, chart: Chart, place: Place) -> Bool {
+  // A stitch is in an area if any of its loops is.
+  claim result
+    == (@rows.has(place.row) and any i in 0..chart.at(place).kind.makes {
+      @columns.from <= chart.at(place).column + i < @columns.to
+    })
+
   @rows.has(place.row) and @columns.has(chart.at(place).column)
 }
 

@@ -197,6 +197,17 @@ test "figures are where their names say, as she looks at the right side" (sample
   }
 }
 
+test "a motif that's near a stitch is near its mirror image too" (sample: Sample) {
+  Piece { chart, motifs } = sample.piece()
+  for motif in motifs {
+    for row, knitted in chart.rows {
+      near =
+        List.filled_by(knitted.stitches.size, index => motif.is_near(chart, Place { row, index }))
+      expect (motif.name, row + 1, near) == (motif.name, row + 1, near.reversed())
+    }
+  }
+}
+
 test "each twist of a cable has its own crossing, counted from the bottom" {
   Piece { chart, motifs } = Sample.front.piece()
   cables =
