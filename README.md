@@ -56,6 +56,7 @@ These are proved, for any chart whose rows fit together.
   row or a knitted row next to it has another yarn. Where else that look fits is only tested.
 - Any stitch but a yarn over can be reported as either a stray bump or a missing one. Which of the
   two is only tested.
+- An answer that names an area of the chart fits a stitch if, and only if, one of its loops is there.
 - A stitch is ruled out only by an answer that doesn't fit it, and no answer on offer rules out all
   the stitches. The diagnosis is of the one stitch that's left, with her look and her count.
 
@@ -70,7 +71,8 @@ knitted.
 - Every path of answers ends at one stitch and loses none on the way. That's tried everywhere.
 - True answers end on the stitch that's really wrong, for every look. That's tried everywhere that
   the mistake can happen, as "What it assumes" has it. The tests work that out from how each stitch
-  is made, and not from the program's table. They take a sample's word for how far a motif reaches.
+  is made, and not from the program's table. They take a sample's word for how far a motif reaches,
+  which has to be the same on the left as on the right.
 - The words say what the steps do. A reader with its own glossary knits each row of an unraveling
   from the side that's named, changing yarn only when it's told to, and has to get that line of the
   chart's text, color for color. It reads the markers, pins and rows for dropping down to every stitch
@@ -113,7 +115,8 @@ need Chromium.
 - "Wrong color" fits every stitch of a row that has two or more yarns. In a one-yarn row it fits each
   plain knit, if the row just below or just above has been knitted and has another yarn. A row's own
   yarns are carried across the back of all of it, so the right one is there to rework the stitch with.
-- A stitch is near a motif if its rightmost loop is within the margin that the sample gives it.
+- A stitch is near a motif, and on one of its figures, if any of its loops is within the margin that
+  the sample gives it.
 - "A few columns" is at most six.
 - The times are guesses: 20 seconds for a stitch from a loose strand, and 4 for an ordinary one. No
   knitter has tried the directions on real yarn.

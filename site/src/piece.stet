@@ -21,7 +21,9 @@ pub fn Area.has(self, chart: Chart, place: Place) -> Bool {
       @columns.from <= chart.at(place).column + i < @columns.to
     })
 
-  @rows.has(place.row) and @columns.has(chart.at(place).column)
+  if not @rows.has(place.row) { return false }
+  stitch = chart.at(place)
+  @columns.overlaps(Span { from: stitch.column, to: stitch.column + stitch.kind.makes })
 }
 
 pub fn Motif.is_near(self, chart: Chart, place: Place) -> Bool {
