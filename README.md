@@ -56,7 +56,8 @@ These are proved, for any chart whose rows fit together.
   row or a knitted row next to it has another yarn. Where else that look fits is only tested.
 - Any stitch but a yarn over can be reported as either a stray bump or a missing one. Which of the
   two is only tested.
-- An answer that names an area of the chart fits a stitch if, and only if, one of its loops is there.
+- A stitch is in an area of the chart if, and only if, one of its loops is. Which area each answer
+  stands for is only tested.
 - A stitch is ruled out only by an answer that doesn't fit it, and no answer on offer rules out all
   the stitches. The diagnosis is of the one stitch that's left, with her look and her count.
 
@@ -86,6 +87,8 @@ knitted.
   slip back the stitches that she moved. When unraveling, she counts the row before she threads its
   lifeline, so none is left in if she goes to a lower mistake. That's tried on generated mistakes,
   with a model of a knitter who only reads the words.
+- One press on "Show me" starts that remedy with the count that's in the field, and Tab from the
+  field goes to the first remedy. That's tried with right, wrong, blank and unreadable counts.
 - No single press loses her place partway through a repair. That's tried on every control that Tab
   reaches, in each remedy. "Back", "Next", the slider and the list of steps move her without asking,
   but only to another step of the same repair.
