@@ -1,8 +1,8 @@
 # Stitch Rescue
 
 A troubleshooter for a knitter who has spotted a mistake many rows below her needle. It pins the
-stitch on a sample chart, follows it up through cables, increases and decreases, and takes her
-through the quickest repair, with a picture of the knitting at every step.
+stitch on a sample chart or on her own pattern, follows it up through cables, increases and
+decreases, and takes her through the quickest repair, with a picture of the knitting at every step.
 
 It runs in the browser, with no server. It's written in Stet, whose pages are experimental, and has
 only been tried in Chromium.
@@ -12,7 +12,8 @@ only been tried in Chromium.
     stet run --watch    # serves it at http://127.0.0.1:8080
     stet release        # writes the site to site/dist
 
-1. Choose the sweater front or the sleeve, and slide **Rows knitted** to the row on your needle.
+1. Choose the sweater front, the sleeve or your own pattern, and slide **Rows knitted** to the row
+   on your needle.
 2. Say which motif the mistake is near and what it looks like, until one stitch is left. Or tap it
    in the picture, or try one of the examples.
 3. Count the stitches on your needle, and choose a remedy: cover it, drop down to it, or unravel
@@ -20,6 +21,36 @@ only been tried in Chromium.
    as none.
 4. Follow the steps. The browser remembers your place. After the first step and before the last,
    "Remedies" and "Start over" ask before they forget it.
+
+## Your own pattern
+
+    Cast on 36
+    Row 1: (k2, p2, k4, p2, k2) × 3
+    Row 2: (p2, k2, p4, k2, p2) to end
+    Row 3: (k2, p2, 2/2 RC, p2, k2) to end
+    Row 4: repeat row 2
+    Rows 5–22: repeat rows 1–4
+
+- The first line is "Cast on 36" or "Cast on 36 in the round". Rows are numbered from 1 without
+  gaps. There are 1 to 200, and neither a row nor the cast-on has over 250 stitches.
+- A row holds terms between commas, in working order, or repeats earlier rows. Their words are taken
+  in turn, may stop partway, and are read afresh for the new row's side and count.
+- The terms are those that the directions use. Any may end with a yarn, and is otherwise cream. A
+  group in brackets goes "× 3", "to end" or "to last 3", and a lone "k" or "p" can do the last two.
+  It has to fit a whole number of times, at least once. Brackets don't nest, and numbers start at 1.
+- "Round" can stand for "Row", "x" for "×" and "-" for "–". Capitals, extra spaces and blank lines
+  don't matter.
+- Flat, even rows are worked from the wrong side, and charted reversed. There k and p swap, as do
+  k2tog and p2tog, and kfb and pfb. "yo" is itself, "p1 tbl" is a twisted knit and is allowed nowhere
+  else, and other terms are refused.
+- In the round, every row is on the right side. There's no edge, so there are no long loops, and
+  markers are counted from the start and the end of the round.
+- A pattern is accepted only if each row uses exactly the stitches on the needle. A refusal quotes
+  the first bad line and says why. Your text stays in the box, and your last pattern is kept.
+- An accepted pattern starts afresh, with all its rows knitted and the narrower ones centered. It
+  has no motifs, so the first question is what the mistake looks like.
+- It outlasts a reload, "Start over", a sample and an example. "Edit pattern" brings it back as you
+  typed it, except during a repair.
 
 ## The rules that it keeps
 
@@ -39,8 +70,8 @@ These are proved, for any chart whose rows fit together.
 - **When dropping, the markers enclose just the top of the patch,** and all that's between them is
   let down. Each reworked row goes into the very loops that the chart has below it. She's told to pin
   just the loops that she'll be told to take back, on the same sides.
-- **Covering is offered if, and only if,** she says that it's a wrong color and the needle's count is
-  right.
+- **Covering is offered if, and only if,** she says that it's a wrong color, the chart has a plain
+  knit there and the needle's count is right.
 - **Dropping is offered if, and only if,** no row of the patch is over six columns wide and the
   mistake explains her count. That is, the needle is out by just what the mistake adds or loses, and
   the top of the patch isn't short of more stitches than it has.
@@ -80,8 +111,8 @@ knitted.
   too, from the lowest and the highest needle that allow it. Each abbreviation has to be explained.
 - Dropping reworks each row with that row's own yarn, and leaves no strand hanging. That's tried at
   every stitch, made in each yarn that's to hand, from the highest needle that allows it.
-- Letting down tells her of the long loops at the edge if, and only if, the patch includes the first
-  or last stitch of a row. That's tried at every stitch too.
+- Letting down tells her of the long loops at the edge if, and only if, the knitting is flat and the
+  patch includes the first or last stitch of a row. That's tried at every stitch too.
 - Any repair, done just as its words say, ends with the chart's number of stitches on one needle and
   no marker, pin or lifeline in. When dropping, "Back on the needle" has her take off both markers and
   slip back the stitches that she moved. When unraveling, she counts the row before she threads its
