@@ -8,7 +8,7 @@ import ./stitch { Stitch }
 pub const most_columns_to_drop = 6
 
 pub type Remedy = cover | drop | unravel
-pub type Obstacle = not_a_color_mistake | count_is_off | too_wide
+pub type Obstacle = not_a_color_mistake | not_a_plain_knit | count_is_off | too_wide
 
 // All that's known about one mistake. `chart` is the rows that have been knitted, and `counted` is
 // the number of stitches that the knitter has on her needle.
@@ -86,9 +86,11 @@ pub proof fn any_stray_yarn_can_be_covered(chart: Chart, fault: Place, source: P
 }
 
 pub fn Diagnosis.obstacle(self, remedy: Remedy) -> Obstacle? {
-  // Embroidery is offered only for a color mistake, and never hides a wrong count.
+  // Embroidery is offered only for a color mistake in a plain V, and never hides a wrong count.
   claim if remedy == :cover and result is none {
-    @look == :wrong_color and @counted == @chart.needle_count()
+    @look == :wrong_color
+      and @chart.at(@patch.fault).kind == :knit
+      and @counted == @chart.needle_count()
   }
 
   // There's always a way out.
@@ -97,6 +99,7 @@ pub fn Diagnosis.obstacle(self, remedy: Remedy) -> Obstacle? {
   // The reason that she's given is true.
   claim match result {
     some(:not_a_color_mistake) => remedy == :cover and @look != :wrong_color
+    some(:not_a_plain_knit) => remedy == :cover and @chart.at(@patch.fault).kind != :knit
     some(:count_is_off) => not is_accounted_for(self)
     some(:too_wide) => remedy == :drop and not is_a_few_columns(self)
     none => true
@@ -104,6 +107,7 @@ pub fn Diagnosis.obstacle(self, remedy: Remedy) -> Obstacle? {
 
   match remedy {
     :cover if @look != :wrong_color => :not_a_color_mistake
+    :cover if @stitch().kind != :knit => :not_a_plain_knit
     :cover | :drop if not @explains_count() => :count_is_off
     :drop if @patch.width(@chart) > most_columns_to_drop => :too_wide
     else => none
@@ -112,7 +116,9 @@ pub fn Diagnosis.obstacle(self, remedy: Remedy) -> Obstacle? {
 
 pub fn Diagnosis.offers(self, remedy: Remedy) -> Bool {
   claim result == match remedy {
-    :cover => @look == :wrong_color and @counted == @chart.needle_count()
+    :cover => @look == :wrong_color
+      and @chart.at(@patch.fault).kind == :knit
+      and @counted == @chart.needle_count()
     :drop => is_accounted_for(self) and is_a_few_columns(self)
     :unravel => true
   }

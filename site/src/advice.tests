@@ -20,6 +20,14 @@ test "nothing else is ever covered" (look: Look) {
   expect striped(30, look).offers(:cover) == (look == :wrong_color)
 }
 
+test "a wrong color is covered in a plain knit, and in no other stitch" {
+  chart = read_chart("#RRRR^%\\/WWWppkkot-.")
+  for fault in chart.places() {
+    expect Diagnosis(chart, fault, :wrong_color, none).obstacle(:cover)
+      == if fault.index is 0 | 12 { none } else { some(Obstacle.not_a_plain_knit) }
+  }
+}
+
 test "a count that the mistake doesn't explain leaves only unraveling" {
   expect offered(striped(9, :wrong_color, counted: 39)) == [:unravel]
   expect offered(striped(9, :dropped, counted: 39)) == [:drop, :unravel]

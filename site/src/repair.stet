@@ -116,8 +116,10 @@ pub fn steps_for(diagnosis: Diagnosis, remedy: Remedy) -> List<Step> {
   // No lifeline is left in.
   claim result.sum(lifeline_gain) == 0
 
-  // Nothing but a color mistake is ever embroidered over.
-  claim if result.any(step => step is :embroider) { diagnosis.look == :wrong_color }
+  // Nothing but a color mistake in a plain knit is ever embroidered over.
+  claim if result.any(step => step is :embroider) {
+    diagnosis.look == :wrong_color and diagnosis.stitch().kind == :knit
+  }
 
   // No step takes more loops than are there by then.
   claim never_runs_short(result, diagnosis.counted)

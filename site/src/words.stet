@@ -63,6 +63,7 @@ pub fn remedy_summary(diagnosis: Diagnosis, remedy: Remedy) -> Text {
 pub fn excuse(obstacle: Obstacle) -> Text {
   match obstacle {
     :not_a_color_mistake => "Embroidery only hides a wrong color."
+    :not_a_plain_knit => "Embroidery traces a V, so it only covers a plain knit."
     :count_is_off => "That wouldn't put your stitch count right."
     :too_wide => "Past {most_columns_to_drop} columns, the loose strands won't knit up evenly."
   }
