@@ -9,6 +9,29 @@ pub data Term { short: Text, meaning: Text }
 // A twisted knit, as it's worked from the wrong side.
 const twisted_purl = Term { short: "p1 tbl", meaning: "Purl through the back loop." }
 
+// The stitch to work from the wrong side, so as to leave this one on the right side.
+table from_behind(kind: Kind) -> Kind? {
+  :knit      => :purl
+  :purl      => :knit
+  :k2tog     => :p2tog
+  :p2tog     => :k2tog
+  :kfb       => :pfb
+  :pfb       => :kfb
+  :yarn_over => :yarn_over
+  else       => none
+}
+
+// What she works from one side to get a stitch of the chart, if it can be had from there.
+pub fn term_for(kind: Kind, is_wrong_side: Bool) -> Term? {
+  if is_wrong_side and kind == :twisted { return twisted_purl }
+  worked = if is_wrong_side { try from_behind(kind) } else { kind }
+  Term { short: worked.short, meaning: how_to(worked) }
+}
+
+fn charted_term(kind: Kind, is_wrong_side: Bool) -> Term {
+  term_for(kind, is_wrong_side) else panic("a chart's rows can be worked from their own sides")
+}
+
 data Run { kind: Kind, yarn: Yarn, count: Int }
 
 // The stitches are given from right to left. From the wrong side, she meets them in the other
@@ -16,7 +39,8 @@ data Run { kind: Kind, yarn: Yarn, count: Int }
 pub fn written(stitches: [Stitch], names_yarn: Bool, is_wrong_side: Bool = false) -> Text {
   in_order = if is_wrong_side { stitches.reversed() } else { copy stitches }
   terms = runs_of(in_order).map(run => {
-    term = if is_wrong_side { from_behind(run) } else { from_in_front(run) }
+    short = charted_term(run.kind, is_wrong_side).short
+    term = if run.kind is :knit | :purl { "{short}{run.count}" } else { short }
     if names_yarn { "{term} {run.yarn.name}" } else { term }
   })
 
@@ -37,19 +61,6 @@ fn runs_of(stitches: [Stitch]) -> List<Run> {
   }
 
   runs
-}
-
-fn from_in_front(run: Run) -> Text {
-  if run.kind is :knit | :purl { "{run.kind.short}{run.count}" } else { run.kind.short }
-}
-
-fn from_behind(run: Run) -> Text {
-  match run.kind {
-    :knit => "p{run.count}"
-    :purl => "k{run.count}"
-    :twisted => twisted_purl.short
-    else => panic("a sample has only plain stitches in its wrong-side rows")
-  }
 }
 
 // At each point, this takes the repeat that saves the most terms.
@@ -85,11 +96,7 @@ fn repeats(terms: [Text], length: Int) -> Int {
 pub fn terms_in(stitches: [Stitch], is_wrong_side: Bool = false) -> List<Term> {
   Kind.all
     .filter(kind => kind is not :knit | :purl and stitches.any(stitch => stitch.kind == kind))
-    .map(kind => if is_wrong_side and kind == :twisted {
-      twisted_purl
-    } else {
-      Term { short: kind.short, meaning: how_to(kind) }
-    })
+    .map(kind => charted_term(kind, is_wrong_side))
 }
 
 pub table how_to(kind: Kind) -> Str {

@@ -11,6 +11,13 @@ test "a wrong-side row goes the other way, with knits and purls swapped" {
   expect written(row("t...--"), false, is_wrong_side: true) == "p1 tbl, p3, k2"
 }
 
+test "from the wrong side, increases and decreases swap too, and are explained as she works them" {
+  stitches = row("/o%kkpp")
+  expect written(stitches, false, is_wrong_side: true) == "p2tog, yo, k2tog, pfb, kfb"
+  expect terms_in(row("/o"), is_wrong_side: true).map(it => "{it.short}: {it.meaning}")
+    == ["yo: Bring the yarn over the needle.", "p2tog: Purl two together."]
+}
+
 test "folding repeats loses and adds nothing" (letters: List<Bool>) {
   terms = letters.map(is_knit => if is_knit { Text("k1") } else { Text("yo") })
   unfolded = with_repeats(terms).flat_map(term => {

@@ -25,13 +25,17 @@ table glossary(term: Str, is_wrong_side: Bool) -> Kind? {
   "p"      | true  => :knit
   "k1 tbl" | false => :twisted
   "p1 tbl" | true  => :twisted
-  "yo"     | false => :yarn_over
+  "yo"     | _     => :yarn_over
   "kfb"    | false => :kfb
+  "kfb"    | true  => :pfb
   "pfb"    | false => :pfb
+  "pfb"    | true  => :kfb
   "kyok"   | false => :kyok
   "k2tog"  | false => :k2tog
+  "k2tog"  | true  => :p2tog
   "ssk"    | false => :ssk
   "p2tog"  | false => :p2tog
+  "p2tog"  | true  => :k2tog
   "cdd"    | false => :cdd
   "2/2 RC" | false => :cross_right
   "2/2 LC" | false => :cross_left
@@ -111,9 +115,9 @@ test "any stitches in any yarns, with any repeat, read back as they were" (
   if stitches.is_empty() { return }
   expect read_pattern(written(row_of(stitches).stitches, true), false) == stitches
 
-  plain = stitches.filter(it => it.kind is :knit | :purl | :twisted)
-  if plain.is_empty() { return }
-  expect read_pattern(written(row_of(plain).stitches, true, is_wrong_side: true), true) == plain
+  back = stitches.filter(it => it.kind is not :kyok | :ssk | :cdd | :cross_right | :cross_left)
+  if back.is_empty() { return }
+  expect read_pattern(written(row_of(back).stitches, true, is_wrong_side: true), true) == back
 }
 
 // A sample's rows from the hem up, with a letter for each loop.
