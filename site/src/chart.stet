@@ -61,10 +61,14 @@ pub fn Row.taken_by(self, run: Span) -> Span {
   Span { from: @stitches[run.from].below.from, to: @stitches[run.to - 1].below.to }
 }
 
-pub type Chart { pub readonly rows: List<Row> = [] }
+// `is_round` is whether it's knitted in the round. Each round then starts at the chart's right.
+pub type Chart { pub readonly rows: List<Row> = [], pub readonly is_round: Bool }
   claim every row in 1..@rows.size { @rows[row].takes == @rows[row - 1].makes }
 
-pub fn Chart.new() -> Chart { Chart {} }
+pub fn Chart.new(is_round: Bool = false) -> Chart { Chart { is_round } }
+
+// Flat knitting is turned after each row, and knitting in the round never is.
+pub fn is_wrong_side(row: Int, is_round: Bool) -> Bool { not is_round and row % 2 == 1 }
 
 pub fn Chart.add(edit self, take row: Row) {
   if @rows.last() is some(last) and last.makes != row.takes { fail Miscounted { row: @rows.size } }
@@ -72,7 +76,9 @@ pub fn Chart.add(edit self, take row: Row) {
 }
 
 // The part that has been knitted, when the needle holds the last of so many rows.
-pub fn Chart.first_rows(self, count: Int) -> Chart { Chart { rows: @rows[..count] } }
+pub fn Chart.first_rows(self, count: Int) -> Chart {
+  Chart { rows: @rows[..count], is_round: @is_round }
+}
 
 // The chart's number of stitches for the needle, which is what its top row makes.
 pub fn Chart.needle_count(self) -> Int { @rows[@rows.size - 1].makes }

@@ -1,5 +1,6 @@
 // Puts each step of a repair into words.
 import ./advice { Diagnosis }
+import ./chart { is_wrong_side }
 import ./pattern { Term, terms_in, written }
 import ./repair { Freed, Step }
 import ./stitch { Stitch }
@@ -28,7 +29,7 @@ pub fn direction_for(step: Step, diagnosis: Diagnosis) -> Direction {
       title: "Weave in the ends",
       text: "Run both ends through the backs of a few stitches on the wrong side, and trim them.",
     }
-    :mark(right, between, left) => marking(right, between, left)
+    :mark(right, between, left) => marking(right, between, left, diagnosis.chart.is_round)
     :let_down(count, pins) => letting_down(count, pins, diagnosis)
     :catch_foot(0) => Direction {
       title: "Take a spare needle",
@@ -87,7 +88,13 @@ fn embroidery(diagnosis: Diagnosis) -> Text {
   "Pass the yarn {around}, and go back down where you came up. Tighten it just enough to hide the old V."
 }
 
-fn marking(right: Int, between: Int, left: Int) -> Direction {
+fn marking(right: Int, between: Int, left: Int, is_round: Bool) -> Direction {
+  (first, second) = if is_round {
+    (along(right, "the start of the round"), along(left, "its end"))
+  } else {
+    (inward(right, "right"), inward(left, "left"))
+  }
+
   middle = if between == 0 {
     "The markers meet, at the gap where the missing stitch belongs."
   } else {
@@ -96,13 +103,17 @@ fn marking(right: Int, between: Int, left: Int) -> Direction {
 
   Direction {
     title: "Mark the place",
-    text: "With the right side facing you, put one marker {inward(right, "right")}, and another "
-      + "{inward(left, "left")}. {middle} Slip stitches to your other needle until you get there.",
+    text: "With the right side facing you, put one marker {first}, and another {second}. "
+      + "{middle} Slip stitches to your other needle until you get there.",
   }
 }
 
 fn inward(count: Int, edge: Str) -> Text {
   if count == 0 { "at the {edge} edge" } else { "{stitch_count(count)} in from the {edge} edge" }
+}
+
+fn along(count: Int, end: Str) -> Text {
+  if count == 0 { "at {end}" } else { "{stitch_count(count)} from {end}" }
 }
 
 fn letting_down(count: Int, pins: [Freed], diagnosis: Diagnosis) -> Direction {
@@ -172,15 +183,15 @@ fn reworking(freed: Freed, stitches: [Stitch], diagnosis: Diagnosis) -> Directio
 }
 
 fn knitting(row: Int, stitches: [Stitch], diagnosis: Diagnosis) -> Direction {
-  is_wrong_side = row % 2 == 1
+  is_turned = is_wrong_side(row, diagnosis.chart.is_round)
 
   // The row below may have left her with another yarn in hand.
   names_yarn = is_in_color(diagnosis, row) or (row > 0 and is_in_color(diagnosis, row - 1))
   Direction {
     title: "Knit row {row + 1}",
-    text: "Work this row with the {if is_wrong_side { "wrong" } else { "right" }} side facing you.",
-    pattern: written(stitches, names_yarn, is_wrong_side: is_wrong_side),
-    terms: terms_in(stitches, is_wrong_side: is_wrong_side),
+    text: "Work this row with the {if is_turned { "wrong" } else { "right" }} side facing you.",
+    pattern: written(stitches, names_yarn, is_wrong_side: is_turned),
+    terms: terms_in(stitches, is_wrong_side: is_turned),
   }
 }
 

@@ -1,5 +1,5 @@
 import ./advice { Remedy }
-import ./chart { Place }
+import ./chart { Chart, Place }
 import ./helpers { edge_words }
 import ./mistake { Look }
 import ./notation { read_chart }
@@ -53,6 +53,30 @@ test "even rows are reknitted from the wrong side, but reworked from the right s
   diagnosis = on("#..--\n.....", 0, 0, :bump)
   expect directions(diagnosis, :unravel)[4].pattern == "p1 red, p2 cream, k2 cream"
   expect directions(diagnosis, :drop)[4].pattern == "p1 cream"
+}
+
+fn in_the_round(picture: Str, row: Int, index: Int, look: Look) -> Diagnosis {
+  var chart = Chart(is_round: true)
+  for each in read_chart(picture).rows { chart.add(each) }
+  Diagnosis(chart.first_rows(chart.rows.size), Place { row, index }, look, none)
+}
+
+test "in the round, every row is reknitted from the right side" {
+  rows = directions(in_the_round("\\o--\n....", 0, 0, :bump), :unravel)[3..5]
+  expect rows.map(it => it.pattern) == ["k4", "p2, yo, ssk"]
+  expect rows.all(it => it.text == "Work this row with the right side facing you.")
+}
+
+test "in the round, markers are counted from its start and end, and there are no long loops" {
+  (index, markers) = each(
+    (0, "one marker at the start of the round, and another 3 stitches from its end."),
+    (1, "one marker 1 stitch from the start of the round, and another 2 stitches from its end."),
+    (3, "one marker 3 stitches from the start of the round, and another at its end."),
+  )
+
+  all = directions(in_the_round("....\n....\n....", 1, index, :dropped), :drop)
+  expect all[0].text.contains(markers)
+  expect all.all(it => not it.text.contains("edge"))
 }
 
 test "after the sleeve's red row, she's told to go back to cream" {

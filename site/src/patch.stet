@@ -34,8 +34,9 @@ pub fn Patch.places(self) -> List<Place> {
   places
 }
 
-// Whether it includes the first or the last stitch of any row.
+// Whether it includes the first or the last stitch of any row. A round has no edge.
 pub fn Patch.reaches_edge(self, chart: Chart) -> Bool {
+  if chart.is_round { return false }
   @places().any(place => place.index == 0 or place.index == chart.rows[place.row].stitches.size - 1)
 }
 

@@ -2,7 +2,7 @@
 import page
 import extra/zoomable { Zoom, Zoomable }
 import ./camera { glide_ms, gliding, zoom_for }
-import ./chart { Chart, Place }
+import ./chart { Chart, Place, is_wrong_side }
 import ./fabric { Fabric }
 import ./frame { bounds_of, frame_of, place_at }
 import ./layout { Style, column_width, lay_out, row_y }
@@ -131,7 +131,7 @@ view RowNumbers(chart: Chart) {
 
   <g class="row-numbers">
     for row in 0..chart.rows.size {
-      <text x={if row % 2 == 0 { 42.0 } else { left }} y={row_y(row)}>
+      <text x={if is_wrong_side(row, chart.is_round) { left } else { 42.0 }} y={row_y(row)}>
         "{row + 1}"
       </text>
     }

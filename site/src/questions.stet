@@ -10,18 +10,19 @@ import ./zones { is_about_places, letter }
 
 live whole_layout = lay_out(state.whole.chart, :knitted)
 
-table wording(topic: Topic) -> (Str, Str) {
-  :motif  => ("Which motif is it near?", "If you can already see it in the picture, just tap it there.")
-  :look   => ("What does it look like?", "Hold your knitting with the right side facing you.")
-  :figure => ("Which one?", "Left and right are as you look at the right side.")
-  :part   => ("How far up?", "Look for the lowest stitch that's wrong.")
-  :yarn   => ("What color should it be?", "Go by the chart, whatever color it came out.")
-  :row    => ("Which row is it in?", "Find the lowest stitch that's wrong. For a ladder, that's the lowest rung.")
-  :stitch => ("Which stitch is it?", "Count along its row from the right edge.")
+table wording(topic: Topic, is_round: Bool) -> (Str, Str) {
+  :motif  | _     => ("Which motif is it near?", "If you can already see it in the picture, just tap it there.")
+  :look   | _     => ("What does it look like?", "Hold your knitting with the right side facing you.")
+  :figure | _     => ("Which one?", "Left and right are as you look at the right side.")
+  :part   | _     => ("How far up?", "Look for the lowest stitch that's wrong.")
+  :yarn   | _     => ("What color should it be?", "Go by the chart, whatever color it came out.")
+  :row    | _     => ("Which row is it in?", "Find the lowest stitch that's wrong. For a ladder, that's the lowest rung.")
+  :stitch | false => ("Which stitch is it?", "Count along its row from the right edge.")
+  :stitch | true  => ("Which stitch is it?", "Count along its row from the start of the round.")
 }
 
 pub view Asking(question: Question) {
-  (heading, hint) = wording(question.topic)
+  (heading, hint) = wording(question.topic, state.whole.chart.is_round)
 
   <hgroup>
     <h2 id="heading" tabindex="-1">{heading}</h2>

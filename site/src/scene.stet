@@ -75,7 +75,7 @@ pub fn subject_of(diagnosis: Diagnosis, step: Step?) -> List<Place> {
 // The chart with the mistake knitted into it. One that changes the count can't be shown this way,
 // since the rows above it would no longer fit.
 pub fn as_knitted(diagnosis: Diagnosis) -> Chart {
-  var chart = Chart()
+  var chart = Chart(is_round: diagnosis.chart.is_round)
   for number, charted in diagnosis.chart.rows {
     var row = Row()
     for index, stitch in charted.stitches {
