@@ -58,3 +58,12 @@ pub fn yarns_to_hand(chart: Chart, place: Place) -> Set<Yarn> {
 pub const edge_words =
   "At the edge the yarn turns, so the strands of two rows can come free as one "
     + "long loop. Use each half as its own row's strand, the lower half first."
+
+// In these, a slash with a space on each side stands for a new line.
+pub fn typed(pattern: Str) -> Text { pattern.replace(" / ", "\n") }
+
+pub const cabled_pattern = "Cast on 36 / Row 1: (k2, p2, k4, p2, k2) × 3 / Row 2: (p2, k2, p4, k2, p2) to end / Row 3: (k2, p2, 2/2 RC, p2, k2) to end / Row 4: repeat row 2 / Rows 5–22: repeat rows 1–4"
+
+pub const shaped_pattern = "Cast on 10 / Row 1: k1, kfb, k to end / Row 2: p2tog, yo, p to last 3, k3 / Rows 3–8: repeat rows 1–2"
+
+pub const largest_pattern = "Cast on 250 in the round / Rows 1–200: (k3, p2) to end"
