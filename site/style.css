@@ -38,7 +38,8 @@ h2:focus { outline: none }
 .page > header { display: flex; align-items: center; gap: 0.75rem }
 .page > header hgroup { display: flex; flex: 1; align-items: baseline; gap: 0 1rem }
 .page > header h1 { white-space: nowrap }
-.page > header select { width: auto }
+.page > header select { width: auto; min-width: 0 }
+.page > header button { flex: none }
 .page > main { display: grid; grid-template: minmax(0, 1fr) / minmax(0, 1fr) clamp(20rem, 36vw, 28rem); gap: 1.25rem }
 .panel { display: flex; flex-direction: column; gap: 0.9rem; padding: 3px; overflow-y: auto }
 .panel > * { flex: none }
@@ -53,7 +54,9 @@ h2:focus { outline: none }
 @media (width < 52rem), (height < 30rem) {
   .page { gap: 0.4rem; padding: 0.4rem 0.6rem 0 }
   .page > header { gap: 0.25rem }
+  .page > header hgroup { min-width: min-content }
   .page > header h1 { font-size: 1.25rem }
+  .page > header button { padding-inline: 0.5rem }
   .page > header p { display: none }
   .panel { padding-bottom: 1rem }
   h2 { font-size: 1.3rem }
@@ -62,4 +65,5 @@ h2:focus { outline: none }
 /* On an upright phone, the picture stays in view while the panel scrolls below it. */
 @media (width < 52rem) and (height >= 30rem), (width < 36rem) {
   .page > main { grid-template: min(44dvh, 88vw) minmax(0, 1fr) / minmax(0, 1fr); gap: 0.5rem }
+  .page > .editor { grid-template-rows: max-content max-content; gap: 1.25rem }
 }

@@ -1,5 +1,6 @@
 import icons { Icon }
 import widgets/dialog
+import ./editor { Editor }
 import ./examples { Example }
 import ./picture { Picture }
 import ./questions { Asking, Stumped, Trail }
@@ -19,11 +20,22 @@ view Page() {
       <select
         aria-label="What you're knitting"
         disabled={state.repair is not none}
-        value={state.session.sample}
-        on.change={state.set_sample(value)}
+        value={if state.is_own { "own" } else { state.session.sample.name }}
+        on.change={state.choose(Sample.from_name(value))}
       >
         for sample in Sample.all { <option value={sample.name}>{sample.label}</option> }
+        <option value="own">{state.own_label}</option>
       </select>
+      if state.is_own and not state.shows_editor {
+        <button
+          class="ghost"
+          aria-label="Edit pattern"
+          disabled={state.repair is not none}
+          on.click={state.open_editor()}
+        >
+          <Icon name={icons.pencil}/><span class="wide-only">"Edit pattern"</span>
+        </button>
+      }
       <button
         class="ghost"
         aria-label="Start over"
@@ -33,10 +45,14 @@ view Page() {
         <Icon name={icons.rotate_ccw}/><span class="wide-only">"Start over"</span>
       </button>
     </header>
-    <main>
-      <Picture/>
-      <section class="panel" aria-label="Troubleshooter"><Panel/></section>
-    </main>
+    if state.shows_editor {
+      <Editor/>
+    } else {
+      <main>
+        <Picture/>
+        <section class="panel" aria-label="Troubleshooter"><Panel/></section>
+      </main>
+    }
     <dialog.ConfirmDialog/>
   </div>
 }

@@ -11,8 +11,11 @@ pub table Example | label: Str                       | sample: Sample | look: Lo
   plait           | "A dropped stitch under a plait" | :sleeve        | :dropped     | 16       | 12
 }
 
-pub fn Example.session(self) -> Session {
+pub fn Example.set_up(self, edit session: Session) {
+  claim session.pattern == old session.pattern
+
   look = Answer { topic: :look, label: @look.label, clue: :looks(@look) }
   place = Place { row: @row, index: @index }
-  Session { sample: @sample, answers: pinned_at(@sample.piece(), [look], place) }
+  session.choose_sample(@sample)
+  session.answers = pinned_at(@sample.piece(), [look], place)
 }

@@ -67,3 +67,19 @@ pub const cabled_pattern = "Cast on 36 / Row 1: (k2, p2, k4, p2, k2) × 3 / Row 
 pub const shaped_pattern = "Cast on 10 / Row 1: k1, kfb, k to end / Row 2: p2tog, yo, p to last 3, k3 / Rows 3–8: repeat rows 1–2"
 
 pub const largest_pattern = "Cast on 250 in the round / Rows 1–200: (k3, p2) to end"
+
+// It's pasted, since a key at a time is slow.
+pub fn write_pattern(tab: BrowserTab, pattern: Str) {
+  tab.type("Your pattern", "")
+  tab.paste("Your pattern", typed(pattern))
+  tab.click("Use this pattern")
+}
+
+// Opens the page, uses a pattern, and presses these buttons in turn.
+pub fn knitting(pattern: Str, labels: [Str] = []) -> BrowserTab {
+  tab = after([])
+  tab.type("What you're knitting", "My own pattern")
+  write_pattern(tab, pattern)
+  for label in labels { tab.click(label) }
+  tab
+}

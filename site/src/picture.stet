@@ -43,6 +43,7 @@ fn lights_patch() -> Bool {
 }
 
 task glide {
+  run while not state.shows_editor
   restart on @subject
 
   start = await Window.next_frame()
@@ -71,7 +72,11 @@ fn pin_under(event: PointerEvent) {
 pub view Picture() {
   <section class="picture" aria-label="Your knitting">
     <div class="felt">
-      <Zoomable label="The sample" zoom={edit @zoom} fills={true}>
+      <Zoomable
+        label={if state.is_own { "Your pattern" } else { "The sample" }}
+        zoom={edit @zoom}
+        fills={true}
+      >
         <svg
           id="knitting"
           class.pinnable={state.repair is none}
@@ -79,7 +84,7 @@ pub view Picture() {
           role="presentation"
           on.click={pin_under(event)}
         >
-          <g role="img" aria-label="{state.session.sample.label}, knitted to row {state.rows}">
+          <g role="img" aria-label="{state.title}, knitted to row {state.rows}">
             <Knitting/>
           </g>
         </svg>

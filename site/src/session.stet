@@ -3,6 +3,7 @@ import json { Json }
 import ./advice { Diagnosis, Remedy }
 import ./chart { Place }
 import ./clue { Answer, look_in, pinned_at }
+import ./own_pattern { read_pattern }
 import ./piece { Piece }
 import ./repair { Step, steps_for }
 import ./samples { Sample }
@@ -10,9 +11,12 @@ import ./samples { Sample }
 pub type Count = Int where 0 <= it <= 999, "Give a whole number, up to 999."
 
 // `rows` is how many she has knitted, or none if that's the whole chart. `counted` is the stitches
-// on her needle, if she has counted them.
+// on her needle, if she has counted them. `pattern` is the last of her own that she used, as she
+// typed it, and `is_own` is whether she's knitting that in place of the sample.
 pub data Session {
   sample: Sample = :front,
+  pattern: Text = "",
+  is_own: Bool = false,
   rows: Int? = none,
   answers: List<Answer> = [],
   counted: Count? = none,
@@ -113,8 +117,40 @@ pub fn Session.pin(edit self, piece: Piece, place: Place) {
   @progress = none
 }
 
+// Her own pattern is kept through all of these, until another is accepted.
+
 pub fn Session.start_over(edit self) {
   claim @progress is none
+  claim @pattern == old @pattern and @is_own == old @is_own
 
-  self = Session { sample: @sample, rows: @rows }
+  self = Session { sample: @sample, pattern: @pattern, is_own: @is_own, rows: @rows }
+}
+
+pub fn Session.choose_sample(edit self, sample: Sample) {
+  claim @progress is none and @pattern == old @pattern
+
+  self = Session { sample, pattern: @pattern, is_own: false }
+}
+
+pub fn Session.choose_own(edit self) {
+  claim @progress is none and @pattern == old @pattern
+
+  self = Session { pattern: @pattern, is_own: true }
+}
+
+pub fn Session.use_pattern(edit self, text: Str) {
+  claim if fails { identical(self, old self) }
+
+  // An accepted pattern starts afresh, with all its rows knitted.
+  claim if succeeds {
+    @is_own
+      and @pattern == text
+      and @rows is none
+      and @counted is none
+      and @answers.is_empty()
+      and @progress is none
+  }
+
+  _ = read_pattern(text)
+  self = Session { pattern: text, is_own: true }
 }

@@ -8,20 +8,37 @@ import ./clue { Answer }
 import ./examples { Example }
 import ./interview { next_question }
 import ./layout { Style }
+import ./own_pattern { read_pattern }
+import ./piece { Piece }
+import ./refusal { Refusal }
 import ./samples { Sample }
 import ./session { Count, Progress, Session }
+
+pub const own_label = "My own pattern"
 
 pub var style = Style.knitted
 
 // The choice that the pointer or the focus is on, whose stitches the picture lights up.
 pub var previewed: Int? = none
 
+// What's in the editor's box, and why it was last refused.
+pub var draft = ""
+pub var refusal: Refusal? = none
+var is_editing = false
+
 // A repair can take an hour, so her place in it outlasts a reload.
 live saved = storage.slot("session", Session {})
 
 pub live session = @saved.value
 live sample = @session.sample
-pub live whole = @sample.piece()
+pub live is_own = @session.is_own
+live pattern = @session.pattern
+live own = if @is_own { piece_of(@pattern) } else { none }
+pub live has_pattern = @own is not none
+
+// Until she has a pattern, the editor is all that's shown, and the sample only stands in for it.
+pub live whole = @own else @sample.piece()
+pub live title = if @is_own { own_label } else { @sample.label }
 pub live rows = @session.rows_knitted(@whole)
 pub live piece = @whole.first_rows(@rows)
 pub live answers = @session.answers
@@ -30,10 +47,48 @@ pub live question = next_question(@piece, @answers, @suspects)
 pub live diagnosis = @session.diagnosis(@piece, @suspects)
 pub live repair = if @diagnosis is some(diagnosis) { @session.repair(diagnosis) } else { none }
 
+// A repair that's begun in another tab closes the editor, which could otherwise end it.
+pub live shows_editor = @is_own and (not @has_pattern or (@is_editing and @repair is none))
+
+fn piece_of(pattern: Str) -> Piece? {
+  Piece { chart: read_pattern(pattern) catch _ { return none }, motifs: [] }
+}
+
 pub fn set_style(style: Style) { @style = style }
 
-pub fn set_sample(sample: Sample) {
-  if sample != @sample { @saved.set(Session { sample }) }
+// With no sample, she's knitting her own pattern.
+pub fn choose(sample: Sample?) {
+  if sample == if @is_own { none } else { some(@sample) } { return }
+  @saved.change(it => if sample is some(chosen) {
+    it.choose_sample(chosen)
+  } else {
+    it.choose_own()
+  })
+
+  @is_editing = false
+}
+
+pub fn open_editor() {
+  (@draft, @refusal, @is_editing) = (@pattern, none, true)
+  turn_page()
+}
+
+pub fn close_editor() {
+  (@refusal, @is_editing) = (none, false)
+  turn_page()
+}
+
+pub fn set_draft(draft: Str) { @draft = draft }
+
+pub fn use_draft() {
+  text = @draft
+  @saved.change(it => it.use_pattern(text)) catch refused {
+    @refusal = refused
+    Window.focus("refusal")
+    return
+  }
+
+  close_editor()
 }
 
 pub fn set_rows(rows: Int) { @saved.change(it => it.set_rows(rows)) }
@@ -111,7 +166,7 @@ pub action leave_repair() {
 }
 
 pub fn try_example(example: Example) {
-  @saved.set(example.session())
+  @saved.change(it => example.set_up(edit it))
   turn_page()
 }
 

@@ -1,0 +1,128 @@
+// These are about writing a pattern, and keeping it.
+import test_tabs { BrowserTab, becomes_true, css, open_tab, role }
+import ./helpers {
+  after, cabled_pattern, count_needle, heading, knitting, shaped_pattern, trail, typed,
+  write_pattern,
+}
+
+with test_tabs
+
+const dropping = ["A backward cable", "Row 7", "Stitches 17–20", "Show me: Drop down to it"]
+
+fn choose(tab: BrowserTab, label: Str) { tab.type("What you're knitting", label) }
+
+fn refusal(tab: BrowserTab) -> List<Text> { tab.texts(css(".refusal > *")) }
+
+// The rows that are knitted, and the loops on the needle.
+fn size(tab: BrowserTab) -> (Text, Int) {
+  (tab.value("Rows knitted"), tab.count(css(".needle .wrap")))
+}
+
+test "at first there's an empty box, a guide and an example that's accepted" {
+  tab = after(["Alpacas"])
+  choose(tab, "My own pattern")
+  expect tab.value("Your pattern") == "" and tab.count(css("#knitting")) == 0
+  expect tab.has_text(css(".guide"), "only p1 tbl, yo, pfb, kfb, p2tog and k2tog.")
+  expect tab.texts(css(".guide pre")) == [cabled_pattern.replace(" / ", " ")]
+  expect not tab.is_visible("Cancel") and not tab.is_visible("Edit pattern")
+
+  write_pattern(tab, cabled_pattern)
+  expect heading(tab) == "What does it look like?" and tab.is_focused(css("h2"))
+  expect size(tab) == ("22", 36) and trail(tab) == []
+  expect tab.is_visible(role(:img, "My own pattern, knitted to row 22"))
+}
+
+test "a refusal quotes the line and says why, and her text stays in the box" {
+  tab = knitting("")
+  expect refusal(tab) == ["The box is empty. Begin with a line like “Cast on 36”."]
+  tab.type("Your pattern", "Cast on 10\nRow 1: k4, k2tog, k3")
+  tab.click("Use this pattern")
+  expect refusal(tab) == ["Row 1: k4, k2tog, k3", "Row 1 uses 9 stitches, and there are 10."]
+  expect tab.value("Your pattern") == "Cast on 10\nRow 1: k4, k2tog, k3"
+  expect tab.is_focused(css(".refusal"))
+}
+
+test "her pattern outlasts a reload, starting over, an example and a refusal" {
+  text = "\n{typed(cabled_pattern).replace("Row 4", "ROW  4")} \n"
+  tab = knitting(text, dropping)
+  tab.type("Step", "7")
+  tab.reload()
+  expect tab.texts(css(".step small")) == ["Step 7 of 21"] and tab.is_disabled("Edit pattern")
+
+  for label in ["Start over", "Leave"] { tab.click(label) }
+  expect size(tab) == ("22", 36)
+  tab.click("A red spot on an alpaca")
+  expect size(tab) == ("50", 47) and tab.value("What you're knitting") == "front"
+  choose(tab, "My own pattern")
+  expect size(tab) == ("22", 36) and trail(tab) == []
+
+  tab.click("Edit pattern")
+  expect tab.value("Your pattern") == text
+  write_pattern(tab, text.replace("36", "35"))
+  expect refusal(tab)
+    == ["Row 1: (k2, p2, k4, p2, k2) × 3", "Row 1 uses 36 stitches, and there are 35."]
+  expect tab.value("Your pattern").contains("Cast on 35")
+  tab.reload()
+  expect size(tab) == ("22", 36)
+}
+
+test "her pattern outlasts a sample, even one that she reloads on" {
+  tab = knitting(shaped_pattern)
+  choose(tab, "Sleeve")
+  tab.reload()
+  expect size(tab) == ("40", 34) and not tab.is_visible("Edit pattern")
+  choose(tab, "My own pattern")
+  expect size(tab) == ("8", 14)
+}
+
+test "canceling keeps her answers, and an accepted pattern starts afresh" {
+  tab = knitting(cabled_pattern, dropping[..3])
+  tab.type("Rows knitted", "10")
+  count_needle(tab, "35")
+  tab.click("Edit pattern")
+  write_pattern(tab, "Cast on 3")
+  tab.click("Cancel")
+  expect heading(tab) == "Row 7, stitches 17–20" and size(tab) == ("10", 35)
+
+  tab.click("Edit pattern")
+  expect tab.value("Your pattern") == typed(cabled_pattern) and refusal(tab) == []
+  tab.click("Use this pattern")
+  expect trail(tab) == [] and size(tab) == ("22", 36)
+}
+
+test "a repair that's begun in another tab can't be ended from an open editor" {
+  tab = knitting(cabled_pattern, ["Edit pattern"])
+  other = open_tab("/")
+  for label in dropping { other.click(label) }
+  expect becomes_true(2s, () => heading(tab) == "Mark the place")
+  expect not tab.is_visible("Use this pattern")
+}
+
+test "a pattern can be used even if the browser has no room to save it" {
+  tab = after([])
+  tab.set_storage_full(true)
+  choose(tab, "My own pattern")
+  write_pattern(tab, shaped_pattern)
+  tab.click("A missing hole")
+  expect size(tab) == ("8", 14) and trail(tab) == ["A missing hole"]
+}
+
+test "a repair that was saved before there were patterns opens at its step" {
+  tab = after([])
+  pin = `{"topic":"stitch","label":"Row 35, stitches 7–10","clue":{"at":{"row":34,"index":6}}}`
+  look = `{"topic":"look","label":"A backward cable","clue":{"looks":"miscrossed"}}`
+  progress = `"progress":{"remedy":"drop","step":6}`
+  tab.store(:local, "session", "\{\"sample\":\"front\",\"answers\":[{pin},{look}],{progress}\}")
+  tab.reload()
+  expect tab.texts(css(".step small")) == ["Step 7 of 21"] and heading(tab) == "Rework row 38"
+}
+
+test "the editor and her pattern fit a phone, however long the bad line is" {
+  tab = knitting("Cast on 10 / Row 1: {"k".repeat(300)}")
+  tab.resize(360, 700)
+  expect refusal(tab).size == 2
+  expect not tab.overflows_horizontally(css("html")) and not tab.overflows_horizontally(css("main"))
+  write_pattern(tab, shaped_pattern)
+  (title, choice) = (tab.bounding_box(css("h1")), tab.bounding_box("What you're knitting"))
+  expect title.x + title.width <= choice.x and not tab.overflows_horizontally(css("html"))
+}
