@@ -1,5 +1,6 @@
 import ./helpers { cabled_pattern, largest_pattern, shaped_pattern, typed }
 import ./notation { read_chart }
+import ./sketch { sketch }
 
 fn chart_of(pattern: Str) -> Chart { read_pattern(typed(pattern)) }
 
@@ -105,4 +106,59 @@ test "a pattern has up to 200 rows of up to 250 stitches" {
 
   expect refusal_of("Cast on 250 / Row 1: kfb, k to end")
     == "Row 1 would have 251 stitches, and a row can have at most 250."
+}
+
+test "a pattern is accepted just if a slow knitter can work it" (seed: u32) {
+  made = sketch(seed)
+  expect read_pattern(made.text).rows.size == made.rows.size
+  for text in made.refused { expect refusal_of(text) != "It's accepted." }
+}
+
+test "a row is centered to within half a box" (seed: u32) {
+  chart = read_pattern(sketch(seed).text)
+  for row in chart.rows {
+    right = row.stitches[0].column
+    expect row.stitches.all(stitch => stitch.column == right + stitch.above.from)
+    expect chart.width() - right - row.makes - right is 0 | 1
+  }
+}
+
+table Scrap | text: Str {
+  row       | "\nRow 2:"
+  rows      | "\nRows 2–200:"
+  repeat    | "repeat rows 1-"
+  open      | "("
+  close     | ")"
+  comma     | ","
+  colon     | ":"
+  dash      | "–"
+  times     | "×"
+  to_end    | " to end"
+  to_last   | " to last "
+  k         | "k"
+  yo        | "yo"
+  kyok      | "kyok"
+  red       | " red"
+  zero      | "0"
+  one       | "1"
+  nines     | "9999"
+  yarn      | "🧶"
+}
+
+test "whatever is typed into a pattern, it's accepted or one of its lines is quoted" (
+  seed: u32,
+  slips: List<(u8, Scrap)>,
+  noise: Text,
+) {
+  var letters = sketch(seed).text.char_list().map(letter => "{letter}")
+  for (at, scrap) in slips {
+    letters[letters.size - 1 - Int(at) % letters.size] += scrap.text
+  }
+
+  for text in [letters.join(""), letters.join("") + noise] {
+    _ = read_pattern(text) catch refusal {
+      expect text.contains(refusal.line) and not refusal.line.is_empty()
+      expect refusal.reason.explained().ends_with(".")
+    }
+  }
 }

@@ -6,9 +6,11 @@ import ./chart { Chart, Place, Row }
 import ./directions { Direction, direction_for }
 import ./helpers { edge_words, yarns_to_hand }
 import ./mistake { Look }
+import ./own_pattern
 import ./pattern { how_to, written }
 import ./repair { steps_for }
 import ./samples { Sample }
+import ./sketch { sketch }
 import ./stitch { Kind, Symbol, Yarn }
 
 const front_drawing: Str = embed "charts/front.txt"
@@ -196,6 +198,45 @@ test "unraveling to any row, from any height, reknits each row just as it's draw
           + " Once your count is right, pull the lifeline out."
     }
   }
+}
+
+// The rows that she's given for unraveling the whole of a chart.
+fn reknitting(chart: Chart) -> List<Direction> {
+  directions(Diagnosis(chart, Place { row: 0, index: 0 }, :other, none), :unravel)
+    .filter(it => not it.pattern.is_empty())
+}
+
+test "unraveling her own pattern reknits just what she wrote, from the same sides" (seed: u32) {
+  made = sketch(seed)
+  rows = reknitting(own_pattern.read_pattern(made.text))
+  expect rows.size == made.rows.size
+  var in_hand = Yarn.cream
+  for number, direction in rows {
+    is_wrong_side = not made.is_round and number % 2 == 1
+    expect direction.text.contains("wrong side facing you") == is_wrong_side
+    _ = knitted_from(direction, in_hand)
+
+    var worked = List<Text>()
+    for term in unfolded(direction.pattern) {
+      count = read_term(term, is_wrong_side, edit in_hand).size
+      worked.grow_by(
+        count,
+        "{if count > 1 { "{term[..1]}1" } else { without_yarn(term) }} {in_hand.name}",
+      )
+    }
+
+    expect worked == made.rows[number]
+  }
+}
+
+// The looks, the patch, the remedies, their times and the directions all come from the chart alone.
+test "the rows that the page gives for a sample are a pattern with that very chart" {
+  (sample, cast_on) = each((Sample.front, 49), (Sample.sleeve, 24))
+  chart = sample.piece().chart
+  var text = "Cast on {cast_on}"
+  for number, direction in reknitting(chart) { text += "\nRow {number + 1}: {direction.pattern}" }
+  if sample == :front { expect text.lines()[1] == "Row 1: (k1 tbl, p1) × 24, k1 tbl" }
+  expect own_pattern.read_pattern(text) == chart
 }
 
 test "a stitch isn't explained as its mirror image, or as its purl" {
