@@ -26,19 +26,24 @@ pub fn Diagnosis.new(take chart: Chart, fault: Place, look: Look, counted: Int?)
   claim result.patch == find_patch(chart, fault) and result.chart == chart and result.look == look
   claim if counted is some(count) { result.counted == count }
   claim if counted is none {
-    result.counted == chart.needle_count() + gained(look, chart.at(fault))
+    result.counted == max(chart.needle_count() + gained(look, chart.at(fault)), 0)
   }
 
   patch = find_patch(chart, fault)
-  expected = chart.needle_count() + look.surplus(chart.at(fault))
+  expected = count_left_by(look, chart, fault)
   Diagnosis { chart, patch, look, counted: counted else expected }
+}
+
+// A missed double increase loses two stitches, and a pattern can narrow to just one above it.
+fn count_left_by(look: Look, chart: Chart, fault: Place) -> Int {
+  max(chart.needle_count() + look.surplus(chart.at(fault)), 0)
 }
 
 pub fn Diagnosis.stitch(self) -> Stitch { @chart.at(@patch.fault) }
 
 pub fn Diagnosis.rows_to_redo(self) -> Int { @patch.rows().size() }
 
-pub fn Diagnosis.expected_count(self) -> Int { @chart.needle_count() + @look.surplus(@stitch()) }
+pub fn Diagnosis.expected_count(self) -> Int { count_left_by(@look, @chart, @patch.fault) }
 
 // The numbers of stitches on the needle to the right of the patch, in it and to the left of it. Any
 // that the mistake has added or lost are in the patch.
@@ -50,7 +55,7 @@ pub fn Diagnosis.split_needle(self) -> (Int, Int, Int) {
 
 // If the mistake doesn't account for the count, there's another that only unraveling will find.
 pub fn Diagnosis.explains_count(self) -> Bool {
-  @counted == @expected_count() and @split_needle().1 >= 0
+  @counted == @chart.needle_count() + @look.surplus(@stitch()) and @split_needle().1 >= 0
 }
 
 // A knitter with a ladder, wherever it starts, can report it and her true count. She's never told

@@ -46,6 +46,12 @@ test "a patch can't be short of more stitches than it has" {
   expect diagnosis.obstacle(:drop) == :count_is_off
 }
 
+test "a mistake can't leave fewer than no stitches on the needle" {
+  diagnosis = Diagnosis(read_chart(" ^\nWWW"), Place { row: 0, index: 0 }, :missed_increase, none)
+  expect (diagnosis.counted, diagnosis.expected_count()) == (0, 0)
+  expect offered(diagnosis) == [:unravel]
+}
+
 test "six columns can be dropped, but seven can't" {
   fault = Place { row: 0, index: 0 }
   six = read_chart("LLLL..\n..RRRR\n......")

@@ -5,6 +5,7 @@ import ./mistake { Look }
 import ./notation { read_chart }
 import ./repair { steps_for }
 import ./samples { Sample }
+import ./sketch { sketched_chart }
 import ./stitch { Kind }
 
 fn directions(diagnosis: Diagnosis, remedy: Remedy) -> List<Direction> {
@@ -232,6 +233,22 @@ test "any repair, done just as its words say, leaves the chart's count and nothi
     diagnosis = Diagnosis(chart, fault, look, counted.map(count => Int(count)))
     for remedy in Remedy.all.filter(remedy => diagnosis.offers(remedy)) {
       expect hands_after(diagnosis, remedy) == Hands { needle: chart.needle_count() }
+    }
+  }
+}
+
+test "any repair of her own pattern leaves the chart's count and nothing else in" (
+  seed: u32,
+  counted: u8?,
+) {
+  chart = sketched_chart(seed)
+  for fault in chart.places() {
+    for look in Look.all.filter(look => look.can_be_at(chart, fault)) {
+      diagnosis = Diagnosis(chart, fault, look, counted.map(count => Int(count)))
+      expect diagnosis.counted >= 0
+      for remedy in Remedy.all.filter(remedy => diagnosis.offers(remedy)) {
+        expect hands_after(diagnosis, remedy) == Hands { needle: chart.needle_count() }
+      }
     }
   }
 }

@@ -1,5 +1,7 @@
-import ./layout { lay_out }
+import ./fabric { strokes_of }
+import ./layout { Style, lay_out }
 import ./notation { read_chart }
+import ./sketch { sketched_chart }
 
 test "a point finds its stitch, and nothing if it's off the fabric" {
   chart = read_chart("RRRR.\n.....")
@@ -23,4 +25,18 @@ test "bounds hold every box of the stitches" {
   places = [Place { row: 0, index: 2 }, Place { row: 1, index: 1 }]
   expect bounds_of(chart, lay_out(chart, :charted), places)
     == Bounds { left: -200.0, top: -60.0, width: 160.0, height: 60.0 }
+}
+
+test "any pattern is drawn in both styles, and a tap on a stitch's box finds it" (seed: u32) {
+  chart = sketched_chart(seed)
+  for style in Style.all {
+    layout = lay_out(chart, style)
+    for place in chart.places() {
+      expect strokes_of(chart, layout, [place]).all(it => it.yarn == chart.at(place).yarn)
+      expect not strokes_of(chart, layout, [place]).is_empty()
+      if style == :charted {
+        expect place_at(chart, layout, layout.center(chart, place)) == place
+      }
+    }
+  }
 }

@@ -3,6 +3,7 @@ import ./clue { look_in, pinned_at, suspects }
 import ./helpers { yarns_to_hand }
 import ./pattern { how_to }
 import ./samples { Sample }
+import ./sketch { sketched_chart }
 import ./stitch { Kind }
 
 // Gives these answers in turn, and returns them.
@@ -221,4 +222,33 @@ test "true answers about an extra column end on the stitch that it starts from" 
 
   // Any loop can be split, or worked twice.
   expect_found(:doubled, kind => kind.makes > 0)
+}
+
+// The tests above, each in a line.
+fn can_happen(look: Look, chart: Chart, place: Place) -> Bool {
+  kind = chart.at(place).kind
+  match look {
+    :wrong_color => yarns_to_hand(chart, place).size > 1
+    :bump => how_to(kind).lower_ascii().contains("knit")
+    :smooth => how_to(kind).starts_with("Purl")
+    :twisted => not kind.short.ends_with("tbl")
+    :miscrossed => kind.takes > 1 and kind.makes > 1
+    :missed_increase => kind.makes > kind.takes
+    :wrong_lean | :missed_decrease => kind.makes < kind.takes
+    :dropped | :doubled | :other => true
+  }
+}
+
+test "in her own pattern, the look is asked first, and true answers end on the stitch" (seed: u32) {
+  whole = Piece { chart: sketched_chart(seed), motifs: [] }
+  for rows in 1..=whole.chart.rows.size {
+    piece = whole.first_rows(rows)
+    places = piece.chart.places()
+    expect next_question(piece, [], places)?.topic == :look
+    expect explore(piece, [], places, true) <= 6
+    for look in Look.all {
+      culprits = places.filter(place => can_happen(look, piece.chart, place))
+      answer_truthfully(piece, look, culprits, [], places)
+    }
+  }
 }

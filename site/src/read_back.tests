@@ -10,7 +10,7 @@ import ./own_pattern
 import ./pattern { how_to, written }
 import ./repair { steps_for }
 import ./samples { Sample }
-import ./sketch { sketch }
+import ./sketch { sketch, sketched_chart }
 import ./stitch { Kind, Symbol, Yarn }
 
 const front_drawing: Str = embed "charts/front.txt"
@@ -44,24 +44,28 @@ table glossary(term: Str, is_wrong_side: Bool) -> Kind? {
   _        | _     => none
 }
 
+// The drawings have no letters for other stitches in color, so those are question marks.
 table letters(kind: Kind, yarn: Yarn) -> Str {
-  :knit        | :cream => "."
-  :knit        | :red   => "#"
-  :knit        | :gold  => "*"
-  :knit        | :teal  => "+"
-  :purl        | :cream => "-"
-  :twisted     | :cream => "t"
-  :yarn_over   | :cream => "o"
-  :kfb         | :cream => "kk"
-  :pfb         | :cream => "pp"
-  :kyok        | :cream => "WWW"
-  :k2tog       | :cream => "/"
-  :ssk         | :cream => "\\"
-  :p2tog       | :cream => "%"
-  :cdd         | :cream => "^"
-  :cross_right | :cream => "RRRR"
-  :cross_left  | :cream => "LLLL"
-  _            | _      => "?"
+  :knit                       | :cream => "."
+  :knit                       | :red   => "#"
+  :knit                       | :gold  => "*"
+  :knit                       | :teal  => "+"
+  :purl                       | :cream => "-"
+  :twisted                    | :cream => "t"
+  :yarn_over                  | :cream => "o"
+  :kfb                        | :cream => "kk"
+  :pfb                        | :cream => "pp"
+  :kyok                       | :cream => "WWW"
+  :k2tog                      | :cream => "/"
+  :ssk                        | :cream => "\\"
+  :p2tog                      | :cream => "%"
+  :cdd                        | :cream => "^"
+  :cross_right                | :cream => "RRRR"
+  :cross_left                 | :cream => "LLLL"
+  :kfb or :pfb                | _      => "??"
+  :kyok                       | _      => "???"
+  :cross_right or :cross_left | _      => "????"
+  _                           | _      => "?"
 }
 
 // The terms of a pattern, with each repeat written out.
@@ -260,6 +264,11 @@ fn marker_from(text: Str, edge: Str) -> Int {
   number_before(text, " in from the {edge} edge") else panic("no marker on the {edge}")
 }
 
+fn marker_along(text: Str, end: Str) -> Int {
+  if text.contains(" at {end}") { return 0 }
+  number_before(text, " from {end}") else panic("no marker from {end}")
+}
+
 // How many pinned loops some words name, on the right and on the left.
 fn pins_in(text: Str) -> (Int, Int) {
   (number_before(text, " on the right") else 0, number_before(text, " on the left") else 0)
@@ -288,10 +297,10 @@ fn read_dropping(diagnosis: Diagnosis, drawn: [Text], extra: Int) {
     expect direction.title == "Rework row {row + 1}"
     expect direction.text.contains("work from right to left")
     expect made == line[line.size - loops.to..line.size - loops.from]
-    if loops.has(0) or loops.has(line.size - 1) { is_at_edge = true }
+    if not chart.is_round and (loops.has(0) or loops.has(line.size - 1)) { is_at_edge = true }
 
     // A row with two yarns leaves two strands, so she has to be told which to use.
-    is_all_cream = not line.bytes.any(letter => letter is '#' | '*' | '+')
+    is_all_cream = not line.bytes.any(letter => letter is '#' | '*' | '+' | '?')
     expect direction.text.contains("of the color that's named") == not is_all_cream
 
     needed = chart.rows[row].taken_by(patch.runs[row])
@@ -314,7 +323,12 @@ fn read_dropping(diagnosis: Diagnosis, drawn: [Text], extra: Int) {
   expect letting_down.text.contains("have pins ready") == not notes.is_empty()
   expect letting_down.text.contains("down to and including row {lowest}.")
 
-  (right, left) = (marker_from(marking.text, "right"), marker_from(marking.text, "left"))
+  (right, left) = if chart.is_round {
+    (marker_along(marking.text, "the start of the round"), marker_along(marking.text, "its end"))
+  } else {
+    (marker_from(marking.text, "right"), marker_from(marking.text, "left"))
+  }
+
   expect right == waiting.from and right + made.size + left == drawn[height - 1].size
   between = made.size + extra
   if between == 0 {
@@ -332,11 +346,7 @@ fn read_dropping(diagnosis: Diagnosis, drawn: [Text], extra: Int) {
   expect all[all.size - 2].text.starts_with("Slip {the_loops(made.size)} that you're holding")
 }
 
-test "dropping down to any stitch marks, pins and reworks just what's drawn" {
-  set_time_limit(2m)
-  sample = each(Sample.front, Sample.sleeve)
-  (look, extra) = each((Look.other, 0), (Look.dropped, -1), (Look.doubled, 1))
-  (whole, drawn) = (sample.piece().chart, drawn_rows(sample))
+fn read_dropping_everywhere(whole: Chart, drawn: [Text], look: Look, extra: Int) {
   charts = List.filled_by(whole.rows.size, top => whole.first_rows(top + 1))
 
   // A row is reworked in the same words from any height, so these are the lowest and the highest
@@ -348,6 +358,22 @@ test "dropping down to any stitch marks, pins and reworks just what's drawn" {
       read_dropping(Diagnosis(chart, fault, look, none), drawn, extra)
     }
   }
+}
+
+const miscounts = [(Look.other, 0), (Look.dropped, -1), (Look.doubled, 1)]
+
+test "dropping down to any stitch marks, pins and reworks just what's drawn" {
+  set_time_limit(2m)
+  sample = each(Sample.front, Sample.sleeve)
+  (look, extra) = miscounts[each(0..miscounts.size)]
+  read_dropping_everywhere(sample.piece().chart, drawn_rows(sample), look, extra)
+}
+
+test "in her own pattern too, dropping marks, pins and reworks just what's charted" (seed: u32) {
+  chart = sketched_chart(seed)
+  drawn =
+    chart.rows.map(row => row.stitches.reversed().map(it => letters(it.kind, it.yarn)).join(""))
+  for (look, extra) in miscounts { read_dropping_everywhere(chart, drawn, look, extra) }
 }
 
 // A length of yarn that hangs loose across one row of a patch.
@@ -389,9 +415,7 @@ fn use_up_strands(diagnosis: Diagnosis, used: Yarn) {
   expect loose == []
 }
 
-test "dropping reworks each row with its own yarn, and leaves no strand hanging" {
-  set_time_limit(2m)
-  whole = each(Sample.front, Sample.sleeve).piece().chart
+fn use_up_strands_everywhere(whole: Chart) {
   charts = List.filled_by(whole.rows.size, top => whole.first_rows(top + 1))
 
   // The stitch can have been made in any yarn to hand, and is a wrong color in all but its own.
@@ -403,4 +427,13 @@ test "dropping reworks each row with its own yarn, and leaves no strand hanging"
       use_up_strands(Diagnosis(highest, fault, look, none), used)
     }
   }
+}
+
+test "dropping reworks each row with its own yarn, and leaves no strand hanging" {
+  set_time_limit(2m)
+  use_up_strands_everywhere(each(Sample.front, Sample.sleeve).piece().chart)
+}
+
+test "in her own pattern too, dropping leaves no strand hanging" (seed: u32) {
+  use_up_strands_everywhere(sketched_chart(seed))
 }

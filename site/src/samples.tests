@@ -5,6 +5,7 @@ import ./chart { Chart, Place }
 import ./mistake { Look }
 import ./patch { find_patch }
 import ./repair { Step, steps_for }
+import ./sketch { sketched_chart }
 import ./stitch { Kind, Stitch }
 
 test "the front grows above its hem, and narrows at the armholes" {
@@ -51,16 +52,21 @@ fn undone_by_model(chart: Chart, fault: Place) -> List<Place> {
   undone
 }
 
+fn compare_patches(chart: Chart) {
+  places = chart.places()
+  for fault in places {
+    patch = find_patch(chart, fault)
+    expect places.filter(place => patch.has(place)) == undone_by_model(chart, fault)
+  }
+}
+
 test "every stitch's patch is what the model undoes" {
   set_time_limit(2m)
-  for sample in Sample.all {
-    chart = sample.piece().chart
-    places = chart.places()
-    for fault in places {
-      patch = find_patch(chart, fault)
-      expect places.filter(place => patch.has(place)) == undone_by_model(chart, fault)
-    }
-  }
+  for sample in Sample.all { compare_patches(sample.piece().chart) }
+}
+
+test "in her own pattern too, every stitch's patch is what the model undoes" (seed: u32) {
+  compare_patches(sketched_chart(seed))
 }
 
 // A loop's name is its row and its position in that row.
@@ -151,9 +157,9 @@ fn loops_undone_by_model(chart: Chart, fault: Place) -> List<Span> {
   rows
 }
 
-test "dropping down to any stitch, from any height, puts every loop back where the chart has it" {
-  set_time_limit(5m)
-  whole = each(Sample.front, Sample.sleeve).piece().chart
+// Returns how often each mistake was dropped down to. With `may_run_short`, a patch can narrow to
+// fewer loops than its mistake has lost, and then can't be dropped.
+fn drop_everywhere(whole: Chart, may_run_short: Bool = false) -> Map<Look, Int> {
   charts = List.filled_by(whole.rows.size, top => whole.first_rows(top + 1))
   var tried = Map<Look, Int>()
   for fault in whole.places() {
@@ -163,8 +169,9 @@ test "dropping down to any stitch, from any height, puts every loop back where t
       widest = max(widest, top.size())
       for (look, extra) in miscounts(chart.at(fault).kind) {
         diagnosis = Diagnosis(chart, fault, look, chart.needle_count() + extra)
-        expect diagnosis.offers(:drop) == (widest <= 6)
-        if widest > 6 { continue }
+        can_drop = widest <= 6 and not (may_run_short and top.size() + extra < 0)
+        expect diagnosis.offers(:drop) == can_drop
+        if not can_drop { continue }
         expect follow_drop(diagnosis, needle_with(chart, top, extra))
           == names(chart.rows.size - 1, 0, chart.needle_count())
         tried.get_or_insert(look, 0) += 1
@@ -172,7 +179,17 @@ test "dropping down to any stitch, from any height, puts every loop back where t
     }
   }
 
+  tried
+}
+
+test "dropping down to any stitch, from any height, puts every loop back where the chart has it" {
+  set_time_limit(5m)
+  tried = drop_everywhere(each(Sample.front, Sample.sleeve).piece().chart)
   expect tried.values().all(count => count > 50)
+}
+
+test "in her own pattern too, dropping puts every loop back where the chart has it" (seed: u32) {
+  expect drop_everywhere(sketched_chart(seed), may_run_short: true).size >= 3
 }
 
 // The tests of true answers take a sample's word for where its figures and their parts are.

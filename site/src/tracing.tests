@@ -1,11 +1,12 @@
 import ./advice { Remedy }
-import ./chart { Place }
+import ./chart { Chart, Place }
 import ./layout { lay_out }
 import ./mistake { Look }
 import ./notation { read_chart }
 import ./repair { steps_for, tally_after }
 import ./samples { Sample }
 import ./scene { scene_after }
+import ./sketch { sketched_chart }
 
 fn cabled(look: Look, counted: Int? = none) -> Diagnosis {
   Diagnosis(read_chart(".RRRR.\n......"), Place { row: 0, index: 2 }, look, counted)
@@ -28,6 +29,11 @@ test "an extra stitch is squeezed into the patch, and one that isn't explained i
   expect needle_xs(cabled(:bump, counted: 0)) == []
 }
 
+test "a needle that has lost more stitches than the chart has is drawn empty" {
+  fan = Diagnosis(read_chart(" ^\nWWW"), Place { row: 0, index: 0 }, :missed_increase, none)
+  expect needle_xs(fan) == []
+}
+
 test "pins go in the loops beside the patch, in the row below the cable" {
   diagnosis = cabled(:bump)
   pins =
@@ -35,13 +41,7 @@ test "pins go in the loops beside the patch, in the row below the cable" {
   expect pins.map(pin => (pin.x, pin.y)) == [(-60.0, -23.0), (-140.0, -23.0), (-180.0, -23.0)]
 }
 
-test "at every step of any repair, the picture has as many loops as the tally" (
-  sample: Sample,
-  pick: u16,
-) {
-  chart = sample.piece().chart
-  places = chart.places()
-  fault = places[Int(pick) % places.size]
+fn count_loops_drawn(chart: Chart, fault: Place) {
   layout = lay_out(chart, :charted)
   for look in Look.all.filter(look => look.can_be_at(chart, fault)) {
     diagnosis = Diagnosis(chart, fault, look, none)
@@ -57,4 +57,18 @@ test "at every step of any repair, the picture has as many loops as the tally" (
       }
     }
   }
+}
+
+test "at every step of any repair, the picture has as many loops as the tally" (
+  sample: Sample,
+  pick: u16,
+) {
+  chart = sample.piece().chart
+  places = chart.places()
+  count_loops_drawn(chart, places[Int(pick) % places.size])
+}
+
+test "in her own pattern too, the picture has as many loops as the tally" (seed: u32) {
+  chart = sketched_chart(seed)
+  for fault in chart.places() { count_loops_drawn(chart, fault) }
 }
