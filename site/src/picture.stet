@@ -1,7 +1,7 @@
 // The picture of the knitting, with its controls.
 import page
 import extra/zoomable { Zoom, Zoomable }
-import ./camera { glide_ms, gliding, zoom_for }
+import ./camera { glide_ms, gliding, magnitude_of, most_zoom, zoom_for }
 import ./chart { Chart, Place, is_wrong_side }
 import ./fabric { Fabric }
 import ./frame { bounds_of, frame_of, place_at }
@@ -26,6 +26,7 @@ live chart = if @shows_mistake and state.diagnosis is some(it) {
 }
 
 live frame = frame_of(state.whole.chart)
+live magnitude = if state.is_own { magnitude_of(@frame) } else { 1.0 }
 live layout = lay_out(@chart, state.style)
 live subject = bounds_of(@chart, @layout, in_focus()) else @frame
 
@@ -48,7 +49,7 @@ task glide {
 
   start = await Window.next_frame()
   felt = page.rect(".felt") else return
-  (from, to) = (@zoom, zoom_for(@subject, @frame.seen_in(felt.width, felt.height)))
+  (from, to) = (@zoom, zoom_for(@subject, @frame.seen_in(felt.width, felt.height), @magnitude))
   var elapsed = if Window.matches_media("(prefers-reduced-motion: reduce)") {
     glide_ms
   } else {
@@ -75,11 +76,13 @@ pub view Picture() {
       <Zoomable
         label={if state.is_own { "Your pattern" } else { "The sample" }}
         zoom={edit @zoom}
+        most={most_zoom(@magnitude)}
         fills={true}
       >
         <svg
           id="knitting"
           class.pinnable={state.repair is none}
+          style.--enlarged={max(@magnitude / @zoom.scale, 1.0)}
           viewBox={@frame.view_box()}
           role="presentation"
           on.click={pin_under(event)}
@@ -122,7 +125,7 @@ view Searching() {
   <Needle frame={@frame} row={state.rows - 1} wraps={wraps_of(@chart.rows[state.rows - 1])}/>
   if state.suspects is [place] { <Pin spot={@layout.center(@chart, place)}/> }
   if state.question is some(question) and is_about_places(question) {
-    <Zones question={question} chart={@chart} layout={@layout} scale={@zoom.scale}/>
+    <Zones question={question} chart={@chart} layout={@layout} scale={@zoom.scale / @magnitude}/>
   }
 }
 

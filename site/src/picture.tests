@@ -1,0 +1,65 @@
+// These are about patterns that are much larger or smaller than the samples.
+import test_tabs { BrowserTab, css, open_blank_tab, wait }
+import ./helpers { heading, largest_pattern, trail, write_pattern }
+
+with test_tabs
+
+fn on_a_phone(pattern: Str) -> BrowserTab {
+  tab = open_blank_tab()
+  tab.add_touch_screen()
+  tab.resize(360, 700)
+  tab.set_reduced_motion(true)
+  tab.visit("/")
+  tab.set_frame_rate(5)
+  tab.type("What you're knitting", "My own pattern")
+  write_pattern(tab, pattern)
+  wait(1s)
+  tab
+}
+
+// How many pixels wide a stitch is on the screen.
+fn stitch_width(tab: BrowserTab) -> F64 { tab.bounding_boxes(css(".needle .wrap"))[0].width * 2.0 }
+
+test "the largest pattern can be questioned on a phone" {
+  set_time_limit(3m)
+  tab = on_a_phone(largest_pattern)
+  for label in [
+    "A ladder", "Rows 69–102", "Rows 99–102", "Row 101", "Stitches 1–42", "Stitches 1–7",
+    "Stitches 4–6",
+  ] {
+    tab.tap(label)
+
+    // A tap in the same place any sooner would be the second half of a double tap.
+    wait(1s)
+  }
+
+  expect stitch_width(tab) > 20.0 and not tab.overflows_horizontally(css("html"))
+  tab.tap("Stitch 5")
+  expect heading(tab) == "Row 101, stitch 5"
+  expect tab.texts(css(".patch-size dd")) == ["100", "1", "100"]
+  expect tab.texts(css(".count small")) == ["The chart has 250, and this mistake leaves 249."]
+  expect tab.texts(css(".advised > div"))
+    == ["Drop down to it Advised Let down 1 column, and rework 100 stitches. About 35 min."]
+}
+
+test "the largest pattern can be zoomed until a finger can tap one stitch" {
+  set_time_limit(3m)
+  tab = on_a_phone(largest_pattern)
+  for _ in 0..5 { tab.tap("Zoom in") }
+  wait(1s)
+  expect stitch_width(tab) > 40.0
+
+  // This is the middle of the box in row 101 and column 125.
+  tab.finger_down(css("#knitting"), -4980.0, -3015.0)
+  tab.finger_up()
+  wait(1s)
+  expect trail(tab) == ["Row 101, stitch 125"]
+}
+
+test "the letters in the picture are about the same size on any pattern" {
+  set_time_limit(3m)
+  tab = on_a_phone(each("Cast on 4 / Rows 1–3: k4", "Cast on 250 / Rows 1–12: k250"))
+  tab.tap("A ladder")
+  wait(1s)
+  expect 15.0 < tab.bounding_boxes(css(".tag circle"))[0].width < 25.0
+}
