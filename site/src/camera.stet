@@ -1,6 +1,10 @@
 // Glides the picture's zoom to whatever is being talked about.
 import extra/zoomable { Zoom }
+import ./chart { Chart }
 import ./frame { Bounds }
+import ./layout { Style, column_width, row_height }
+import ./piece { Area }
+import ./span { Span }
 
 pub const glide_ms = 450.0
 
@@ -37,3 +41,34 @@ pub fn gliding(from: Zoom, to: Zoom, elapsed_ms: F64) -> Zoom {
 }
 
 fn mix(from: F64, to: F64, part: F64) -> F64 { from + (to - from) * part }
+
+// Drawing more stitches than this in detail is slow, and they're too small to show it.
+const most_in_detail = 8000
+
+// The area in detail moves by so many rows or columns at once, so a small drag redraws nothing.
+const stride = 8
+
+const nowhere = Area { rows: Span { from: 0, to: 0 }, columns: Span { from: 0, to: 0 } }
+
+// The part of a large chart to draw in detail, which is what's in view unless that's too much. It's
+// none if all of it is drawn in detail.
+pub fn area_in_detail(chart: Chart, style: Style, whole: Bounds, zoom: Zoom) -> Area? {
+  if chart.width() * chart.rows.size <= most_in_detail { return none }
+  middle = whole.point(zoom.x, zoom.y)
+  rows =
+    boxes_round(-middle.y / row_height, whole.height / zoom.scale / row_height, chart.rows.size)
+  columns =
+    boxes_round(-middle.x / column_width, whole.width / zoom.scale / column_width, chart.width())
+  if rows.size() * columns.size() <= most_in_detail { return Area { rows, columns } }
+
+  // Boxes are much simpler than strands, and are quick enough from far off.
+  if style == :charted { none } else { nowhere }
+}
+
+// The boxes that cover a length about a middle, out of so many. One more is taken at each end,
+// since a stitch reaches past its box.
+fn boxes_round(middle: F64, length: F64, count: Int) -> Span {
+  from = (middle - length / 2.0 - 1.0).floor().to_int_clamped(0, count)
+  to = (middle + length / 2.0 + 1.0).ceil().to_int_clamped(0, count)
+  Span { from: from / stride * stride, to: min(to.ceil_div(stride) * stride, count) }
+}

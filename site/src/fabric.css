@@ -5,6 +5,10 @@ path {
   stroke-linejoin: round;
 }
 
+.far_purls { fill: color-mix(in oklab, var(--yarn) 76%, #2b1708) }
+.far_knits { fill: color-mix(in oklab, var(--yarn) 90%, #2b1708) }
+.far_raised { fill: var(--shine) }
+
 .backing { fill: var(--shade) }
 .knits, .front, .purls, .behind { fill: var(--yarn); stroke: var(--shade); stroke-width: 1.4 }
 .purls { fill: color-mix(in oklab, var(--yarn) 86%, #2b1708) }

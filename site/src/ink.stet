@@ -4,6 +4,9 @@ import ./stitch { Yarn }
 
 // Later layers are drawn on top. Each has a rule in fabric.css.
 pub type Layer =
+  | far_purls
+  | far_knits
+  | far_raised
   | backing
   | purls
   | purls_shine

@@ -1,6 +1,6 @@
 // Draws stitches as they look in yarn.
 import ./ink { Ink, Layer, at }
-import ./layout { Layout, Loop, row_height, row_y }
+import ./layout { Layout, Loop, column_width, row_height, row_y }
 import ./stitch { Kind, Stitch, Yarn }
 
 // A cable's strand is drawn in front or behind for as long as it's lifted by this much.
@@ -38,6 +38,20 @@ pub fn draw_knitted(edit ink: Ink, layout: Layout, row: Int, stitch: Stitch) {
       else => draw_v(edit ink, shape, layer_of(this))
     }
   }
+}
+
+// From far off, a stitch is just a fleck of its yarn, and a yarn over is a hole.
+pub fn draw_fleck(edit ink: Ink, row: Int, stitch: Stitch) {
+  layer: Layer = match stitch.kind {
+    :yarn_over => return
+    :purl | :pfb | :p2tog => :far_purls
+    :knit | :twisted | :kfb | :kyok => :far_knits
+    :k2tog | :ssk | :cdd | :cross_right | :cross_left => :far_raised
+  }
+
+  corner = at(-column_width * F64(stitch.column), -row_height * F64(row + 1))
+  width = column_width * F64(stitch.kind.makes)
+  ink.add(layer, stitch.yarn, "M{corner}v{row_height}h{-width}v{-row_height}z")
 }
 
 // Hand knitting is never quite regular. This is from -1 to 1, and the same on every drawing.

@@ -5,6 +5,7 @@ import ./fabric { Fabric }
 import ./frame { Bounds }
 import ./layout { Layout, Point, row_y }
 import ./needle { Needle, SpareNeedle }
+import ./piece { Area }
 import ./scene { Scene }
 import ./tracing { needle_wraps, outline, pinned_loops, rung, spare_wraps }
 
@@ -15,6 +16,7 @@ pub view Mending(
   chart: Chart,
   layout: Layout,
   frame: Bounds,
+  in_detail: Area?,
   lights_patch: Bool,
 ) {
   live around = chart.places().filter(place => not diagnosis.patch.has(place))
@@ -24,11 +26,12 @@ pub view Mending(
     <path class="rung strand {yarn.name}" d={rung(diagnosis, layout, row)}/>
   }
   if lights_patch {
-    <Fabric chart={chart} layout={layout} places={@around} class="dimmed"/>
+    <Fabric chart={chart} layout={layout} places={@around} in_detail={in_detail} class="dimmed"/>
     <Fabric
       chart={chart}
       layout={layout}
       places={diagnosis.patch.places().filter(place => scene.shows(diagnosis, place))}
+      in_detail={in_detail}
     />
     if not scene.is_mended {
       <polygon class="outline" points={outline(diagnosis, layout)}/>
@@ -38,6 +41,7 @@ pub view Mending(
       chart={chart}
       layout={layout}
       places={chart.places().filter(place => scene.shows(diagnosis, place))}
+      in_detail={in_detail}
     />
   }
   <Needle frame={frame} row={scene.rows - 1} wraps={needle_wraps(diagnosis, scene)}/>

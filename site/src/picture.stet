@@ -1,7 +1,7 @@
 // The picture of the knitting, with its controls.
 import page
 import extra/zoomable { Zoom, Zoomable }
-import ./camera { glide_ms, gliding, magnitude_of, most_zoom, zoom_for }
+import ./camera { area_in_detail, glide_ms, gliding, magnitude_of, most_zoom, zoom_for }
 import ./chart { Chart, Place, is_wrong_side }
 import ./fabric { Fabric }
 import ./frame { bounds_of, frame_of, place_at }
@@ -16,6 +16,9 @@ import ./zones { Zones, is_about_places }
 
 var zoom = Zoom.new()
 
+// The width and height of the picture on the screen.
+var size = (0.0, 0.0)
+
 live scene = state.diagnosis.map(diagnosis => scene_after(diagnosis, steps_so_far()))
 live shows_mistake = @scene is some(scene) and not scene.is_mended
 
@@ -28,6 +31,10 @@ live chart = if @shows_mistake and state.diagnosis is some(it) {
 live frame = frame_of(state.whole.chart)
 live magnitude = if state.is_own { magnitude_of(@frame) } else { 1.0 }
 live layout = lay_out(@chart, state.style)
+
+live in_detail =
+  area_in_detail(state.piece.chart, state.style, @frame.seen_in(@size.0, @size.1), @zoom)
+
 live subject = bounds_of(@chart, @layout, in_focus()) else @frame
 
 fn steps_so_far() -> List<Step> { (state.repair else return []).so_far() }
@@ -62,6 +69,14 @@ task glide {
   }
 
   @zoom = to
+}
+
+task measure {
+  run while state.is_own and not state.shows_editor
+  restart on @zoom
+
+  felt = page.rect(".felt") else return
+  @size = (felt.width, felt.height)
 }
 
 fn pin_under(event: PointerEvent) {
@@ -106,6 +121,7 @@ view Knitting() {
       chart={@chart}
       layout={@layout}
       frame={@frame}
+      in_detail={@in_detail}
       lights_patch={lights_patch()}
     />
   } else {
@@ -118,9 +134,15 @@ view Searching() {
   live lit = previewed_suspects() else state.suspects
   live is_narrowed = @lit.size < @places.size
 
-  <Fabric chart={@chart} layout={@layout} places={@places} class.dimmed={@is_narrowed}/>
+  <Fabric
+    chart={@chart}
+    layout={@layout}
+    places={@places}
+    in_detail={@in_detail}
+    class.dimmed={@is_narrowed}
+  />
   if @is_narrowed {
-    <Fabric chart={@chart} layout={@layout} places={@lit} class="lit"/>
+    <Fabric chart={@chart} layout={@layout} places={@lit} in_detail={@in_detail} class="lit"/>
   }
   <Needle frame={@frame} row={state.rows - 1} wraps={wraps_of(@chart.rows[state.rows - 1])}/>
   if state.suspects is [place] { <Pin spot={@layout.center(@chart, place)}/> }

@@ -63,3 +63,26 @@ test "the letters in the picture are about the same size on any pattern" {
   wait(1s)
   expect 15.0 < tab.bounding_boxes(css(".tag circle"))[0].width < 25.0
 }
+
+// How many shapes a layer of the picture has.
+fn shapes(tab: BrowserTab, layer: Str) -> Int {
+  path = css("#knitting path.{layer}")
+  if tab.count(path) == 0 { 0 } else { (tab.attribute(path, "d") else "").count("M") }
+}
+
+test "a large pattern has every stitch drawn, and in detail once she zooms in on it" {
+  set_time_limit(3m)
+  tab = on_a_phone("Cast on 150 in the round / Rows 1–60: (k3, p2) to end")
+  expect ["far_knits", "far_purls", "backing"].map(it => shapes(tab, it)) == [5400, 3600, 0]
+  tab.click("As charted")
+  expect shapes(tab, "boxes") == 9000
+
+  for _ in 0..3 { tab.click("Zoom in") }
+  wait(1s)
+  boxes = shapes(tab, "boxes")
+  expect 400 < boxes < 2000 and boxes + shapes(tab, "far_knits") + shapes(tab, "far_purls") == 9000
+
+  // A knit has two legs.
+  tab.click("As knitted")
+  expect shapes(tab, "knits") / 2 + shapes(tab, "purls") == boxes
+}

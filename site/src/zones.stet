@@ -10,7 +10,8 @@ pub fn is_about_places(question: Question) -> Bool {
   question.topic is :figure | :part | :row | :stitch
 }
 
-// `scale` is how large the stitches are shown, which the letters shrink by so as to stay the same size.
+// `scale` is how large the stitches are shown, which the letters shrink by so as to stay the same
+// size.
 pub view Zones(question: Question, chart: Chart, layout: Layout, scale: F64) {
   live zones = question.choices.filter_map(choice => bounds_of(chart, layout, choice.suspects))
 
