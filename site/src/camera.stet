@@ -2,7 +2,7 @@
 import extra/zoomable { Zoom }
 import ./chart { Chart }
 import ./frame { Bounds }
-import ./layout { Style, column_width, row_height }
+import ./layout { Point, Style, column_width, row_height }
 import ./piece { Area }
 import ./span { Span }
 
@@ -18,14 +18,16 @@ pub fn magnitude_of(frame: Bounds) -> F64 { max(frame.width / 2300.0, frame.heig
 // The stitches of any chart can be made as large as a sample's.
 pub fn most_zoom(magnitude: F64) -> F64 { closest_by_hand * max(magnitude, 1.0) }
 
-// `whole` is what's in view when the picture isn't zoomed in.
-pub fn zoom_for(subject: Bounds, whole: Bounds, magnitude: F64) -> Zoom {
+// `whole` is what's in view when the picture isn't zoomed in. A zoom's x is a fraction of that, but
+// its y is a fraction of the frame, since the picture is only as tall as what's drawn.
+pub fn zoom_for(subject: Bounds, frame: Bounds, whole: Bounds, magnitude: F64) -> Zoom {
   room = subject.padded(150.0, 130.0)
   fitting = min(whole.width / room.width, whole.height / room.height)
   scale = fitting.clamp(1.0, closest * max(magnitude, 1.0))
   margin = 0.5 / scale
   x = ((room.center().x - whole.left) / whole.width).clamp(margin, 1.0 - margin)
-  y = ((room.center().y - whole.top) / whole.height).clamp(margin, 1.0 - margin)
+  headroom = min(margin * whole.height / frame.height, 0.5)
+  y = ((room.center().y - frame.top) / frame.height).clamp(headroom, 1.0 - headroom)
   Zoom.new(scale: scale, x: x, y: y)
 }
 
@@ -52,9 +54,15 @@ const nowhere = Area { rows: Span { from: 0, to: 0 }, columns: Span { from: 0, t
 
 // The part of a large chart to draw in detail, which is what's in view unless that's too much. It's
 // none if all of it is drawn in detail.
-pub fn area_in_detail(chart: Chart, style: Style, whole: Bounds, zoom: Zoom) -> Area? {
+pub fn area_in_detail(
+  chart: Chart,
+  style: Style,
+  frame: Bounds,
+  whole: Bounds,
+  zoom: Zoom,
+) -> Area? {
   if chart.width() * chart.rows.size <= most_in_detail { return none }
-  middle = whole.point(zoom.x, zoom.y)
+  middle = Point { x: whole.point(zoom.x, 0.0).x, y: frame.point(0.0, zoom.y).y }
   rows =
     boxes_round(-middle.y / row_height, whole.height / zoom.scale / row_height, chart.rows.size)
   columns =

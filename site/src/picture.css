@@ -8,6 +8,7 @@
 }
 
 .felt :global(.zoomable), .felt :global(.zoomable-frame) { height: 100%; background: none; border: 0 }
+#knitting { margin-inline: auto }
 .pinnable { cursor: crosshair }
 .row-numbers { fill: #c4b2a8; font-size: 27px; text-anchor: middle; dominant-baseline: central }
 

@@ -33,7 +33,7 @@ live magnitude = if state.is_own { magnitude_of(@frame) } else { 1.0 }
 live layout = lay_out(@chart, state.style)
 
 live in_detail =
-  area_in_detail(state.piece.chart, state.style, @frame.seen_in(@size.0, @size.1), @zoom)
+  area_in_detail(state.piece.chart, state.style, @frame, @frame.seen_in(@size.0, @size.1), @zoom)
 
 live subject = bounds_of(@chart, @layout, in_focus()) else @frame
 
@@ -56,7 +56,8 @@ task glide {
 
   start = await Window.next_frame()
   felt = page.rect(".felt") else return
-  (from, to) = (@zoom, zoom_for(@subject, @frame.seen_in(felt.width, felt.height), @magnitude))
+  (from, to) =
+    (@zoom, zoom_for(@subject, @frame, @frame.seen_in(felt.width, felt.height), @magnitude))
   var elapsed = if Window.matches_media("(prefers-reduced-motion: reduce)") {
     glide_ms
   } else {

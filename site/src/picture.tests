@@ -1,6 +1,6 @@
 // These are about patterns that are much larger or smaller than the samples.
 import test_tabs { BrowserTab, css, open_blank_tab, wait }
-import ./helpers { heading, largest_pattern, trail, write_pattern }
+import ./helpers { heading, largest_pattern, tap_box, trail, write_pattern }
 
 with test_tabs
 
@@ -85,4 +85,25 @@ test "a large pattern has every stitch drawn, and in detail once she zooms in on
   // A knit has two legs.
   tab.click("As knitted")
   expect shapes(tab, "knits") / 2 + shapes(tab, "purls") == boxes
+}
+
+test "a stitch near the corner of a long or a wide pattern is brought into view" {
+  set_time_limit(3m)
+  (pattern, row, column) = each(
+    ("Cast on 6 / Rows 1–200: k6", 199, 2),
+    ("Cast on 6 / Rows 1–200: k6", 3, 5),
+    ("Cast on 250 / Rows 1–30: k250", 29, 248),
+    ("Cast on 250 / Rows 1–30: k250", 2, 40),
+  )
+
+  tab = on_a_phone(pattern)
+  tab.resize(800, 900)
+  (felt, whole) = (tab.bounding_box(css(".felt")), tab.bounding_box(css("#knitting")))
+  expect (whole.x + whole.width / 2.0 - felt.x - felt.width / 2.0).abs() < 1.0
+
+  tap_box(tab, row, column)
+  wait(1s)
+  pin = tab.bounding_box(css(".pin .ripple"))
+  expect felt.x < pin.x and pin.x + pin.width < felt.x + felt.width
+  expect felt.y < pin.y and pin.y + pin.height < felt.y + felt.height
 }
