@@ -28,6 +28,14 @@ pub fn term_for(kind: Kind, is_wrong_side: Bool) -> Term? {
   Term { short: worked.short, meaning: how_to(worked) }
 }
 
+// From either side, no two stitches have the same term. So a term that she writes comes back as
+// itself in the directions.
+pub proof fn terms_differ(one: Kind, other: Kind, is_wrong_side: Bool) {
+  claim if term_for(one, is_wrong_side) is some(a) and term_for(other, is_wrong_side) is some(b) {
+    (a.short == b.short) == (one == other)
+  }
+}
+
 fn charted_term(kind: Kind, is_wrong_side: Bool) -> Term {
   term_for(kind, is_wrong_side) else panic("a chart's rows can be worked from their own sides")
 }
