@@ -30,6 +30,8 @@ const abbreviations: List<Text> =
 const spellings: List<Text> = abbreviations.map(short => tokens_of(short).join(""))
 
 pub fn read_cast_on(line: Str) -> CastOn {
+  claim never panics
+
   match tokens_of(line) {
     ["cast", "on", count] => CastOn { count: number(count, :not_a_cast_on), is_round: false }
     ["cast", "on", count, "in", "the", "round"] => CastOn {
@@ -41,6 +43,8 @@ pub fn read_cast_on(line: Str) -> CastOn {
 }
 
 pub fn read_line(line: Str) -> Line {
+  claim never panics
+
   (head, some(body)) = line.cut(':') else fail Reason.not_a_row
   rows = read_rows(tokens_of(head), :not_a_row)
   tokens = tokens_of(body)
