@@ -36,8 +36,9 @@ only been tried in Chromium.
 - A row holds terms between commas, in working order, or repeats earlier rows. Their words are taken
   in turn, may stop partway, and are read afresh for the new row's side and count.
 - The terms are those that the directions use. Any may end with a yarn, and is otherwise cream. A
-  group in brackets goes "× 3", "to end" or "to last 3", and a lone "k" or "p" can do the last two.
-  It has to fit a whole number of times, at least once. Brackets don't nest, and numbers start at 1.
+  group in brackets goes "× 3", "to end" or "to last 3", and has to fit a whole number of times, at
+  least once. A lone "k" or "p" can do the last two, as in "k to end red" or "k red to end".
+  Brackets don't nest, and numbers start at 1.
 - "Round" can stand for "Row", "x" for "×" and "-" for "–". Capitals, extra spaces and blank lines
   don't matter.
 - Flat, even rows are worked from the wrong side, and charted reversed. There k and p swap, as do
@@ -47,10 +48,12 @@ only been tried in Chromium.
   markers are counted from the start and the end of the round.
 - A pattern is accepted only if each row uses exactly the stitches on the needle. A refusal quotes
   the first bad line and says why. Your text stays in the box, and your last pattern is kept.
-- An accepted pattern starts afresh, with all its rows knitted and the narrower ones centered. It
-  has no motifs, so the first question is what the mistake looks like.
+- An accepted pattern starts afresh, with all its rows knitted and the narrower ones centered to the
+  nearest whole box. It has no motifs, so the first question is what the mistake looks like.
+- A chart of over 8,000 boxes is drawn in detail only where it's in view. From far off, each knitted
+  stitch is a fleck of its yarn.
 - It outlasts a reload, "Start over", a sample and an example. "Edit pattern" brings it back as you
-  typed it, except during a repair.
+  typed it, except during a repair. Text that hasn't been accepted doesn't outlast a reload.
 
 ## The rules that it keeps
 
@@ -91,6 +94,13 @@ These are proved, for any chart whose rows fit together.
   stands for is only tested.
 - A stitch is ruled out only by an answer that doesn't fit it, and no answer on offer rules out all
   the stitches. The diagnosis is of the one stitch that's left, with her look and her count.
+- **Her pattern is accepted only if each row uses exactly the stitches on the needle,** and there are
+  1 to 200 rows of at most 250. Read from its own side, each row of the chart has the stitches and
+  yarns that were worked, and the directions have her own term for each. Getting from her text to
+  those stitches is only tested, and so is that a good pattern is accepted.
+- Reading a pattern always comes to an end, and no text makes the reading of a line panic.
+- A refused pattern changes nothing that's saved, and an accepted one starts afresh. Starting over,
+  a sample and an example all keep it.
 
 The proofs stop at the list of steps, and don't reach its words or its pictures. They take as given
 how many loops each kind of stitch takes and makes, and what each kind of step does with its loops.
@@ -98,8 +108,16 @@ They say nothing of a call that panics, as one would if its arithmetic overflowe
 larger than these. That the faulty stitch is on the chart is checked as the page runs.
 
 These are only tested. "Everywhere" is at every stitch of both samples, with any number of rows
-knitted.
+knitted. It's also at every stitch of generated patterns, flat and in the round, of up to 8 rows of
+16 stitches. The models of directions and of dropping run on those too.
 
+- A generated pattern is accepted if, and only if, a slow model of a knitter can work it a term at a
+  time. Unraveling then gives her the same stitches, order, yarns and sides. With scraps typed into
+  it, it's accepted or one of its lines is quoted.
+- The rows that the page gives for unraveling a sample are a pattern with that sample's very chart.
+- A pattern of 200 rows of 250 can be questioned, zoomed and tapped on a phone's screen. On a desktop
+  computer it takes under a second to open, and about a fifth of one for a press. That was timed by
+  hand, and not on a phone.
 - Every path of answers ends at one stitch and loses none on the way. That's tried everywhere.
 - True answers end on the stitch that's really wrong, for every look. That's tried everywhere that
   the mistake can happen, as "What it assumes" has it. The tests work that out from how each stitch
@@ -137,10 +155,12 @@ need Chromium.
 
 - Both samples are knitted flat, with odd rows on the right side. An edge stitch is dropped like any
   other, with each half of a long loop as one row's strand.
+- In the round, no stitch is worked across the start of the round, so no patch crosses it. The
+  picture shows the tube cut open there. A cast-on is cream.
 - There's one mistake, and the rest follows the chart. If the mistake adds or loses a stitch, that
   difference is carried up inside its patch. If her count says otherwise, only unraveling is offered,
   and its first step has her count the row that she's going back to. If she doesn't count, the
-  needle is taken to be out by that one mistake.
+  needle is taken to be out by that one mistake, or empty if that's more than it has.
 - "A missing bump" fits a purl, a purl increase or a purl decrease, and "A stray bump" fits every
   other stitch but a yarn over. "A twisted stitch" fits all but a twisted knit. "A broken slant" fits
   any decrease, and "A backward cable" any crossing. None of them changes the count.
@@ -160,13 +180,16 @@ need Chromium.
 | For | Read |
 |-|-|
 | Charts | stitch, chart, notation, piece, samples and charts/ |
+| Her own pattern | line, own_pattern and refusal |
 | Finding the stitch | mistake, clue and interview |
 | The rules above | patch, advice, repair and sequence |
 | Words | words, pattern and directions |
 | Drawing | layout, ink, knitted, charted, scene, tracing, frame and camera |
 | State | session and state |
-| Views | app, picture, mending, questions, verdict, walkthrough and the small ones that they use |
+| Views | app, editor, picture, mending, questions, verdict, walkthrough and the small ones that they use |
 
 Of Stet's parts, the page uses the look, icons, widgets/dialog and extra/zoomable. It leaves
 widgets/tabs, since the two pictures are one drawing with a switch and not two panels, and
-extra/undo, since the answers are already a list that's taken back from any point.
+extra/undo, since the answers are already a list that's taken back from any point. It leaves
+extra/code_view too. That field doesn't wrap a long row on a phone and keeps Tab for indenting, and
+the example has no language to color.

@@ -43,6 +43,7 @@ test "a refusal quotes the line and says why, and her text stays in the box" {
 }
 
 test "her pattern outlasts a reload, starting over, an example and a refusal" {
+  set_time_limit(2m)
   text = "\n{typed(cabled_pattern).replace("Row 4", "ROW  4")} \n"
   tab = knitting(text, dropping)
   tab.type("Step", "7")
@@ -125,4 +126,9 @@ test "the editor and her pattern fit a phone, however long the bad line is" {
   write_pattern(tab, shaped_pattern)
   (title, choice) = (tab.bounding_box(css("h1")), tab.bounding_box("What you're knitting"))
   expect title.x + title.width <= choice.x and not tab.overflows_horizontally(css("html"))
+}
+
+test "pressing things at random never breaks the page with her own pattern" {
+  set_time_limit(3m)
+  knitting(shaped_pattern).run_random_steps(60)
 }
