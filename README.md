@@ -96,8 +96,8 @@ These are proved, for any chart whose rows fit together.
   the stitches. The diagnosis is of the one stitch that's left, with her look and her count.
 - **Her pattern is accepted only if each row uses exactly the stitches on the needle,** and there are
   1 to 200 rows of at most 250. Read from its own side, each row of the chart has the stitches and
-  yarns that were worked, and the directions have her own term for each. Getting from her text to
-  those stitches is only tested, and so is that a good pattern is accepted.
+  yarns that were worked, and there's a term for each from that side. Getting from her text to
+  the cast-on and those stitches is only tested, and so is that a good pattern is accepted.
 - Reading a pattern always comes to an end, and no text makes the reading of a line panic.
 - A refused pattern changes nothing that's saved, and an accepted one starts afresh. Starting over,
   a sample and an example all keep it.
