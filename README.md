@@ -7,6 +7,13 @@ decreases, and takes her through the quickest repair, with a picture of the knit
 It runs in the browser, with no server. It's written in Stet, whose pages are experimental, and has
 only been tried in Chromium.
 
+## An open question
+
+Should "Drop anyway" also be there when it's the count that rules dropping out? It was asked for
+wherever dropping is ruled out, but for now it only overrules the width. A repair has to end on the
+chart's number of stitches, with the markers round just the patch. If the mistake doesn't explain
+the count, the page can't tell where the other stitches went, so it can't promise either.
+
 ## Using it
 
     stet run --watch    # serves it at http://127.0.0.1:8080
@@ -21,6 +28,17 @@ only been tried in Chromium.
    as none.
 4. Follow the steps. The browser remembers your place. After the first step and before the last,
    "Remedies" and "Start over" ask before they forget it.
+
+## Dropping anyway
+
+- If dropping is ruled out only because the patch is too wide, its card keeps its place and its
+  reason, and gains the line about columns, stitches and time, and "Drop anyway". There's no limit on
+  width.
+- If the count rules it out, however wide the patch is, the card has only its reason.
+- The steps are the usual ones, and the last ends with a sentence about easing the slack. No other
+  repair has that sentence.
+- It's never the advice, even when it's quickest, and never begins unless you press "Drop anyway".
+- Once begun, it's a repair like any other. Back at the remedies, the card is ruled out again.
 
 ## Your own pattern
 
