@@ -131,6 +131,17 @@ pub fn Diagnosis.offers(self, remedy: Remedy) -> Bool {
   @obstacle(remedy) is none
 }
 
+// Uneven strands are hers to put up with. A count that the mistake doesn't explain is not, since
+// markers that are counted in from the edges would then enclose the wrong loops.
+pub fn Diagnosis.can_overrule(self, remedy: Remedy) -> Bool {
+  claim result == (remedy == :drop and is_accounted_for(self) and not is_a_few_columns(self))
+
+  @obstacle(remedy) == :too_wide
+}
+
+// Whether a remedy has steps that she can follow, even if only by overruling the page.
+pub fn Diagnosis.allows(self, remedy: Remedy) -> Bool { @offers(remedy) or @can_overrule(remedy) }
+
 // The stitches that a mistake leaves over on the needle. Where an increase or a decrease was
 // missed, each loop below it went on as one loop. This is kept apart from `Look.surplus`, which it
 // checks.
@@ -181,7 +192,7 @@ pub fn Diagnosis.time_for(self, remedy: Remedy) -> Duration {
 
 // The quickest remedy on offer. In a tie, a true repair wins over a disguise.
 pub fn Diagnosis.advice(self) -> Remedy {
-  claim @offers(result)
+  claim @offers(result) and not @can_overrule(result)
   claim every other: Remedy {
     if @offers(other) { @time_for(result) <= @time_for(other) }
   }

@@ -52,12 +52,32 @@ test "a mistake can't leave fewer than no stitches on the needle" {
   expect offered(diagnosis) == [:unravel]
 }
 
+// The patch of the first stitch is seven columns wide.
+const spreading = "kk.....\n LLLL..\n ..RRRR\n ......"
+
 test "six columns can be dropped, but seven can't" {
   fault = Place { row: 0, index: 0 }
   six = read_chart("LLLL..\n..RRRR\n......")
   expect Diagnosis(six, fault, :bump, none).offers(:drop)
-  seven = read_chart("kk.....\n LLLL..\n ..RRRR\n ......")
-  expect Diagnosis(seven, fault, :bump, none).obstacle(:drop) == :too_wide
+  expect Diagnosis(read_chart(spreading), fault, :bump, none).obstacle(:drop) == :too_wide
+}
+
+test "she can overrule the width, but not a count that the mistake doesn't explain" {
+  (look, counted, allowed) = each(
+    (Look.bump, 7, true),
+    (Look.bump, 6, false),
+    (Look.bump, 8, false),
+    (Look.dropped, 6, true),
+    (Look.dropped, 7, false),
+  )
+
+  wide = Diagnosis(read_chart(spreading), Place { row: 0, index: 0 }, look, counted)
+  expect offered(wide) == [:unravel]
+  expect Remedy.all.filter(it => wide.can_overrule(it)) == if allowed { [Remedy.drop] } else { [] }
+}
+
+test "there's nothing to overrule in a narrow patch" (look: Look, counted: u8?, remedy: Remedy) {
+  expect not striped(9, look, counted: counted.map(count => Int(count))).can_overrule(remedy)
 }
 
 test "the time goes by the loops that have to be redone" {

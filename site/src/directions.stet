@@ -2,7 +2,7 @@
 import ./advice { Diagnosis }
 import ./chart { is_wrong_side }
 import ./pattern { Term, terms_in, written }
-import ./repair { Freed, Step }
+import ./repair { Finish, Freed, Step }
 import ./stitch { Stitch }
 import ./words { listed, stitch_count }
 
@@ -59,13 +59,18 @@ pub fn direction_for(step: Step, diagnosis: Diagnosis) -> Direction {
     }
     :put_back(count) => Direction { title: "Back on the needle", text: putting_back(count) }
     :knit_row(number, stitches) => knitting(number, stitches, diagnosis)
-    :count(expected, pulls_lifeline) => Direction {
+    :count(expected, finish) => Direction {
       title: "Count, and carry on",
       text: "Your needle now holds {stitch_count(expected)}, just as the chart has for row "
-        + "{diagnosis.chart.rows.size}."
-        + if pulls_lifeline { " Once your count is right, pull the lifeline out." } else { "" },
+        + "{diagnosis.chart.rows.size}.{finishing(finish)}",
     }
   }
+}
+
+table finishing(finish: Finish) -> Str {
+  :carry_on      => ""
+  :pull_lifeline => " Once your count is right, pull the lifeline out."
+  :ease_slack    => " Ease any slack across the reworked stitches with a needle tip, a row at a time."
 }
 
 fn loop_count(count: Int) -> Text { count.with_noun("loop", "loops") }

@@ -97,7 +97,7 @@ test "any mistake in a sample has directions that end on the chart's count" (
   fault = places[Int(pick) % places.size]
   for look in Look.all.filter(look => look.can_be_at(chart, fault)) {
     diagnosis = Diagnosis(chart, fault, look, counted.map(count => Int(count)))
-    for remedy in Remedy.all.filter(remedy => diagnosis.offers(remedy)) {
+    for remedy in Remedy.all.filter(remedy => diagnosis.allows(remedy)) {
       all = directions(diagnosis, remedy)
       expect all[all.size - 1].text.contains(" {chart.needle_count()} stitches")
       expect all.all(it => not it.text.contains(" -"))
@@ -231,7 +231,7 @@ test "any repair, done just as its words say, leaves the chart's count and nothi
   fault = places[Int(pick) % places.size]
   for look in Look.all.filter(look => look.can_be_at(chart, fault)) {
     diagnosis = Diagnosis(chart, fault, look, counted.map(count => Int(count)))
-    for remedy in Remedy.all.filter(remedy => diagnosis.offers(remedy)) {
+    for remedy in Remedy.all.filter(remedy => diagnosis.allows(remedy)) {
       expect hands_after(diagnosis, remedy) == Hands { needle: chart.needle_count() }
     }
   }
@@ -246,7 +246,7 @@ test "any repair of her own pattern leaves the chart's count and nothing else in
     for look in Look.all.filter(look => look.can_be_at(chart, fault)) {
       diagnosis = Diagnosis(chart, fault, look, counted.map(count => Int(count)))
       expect diagnosis.counted >= 0
-      for remedy in Remedy.all.filter(remedy => diagnosis.offers(remedy)) {
+      for remedy in Remedy.all.filter(remedy => diagnosis.allows(remedy)) {
         expect hands_after(diagnosis, remedy) == Hands { needle: chart.needle_count() }
       }
     }

@@ -59,6 +59,9 @@ pub const edge_words =
   "At the edge the yarn turns, so the strands of two rows can come free as one "
     + "long loop. Use each half as its own row's strand, the lower half first."
 
+pub const slack_words =
+  "Ease any slack across the reworked stitches with a needle tip, a row at a time."
+
 // In these, a slash with a space on each side stands for a new line.
 pub fn typed(pattern: Str) -> Text { pattern.replace(" / ", "\n") }
 

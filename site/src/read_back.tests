@@ -4,7 +4,7 @@
 import ./advice { Diagnosis, Remedy }
 import ./chart { Chart, Place, Row }
 import ./directions { Direction, direction_for }
-import ./helpers { edge_words, yarns_to_hand }
+import ./helpers { edge_words, slack_words, yarns_to_hand }
 import ./mistake { Look }
 import ./own_pattern
 import ./pattern { how_to, written }
@@ -290,6 +290,7 @@ fn read_dropping(diagnosis: Diagnosis, drawn: [Text], extra: Int) {
 
   // Each row's words make the loops that the drawing has in the patch.
   var waiting = diagnosis.stitch().below, made = Text(), notes = List<Text>(), is_at_edge = false
+  var widest = 0
   for i, direction in reworks {
     (row, line) = (lowest - 1 + i, drawn[lowest - 1 + i])
     loops = patch.loops(chart, row)
@@ -297,6 +298,7 @@ fn read_dropping(diagnosis: Diagnosis, drawn: [Text], extra: Int) {
     expect direction.title == "Rework row {row + 1}"
     expect direction.text.contains("work from right to left")
     expect made == line[line.size - loops.to..line.size - loops.from]
+    widest = max(widest, made.size)
     if not chart.is_round and (loops.has(0) or loops.has(line.size - 1)) { is_at_edge = true }
 
     // A row with two yarns leaves two strands, so she has to be told which to use.
@@ -319,6 +321,10 @@ fn read_dropping(diagnosis: Diagnosis, drawn: [Text], extra: Int) {
   // She's warned of the long loops just when she's about to meet them.
   expect all.filter(it => it.text.contains(edge_words)).map(it => it.title)
     == if is_at_edge { [letting_down.title] } else { [] }
+
+  // The very last words are about slack, just when she has gone past six columns.
+  expect all.count(it => it.text.contains("slack")) == if widest > 6 { 1 } else { 0 }
+  expect all[all.size - 1].text.ends_with(". {slack_words}") == (widest > 6)
 
   expect letting_down.text.contains("have pins ready") == not notes.is_empty()
   expect letting_down.text.contains("down to and including row {lowest}.")
@@ -346,17 +352,24 @@ fn read_dropping(diagnosis: Diagnosis, drawn: [Text], extra: Int) {
   expect all[all.size - 2].text.starts_with("Slip {the_loops(made.size)} that you're holding")
 }
 
+// A mistake under the highest needle from which dropping is on offer, and under the highest of all
+// if she has to overrule the page there. `charts` has the knitting at each height.
+fn highest_drops(charts: [Chart], fault: Place, look: Look) -> List<Diagnosis> {
+  highest = charts.last_where(it => Diagnosis(it, fault, look, none).offers(:drop))
+    else panic("a stitch on the needle can be dropped")
+  offered = Diagnosis(highest, fault, look, none)
+  top = Diagnosis(charts[charts.size - 1], fault, look, none)
+  if top.offers(:drop) { [offered] } else { [offered, top] }
+}
+
 fn read_dropping_everywhere(whole: Chart, drawn: [Text], look: Look, extra: Int) {
   charts = List.filled_by(whole.rows.size, top => whole.first_rows(top + 1))
 
   // A row is reworked in the same words from any height, so these are the lowest and the highest
   // from which the stitch can be dropped down to.
   for fault in whole.places() {
-    highest = charts.last_where(it => Diagnosis(it, fault, look, none).offers(:drop))
-      else panic("a stitch on the needle can be dropped")
-    for chart in [charts[fault.row], highest] {
-      read_dropping(Diagnosis(chart, fault, look, none), drawn, extra)
-    }
+    read_dropping(Diagnosis(charts[fault.row], fault, look, none), drawn, extra)
+    for highest in highest_drops(charts, fault, look) { read_dropping(highest, drawn, extra) }
   }
 }
 
@@ -422,9 +435,7 @@ fn use_up_strands_everywhere(whole: Chart) {
   for fault in whole.places() {
     for used in yarns_to_hand(whole, fault) {
       look = if used == whole.at(fault).yarn { Look.other } else { Look.wrong_color }
-      highest = charts.last_where(it => Diagnosis(it, fault, look, none).offers(:drop))
-        else panic("a stitch on the needle can be dropped")
-      use_up_strands(Diagnosis(highest, fault, look, none), used)
+      for highest in highest_drops(charts, fault, look) { use_up_strands(highest, used) }
     }
   }
 }

@@ -14,6 +14,9 @@ pub data Freed { row: Int, right: Int, left: Int }
 
 spec fn size_of(freed: Freed) -> Int { freed.right + freed.left }
 
+// What's left to do once she has counted, at the end of a repair.
+pub type Finish = carry_on | pull_lifeline | ease_slack
+
 // `rejoin` and `put_back` both return the held loops to the needle. `rejoin` also undoes `mark`.
 pub type Step =
   | thread_yarn
@@ -28,7 +31,7 @@ pub type Step =
   | rip_back(count: Int)
   | put_back(count: Int)
   | knit_row(row: Int, stitches: List<Stitch>)
-  | count(expected: Int, pulls_lifeline: Bool)
+  | count(expected: Int, finish: Finish)
 
 // How many stitches a step adds to the needle.
 pub spec fn needle_gain(step: Step) -> Int {
@@ -65,7 +68,7 @@ spec fn parting_gain(step: Step) -> Int {
 spec fn lifeline_gain(step: Step) -> Int {
   match step {
     :lifeline(_) => 1
-    :count(_, true) => -1
+    :count(_, :pull_lifeline) => -1
     else => 0
   }
 }
@@ -99,13 +102,17 @@ pub fn tally_after(steps: [Step], counted: Int) -> Tally {
 }
 
 pub fn steps_for(diagnosis: Diagnosis, remedy: Remedy) -> List<Step> {
-  require diagnosis.offers(remedy)
+  require diagnosis.allows(remedy)
 
   // After the repair, the needle holds exactly the chart's number of stitches.
   claim diagnosis.counted + result.sum(needle_gain) == diagnosis.chart.needle_count()
 
   // The last step has her check that.
   claim result.last() is some(:count(expected, _)) and expected == diagnosis.chart.needle_count()
+
+  // It has her ease the slack after a drop that was ruled out, and after no other repair.
+  claim (result.last() is some(:count(_, :ease_slack)))
+    == (remedy == :drop and not diagnosis.offers(:drop))
 
   // No loop is left behind on a pin, where it would run.
   claim result.sum(held_gain) == 0
@@ -139,7 +146,13 @@ pub fn steps_for(diagnosis: Diagnosis, remedy: Remedy) -> List<Step> {
     :unravel => unravel_rows(diagnosis)
   }
 
-  steps.push(:count(diagnosis.chart.needle_count(), remedy == :unravel))
+  finish: Finish = match remedy {
+    :unravel => :pull_lifeline
+    :drop if diagnosis.can_overrule(:drop) => :ease_slack
+    :drop | :cover => :carry_on
+  }
+
+  steps.push(:count(diagnosis.chart.needle_count(), finish))
   steps
 }
 

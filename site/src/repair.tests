@@ -9,7 +9,7 @@ fn steps(picture: Str, row: Int, index: Int, look: Look, remedy: Remedy) -> List
 test "a dropped stitch is laddered up, and the needle gets back the one that it lost" {
   plan = steps("....\n....\n....", 1, 1, :dropped, :drop)
   expect plan[..3] == [:mark(1, 0, 2), :let_down(0, []), :catch_foot(1)]
-  expect plan[5..] == [:rejoin(1), :count(4, false)]
+  expect plan[5..] == [:rejoin(1), :count(4, :carry_on)]
   expect tally_after(plan, 3) == Tally { on_needle: 4, held: 0 }
 }
 
@@ -31,5 +31,5 @@ test "unraveling goes back to the count that the row below had" {
 
 test "covering leaves the needle alone" {
   expect steps("#.", 0, 0, :wrong_color, :cover)
-    == [:thread_yarn, :embroider, :weave_in, :count(2, false)]
+    == [:thread_yarn, :embroider, :weave_in, :count(2, :carry_on)]
 }

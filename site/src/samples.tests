@@ -157,7 +157,8 @@ fn loops_undone_by_model(chart: Chart, fault: Place) -> List<Span> {
   rows
 }
 
-// Returns how often each mistake was dropped down to. With `may_run_short`, a patch can narrow to
+// Returns how often each mistake was dropped down to while that was on offer. It's also done where
+// she has to overrule the page. A wide patch, or with `may_run_short` any patch, can narrow to
 // fewer loops than its mistake has lost, and then can't be dropped.
 fn drop_everywhere(whole: Chart, may_run_short: Bool = false) -> Map<Look, Int> {
   charts = List.filled_by(whole.rows.size, top => whole.first_rows(top + 1))
@@ -169,12 +170,13 @@ fn drop_everywhere(whole: Chart, may_run_short: Bool = false) -> Map<Look, Int> 
       widest = max(widest, top.size())
       for (look, extra) in miscounts(chart.at(fault).kind) {
         diagnosis = Diagnosis(chart, fault, look, chart.needle_count() + extra)
-        can_drop = widest <= 6 and not (may_run_short and top.size() + extra < 0)
-        expect diagnosis.offers(:drop) == can_drop
+        can_drop = not ((may_run_short or widest > 6) and top.size() + extra < 0)
+        expect diagnosis.offers(:drop) == (can_drop and widest <= 6)
+        expect diagnosis.can_overrule(:drop) == (can_drop and widest > 6)
         if not can_drop { continue }
         expect follow_drop(diagnosis, needle_with(chart, top, extra))
           == names(chart.rows.size - 1, 0, chart.needle_count())
-        tried.get_or_insert(look, 0) += 1
+        if widest <= 6 { tried.get_or_insert(look, 0) += 1 }
       }
     }
   }
@@ -186,6 +188,13 @@ test "dropping down to any stitch, from any height, puts every loop back where t
   set_time_limit(5m)
   tried = drop_everywhere(each(Sample.front, Sample.sleeve).piece().chart)
   expect tried.values().all(count => count > 50)
+}
+
+test "a leaf that closes to one stitch can't be dropped anyway, if its foot is short of two" {
+  chart = Sample.front.piece().chart
+  foot = chart.places().first_where(it => chart.at(it).kind == :kyok) else panic("it has a leaf")
+  expect Diagnosis(chart, foot, :bump, none).can_overrule(:drop)
+  expect not Diagnosis(chart, foot, :missed_increase, none).allows(:drop)
 }
 
 test "in her own pattern too, dropping puts every loop back where the chart has it" (seed: u32) {

@@ -51,8 +51,8 @@ fn Scene.follow(edit self, step: Step, fault_row: Int) {
     :lifeline(_) => @has_lifeline = true
     :rip_back(_) => (@is_mended, @ladder, @rows) = (true, no_rows, fault_row)
     :knit_row(row, _) => @rows = row + 1
-    :count(_, true) => @has_lifeline = false
-    :thread_yarn | :weave_in | :put_back(_) | :count(_, false) => {}
+    :count(_, :pull_lifeline) => @has_lifeline = false
+    :thread_yarn | :weave_in | :put_back(_) | :count(_, :carry_on | :ease_slack) => {}
   }
 }
 

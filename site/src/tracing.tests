@@ -45,7 +45,7 @@ fn count_loops_drawn(chart: Chart, fault: Place) {
   layout = lay_out(chart, :charted)
   for look in Look.all.filter(look => look.can_be_at(chart, fault)) {
     diagnosis = Diagnosis(chart, fault, look, none)
-    for remedy in Remedy.all.filter(remedy => diagnosis.offers(remedy)) {
+    for remedy in Remedy.all.filter(remedy => diagnosis.allows(remedy)) {
       steps = steps_for(diagnosis, remedy)
       for done in 0..=steps.size {
         scene = scene_after(diagnosis, steps[..done])
