@@ -16,6 +16,20 @@ pub fn heading(tab: BrowserTab) -> Text { tab.texts(css("h2")).join(" and ") }
 
 pub fn trail(tab: BrowserTab) -> List<Text> { tab.texts(css(".trail button")) }
 
+// The stitches of each row in the list of steps.
+pub fn rows_worked(tab: BrowserTab) -> List<Text> { tab.texts(css(".all-steps .muted")) }
+
+// Goes through the repair, and returns the words of each step.
+pub fn read_through(tab: BrowserTab) -> List<Text> {
+  var texts = tab.texts(css(".step .text"))
+  while tab.is_enabled("Next") {
+    tab.click("Next")
+    texts.append(tab.texts(css(".step .text")))
+  }
+
+  texts
+}
+
 // Taps the middle of a box of the chart.
 pub fn tap_box(tab: BrowserTab, row: Int, column: Int) {
   tab.point_at(css("#knitting"), 20.0 - F64(column) * 40.0, 15.0 - F64(row) * 30.0)

@@ -1,26 +1,14 @@
 // These follow a mistake in her own pattern through the page, from the first question to the steps.
 import test_tabs { BrowserTab, css }
-import ./helpers { cabled_pattern, edge_words, heading, knitting, shaped_pattern, tap_box }
+import ./helpers {
+  cabled_pattern, edge_words, heading, knitting, read_through, rows_worked, shaped_pattern, tap_box,
+}
 
 with test_tabs
 
 fn remedies(tab: BrowserTab) -> List<Text> { tab.texts(css(".remedy > div")) }
 
 fn looks(tab: BrowserTab) -> List<Text> { tab.texts(css(".choice b")) }
-
-// The stitches of each row in the list of steps.
-fn rows_worked(tab: BrowserTab) -> List<Text> { tab.texts(css(".all-steps .muted")) }
-
-// Goes through the repair, and returns the words of each step.
-fn read_through(tab: BrowserTab) -> List<Text> {
-  var texts = tab.texts(css(".step .text"))
-  while tab.is_enabled("Next") {
-    tab.click("Next")
-    texts.append(tab.texts(css(".step .text")))
-  }
-
-  texts
-}
 
 test "a backward cable is found by true answers, and dropped down to" {
   tab = knitting(cabled_pattern, ["A backward cable"])

@@ -25,8 +25,9 @@ pub data Session {
 
 Session is Json
 
-// The remedy that she has chosen, and the step of it that she's on.
-pub data Progress { remedy: Remedy, step: Int = 0 }
+// The remedy that she has chosen, and the step of it that she's on. `is_overruled` is whether she
+// chose it against the page's word. It's kept here so that it ends with the repair.
+pub data Progress { remedy: Remedy, step: Int = 0, is_overruled: Bool = false }
 
 pub data Repair { remedy: Remedy, steps: List<Step>, current: Int } where 0 <= current < steps.size
 
@@ -58,10 +59,15 @@ pub fn Session.diagnosis(self, piece: Piece, suspects: [Place]) -> Diagnosis? {
   Diagnosis(piece.chart, fault, try look_in(@answers), @counted.map(count => Int(count)))
 }
 
-// Whatever the session holds, the page can only follow a remedy that's on offer.
+// Whatever the session holds, the page can only follow a remedy that's on offer, or a drop that's
+// too wide if she has overruled it.
 pub fn Session.repair(self, diagnosis: Diagnosis) -> Repair? {
   claim if result is some(repair) {
-    diagnosis.offers(repair.remedy) and repair.steps == steps_for(diagnosis, repair.remedy)
+    diagnosis.allows(repair.remedy) and repair.steps == steps_for(diagnosis, repair.remedy)
+  }
+
+  claim if result is some(repair) and not diagnosis.offers(repair.remedy) {
+    @progress is some(chosen) and chosen.is_overruled and chosen.remedy == :drop
   }
 
   // None is followed unless she has chosen it, and one that's chosen and on offer always is.
@@ -70,10 +76,25 @@ pub fn Session.repair(self, diagnosis: Diagnosis) -> Repair? {
     result is some(repair) and repair.remedy == chosen.remedy
   }
 
+  // So is one that she has overruled, if it can be.
+  claim if @progress is some(chosen)
+      and chosen.is_overruled
+      and diagnosis.can_overrule(chosen.remedy) {
+    result is some(repair) and repair.remedy == chosen.remedy
+  }
+
   progress = try @progress
-  if not diagnosis.offers(progress.remedy) { return none }
+  if not diagnosis.allows(progress.remedy) { return none }
+  if not diagnosis.offers(progress.remedy) and not progress.is_overruled { return none }
   steps = steps_for(diagnosis, progress.remedy)
   Repair { remedy: progress.remedy, steps, current: progress.step.clamp(0, steps.size - 1) }
+}
+
+pub fn Session.go_to(edit self, step: Int) {
+  // Moving between steps never begins a repair, and never changes what she chose.
+  claim @progress == (old @progress).map(before => Progress { ..before, step })
+
+  if edit @progress is some(progress) { progress.step = step }
 }
 
 // Her place in a repair is only good for the stitch, the look, the rows and the count that it began

@@ -121,15 +121,12 @@ pub fn nudge(direction: Direction) {
   if @diagnosis is none { turn_page() }
 }
 
-pub fn begin(remedy: Remedy) {
-  @saved.change(it => it.progress = Progress { remedy })
+pub fn begin(remedy: Remedy, is_overruled: Bool = false) {
+  @saved.change(it => it.progress = Progress { remedy, is_overruled })
   turn_page()
 }
 
-pub fn go_to(step: Int) {
-  remedy = (@repair else return).remedy
-  @saved.change(it => it.progress = Progress { remedy, step })
-}
+pub fn go_to(step: Int) { @saved.change(it => it.go_to(step)) }
 
 pub fn jump_to(step: Int) {
   go_to(step)

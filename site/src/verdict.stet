@@ -92,7 +92,8 @@ view RemedyCard(diagnosis: Diagnosis, remedy: Remedy) {
       </h3>
       if diagnosis.obstacle(remedy) is some(obstacle) {
         <p>{words.excuse(obstacle)}</p>
-      } else {
+      }
+      if diagnosis.allows(remedy) {
         <p>
           "{words.remedy_summary(diagnosis, remedy)} "
           <span class="time">"About {words.roughly(diagnosis.time_for(remedy))}."</span>
@@ -107,6 +108,8 @@ view RemedyCard(diagnosis: Diagnosis, remedy: Remedy) {
       >
         "Show me"
       </button>
+    } else if diagnosis.can_overrule(remedy) {
+      <button on.click={state.begin(remedy, is_overruled: true)}>"Drop anyway"</button>
     }
   </li>
 }

@@ -64,8 +64,11 @@ test "a mistake under a leaf spreads too wide to drop" {
   // Each of the two leaves has one increase, five decreases and four eyelets.
   expect tab.has_text(css(".story"), "up through 2 increases, 10 decreases and 8 eyelets.")
   expect remedies(tab)[0].starts_with("Unravel whole rows Advised Take out 31 rows")
+
+  // There are 7 stitches below the leaves, and 48 in each.
   expect remedies(tab)[2]
-    == "Drop down to it Past 6 columns, the loose strands won't knit up evenly."
+    == "Drop down to it Past 6 columns, the loose strands won't knit up evenly. "
+      + "Let down 7 columns, and rework 103 stitches. About 35 min."
 }
 
 test "a count that the mistake doesn't explain rules out all but unraveling" {
