@@ -27,4 +27,5 @@
 .remedy button { flex: none }
 .advised { border-color: var(--primary); box-shadow: 0 0 0 1px var(--primary) }
 .ruled-out { border-style: dashed; background: none; color: var(--muted-foreground) }
+.ruled-out button { border: 1px solid var(--foreground) }
 .time { color: var(--muted-foreground); white-space: nowrap }
