@@ -158,6 +158,30 @@ test "the other remedies of a wide patch say nothing of slack" {
   expect read_through(tab).all(text => not text.contains("slack"))
 }
 
+const lattice = "Cast on 248 in the round / Row 1: (2/2 RC) to end / Row 2: k2, (2/2 LC) to last 2, k2 / Rows 3–200: repeat rows 1–2"
+
+test "there's no limit on width" {
+  set_time_limit(3m)
+  tab = knitting(lattice, [
+    "A backward cable", "Rows 1–34", "Rows 1–6", "Row 1", "Stitches 89–132", "Stitches 113–124",
+    "Stitches 121–124",
+  ])
+  expect cards(tab)[2]
+    == "{too_wide} Let down 248 columns, and rework 42,034 stitches. About 233 h 35 min. Drop anyway"
+
+  tab.click("Drop anyway")
+  expect place(tab) == ["Step 1 of 205"]
+  expect tab.has_text(css(".step"), "at the start of the round, and another at its end.")
+
+  tab.type("Step", "100")
+  expect heading(tab) == "Rework row 97" and tab.texts(css(".pattern")) == ["(2/2 RC) × 62"]
+  expect [".rung", ".spare .wrap", ".needle .wrap"].map(it => tab.count(css(it))) == [103, 248, 0]
+
+  tab.type("Step", "205")
+  expect tab.texts(css(".step .text"))
+    == ["Your needle now holds 248 stitches, just as the chart has for row 200. {slack_words}"]
+}
+
 test "a count that the mistake doesn't explain can't be overruled" {
   tab = after([plait])
   for count in ["32", "34"] {

@@ -1,5 +1,5 @@
 // The geometry of a patch in the picture.
-import ./advice { Diagnosis }
+import ./advice { Diagnosis, most_columns_to_drop }
 import ./chart { Row }
 import ./ink { at }
 import ./layout { Layout, Point, column_width, column_x, row_height, row_y }
@@ -30,8 +30,12 @@ pub fn outline(diagnosis: Diagnosis, layout: Layout) -> Text {
 
 // The strand that sags across a row of the patch once it's let down.
 pub fn rung(diagnosis: Diagnosis, layout: Layout, row: Int) -> Text {
-  (left, right) = layout.edges(row, diagnosis.patch.loops(diagnosis.chart, row))
-  sag = 8.0 + (right - left) / 9.0
+  loops = diagnosis.patch.loops(diagnosis.chart, row)
+  (left, right) = layout.edges(row, loops)
+
+  // A longer strand sags no further, or it would be hidden behind the rows below it.
+  share = min(F64(most_columns_to_drop) / F64(loops.size()), 1.0)
+  sag = 8.0 + (right - left) * share / 9.0
   y = row_y(row)
   "M{at(left - 8.0, y)}Q{at((left + right) / 2.0, y + sag)} {at(right + 8.0, y)}"
 }

@@ -22,6 +22,13 @@ test "the outline goes round the patch's boxes" {
     == "-80 0, -80 -30, -40 -30, -40 -60, -200 -60, -200 -30, -120 -30, -120 0"
 }
 
+test "a strand sags with its length, up to six columns" {
+  chart = read_chart("RRRRRRRRRRRRRRRR\n..LLLLLLLLLLLL..\n....RRRRRRRR....\n......LLLL......")
+  diagnosis = Diagnosis(chart, Place { row: 0, index: 6 }, :miscrossed, none)
+  expect [0, 1, 3].map(row => rung(diagnosis, lay_out(chart, :charted), row))
+    == ["M-408 -15Q-320 11 -232 -15", "M-488 -45Q-320 -10 -152 -45", "M-648 -105Q-320 -70 8 -105"]
+}
+
 test "an extra stitch is squeezed into the patch, and one that isn't explained into the row" {
   expect needle_xs(cabled(:bump)) == [20.0, 60.0, 100.0, 140.0, 180.0, 220.0]
   expect needle_xs(cabled(:doubled)) == [20.0, 56.0, 88.0, 120.0, 152.0, 184.0, 220.0]
