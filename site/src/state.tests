@@ -1,4 +1,4 @@
-// These are about keeping her place in a repair.
+// These are about beginning a repair, and keeping her place in it.
 import test_tabs { BrowserTab, becomes_true, css, open_tab }
 import ./helpers { after, heading, trail }
 
@@ -97,4 +97,19 @@ test "no single press of any control loses her place partway through a repair" {
     tab.press("escape")
     expect (name, place(tab)) == (name, ["Step {step} of {steps}"])
   }
+}
+
+test "of all the controls beside a ruled-out drop, only “Drop anyway” begins it" {
+  set_time_limit(3m)
+  tab = after(["A dropped stitch under a plait"])
+  before = tab.stored(:local, "session") else panic("the session is saved")
+  var beginning = List<Text>()
+  for name in controls(tab) {
+    tab.store(:local, "session", before)
+    tab.reload()
+    tab.click(name)
+    if tab.count(css(".context"), showing: "Drop down to it") > 0 { beginning.push(name) }
+  }
+
+  expect beginning == ["Drop anyway"]
 }
