@@ -34,7 +34,8 @@ the count, the page can't tell where the other stitches went, so it can't promis
 - If dropping is ruled out only because the patch is too wide, its card keeps its place and its
   reason, and gains the line about columns, stitches and time, and "Drop anyway". There's no limit on
   width.
-- If the count rules it out, however wide the patch is, the card has only its reason.
+- If the count rules it out, however wide the patch is, the card has only its reason. That includes a
+  patch whose top has fewer stitches than the mistake lost, such as a closed leaf over a missed kyok.
 - The steps are the usual ones, and the last ends with a sentence about easing the slack. No other
   repair has that sentence.
 - It's never the advice, even when it's quickest, and never begins unless you press "Drop anyway".
@@ -98,9 +99,14 @@ These are proved, for any chart whose rows fit together.
   the top of the patch isn't short of more stitches than it has.
 - Unraveling is always on offer, and the reason given against another remedy is true. The advice is
   the remedy on offer with the least estimated time.
-- A remedy on offer that she chooses is the one that's followed, and nothing that's been saved can
-  start one that isn't on offer. Once she changes an answer, the pin, the rows or the count, no
-  repair is under way until she chooses one.
+- **A remedy can be overruled if, and only if,** it's dropping, the mistake explains her count and a
+  row of the patch is over six columns wide. It's then neither on offer nor the advice, but all of the
+  above about a repair's steps holds for it. Its last step eases the slack, and no other repair's does.
+- A remedy on offer that she chooses is the one that's followed, and so is a drop that she overrules.
+  **One that's ruled out is followed only if it's a drop that's saved as overruled,** and moving
+  between steps never changes that. That only "Drop anyway" saves it so, and that leaving forgets it,
+  is only tested. Once she changes an answer, the pin, the rows or the count, no repair is under way
+  until she chooses one.
 - **A ladder or an extra column can start at any stitch,** including a crossing, an increase, a
   decrease or a yarn over. It explains a needle that's one stitch short or one over, and that
   difference is in its patch.
@@ -127,15 +133,15 @@ larger than these. That the faulty stitch is on the chart is checked as the page
 
 These are only tested. "Everywhere" is at every stitch of both samples, with any number of rows
 knitted. It's also at every stitch of generated patterns, flat and in the round, of up to 8 rows of
-16 stitches. The models of directions and of dropping run on those too.
+16 stitches. The models of directions and of dropping run on those too, and on overruled drops.
 
 - A generated pattern is accepted if, and only if, a slow model of a knitter can work it a term at a
   time. Unraveling then gives her the same stitches, order, yarns and sides. With scraps typed into
   it, it's accepted or one of its lines is quoted.
 - The rows that the page gives for unraveling a sample are a pattern with that sample's very chart.
 - A pattern of 200 rows of 250 can be questioned, zoomed and tapped on a phone's screen. On a desktop
-  computer it takes under a second to open, and about a fifth of one for a press. That was timed by
-  hand, and not on a phone.
+  computer it takes under a second to open, and about a fifth of one for a press, even while dropping
+  all 250 columns. That was timed by hand, and not on a phone.
 - Every path of answers ends at one stitch and loses none on the way. That's tried everywhere.
 - True answers end on the stitch that's really wrong, for every look. That's tried everywhere that
   the mistake can happen, as "What it assumes" has it. The tests work that out from how each stitch
@@ -144,9 +150,10 @@ knitted. It's also at every stitch of generated patterns, flat and in the round,
 - The words say what the steps do. A reader with its own glossary knits each row of an unraveling
   from the side that's named, changing yarn only when it's told to, and has to get that line of the
   chart's text, color for color. It reads the markers, pins and rows for dropping down to every stitch
-  too, from the lowest and the highest needle that allow it. Each abbreviation has to be explained.
+  too, from the lowest needle, the highest where it's on offer, and the top if she has to overrule it
+  there. Each abbreviation has to be explained.
 - Dropping reworks each row with that row's own yarn, and leaves no strand hanging. That's tried at
-  every stitch, made in each yarn that's to hand, from the highest needle that allows it.
+  every stitch, made in each yarn that's to hand, from the last two of those needles.
 - Letting down tells her of the long loops at the edge if, and only if, the knitting is flat and the
   patch includes the first or last stitch of a row. That's tried at every stitch too.
 - Any repair, done just as its words say, ends with the chart's number of stitches on one needle and
@@ -162,9 +169,9 @@ knitted. It's also at every stitch of generated patterns, flat and in the round,
 - Reading the samples, the estimates of time, the pictures, and all that the page does when it's
   pressed.
 
-As a check on the claims themselves, dropping is also acted out everywhere that it's on offer, by a
-model in which each loop has a name: with the count right, and with a ladder, an extra column, a
-missed increase and a missed decrease.
+As a check on the claims themselves, dropping is also acted out everywhere that it's on offer or can
+be overruled, by a model in which each loop has a name: with the count right, and with a ladder, an
+extra column, a missed increase and a missed decrease.
 
 `stet prove --thorough` checks the proofs, and `stet test --thorough --scripts` runs the tests, which
 need Chromium.
@@ -189,7 +196,8 @@ need Chromium.
   yarns are carried across the back of all of it, so the right one is there to rework the stitch with.
 - A stitch is near a motif, and on one of its figures, if any of its loops is within the margin that
   the sample gives it.
-- "A few columns" is at most six.
+- "A few columns" is at most six. A wider drop is estimated at the same pace, with no time for easing
+  the slack.
 - The times are guesses: 20 seconds for a stitch from a loose strand, and 4 for an ordinary one. No
   knitter has tried the directions on real yarn.
 
