@@ -76,60 +76,88 @@ the count, the page can't tell where the other stitches went, so it can't promis
 
 ## The rules that it keeps
 
-These are proved, for any chart whose rows fit together.
+The rules below are proved, for any chart whose rows fit together. The *patch* is the stitches that
+have to be undone to reach the mistake. A mistake *explains her count* if the needle is out by just
+what that mistake adds or loses, and the patch's top row has at least as many stitches as were lost.
 
-- **The patch includes every later stitch that's worked through the faulty one,** directly or
-  through others.
+### The patch
+
+- **It includes every later stitch that's worked through the faulty one,** directly or through
+  others. A cable's whole crossing counts as one stitch.
 - **It's the smallest such patch** that has no gaps in a row. So a yarn over is undone if it lies
-  between two undone stitches. A cable's whole crossing counts as one stitch.
-- **After the repair, the needle holds exactly the chart's number of stitches,** and no loop is left
-  on a pin or a spare needle. That's proved by adding up what each step takes off and puts on,
-  starting from her count.
-- **The steps can be followed in the order given.** None takes more loops than are there by then.
-  The lifeline goes in before anything is unraveled, and comes out at the last step. The markers come
-  off only after the top row is reworked. Each row from the mistake's up to the needle's is worked
-  again once, with the chart's own stitches and yarns.
-- **When dropping, the markers enclose just the top of the patch,** and all that's between them is
-  let down. Each reworked row goes into the very loops that the chart has below it. She's told to pin
-  just the loops that she'll be told to take back, on the same sides.
+  between two undone stitches.
+
+### The remedies
+
 - **Covering is offered if, and only if,** she says that it's a wrong color, the chart has a plain
-  knit there and the needle's count is right.
-- **Dropping is offered if, and only if,** no row of the patch is over six columns wide and the
-  mistake explains her count. That is, the needle is out by just what the mistake adds or loses, and
-  the top of the patch isn't short of more stitches than it has.
-- Unraveling is always on offer, and the reason given against another remedy is true. The advice is
-  the remedy on offer with the least estimated time.
-- **A remedy can be overruled if, and only if,** it's dropping, the mistake explains her count and a
-  row of the patch is over six columns wide. It's then neither on offer nor the advice, but all of the
-  above about a repair's steps holds for it. Its last step eases the slack, and no other repair's does.
-- A remedy on offer that she chooses is the one that's followed, and so is a drop that she overrules.
-  **One that's ruled out is followed only if it's a drop that's saved as overruled,** and moving
-  between steps never changes that. That only "Drop anyway" saves it so, and that leaving forgets it,
-  is only tested. Once she changes an answer, the pin, the rows or the count, no repair is under way
-  until she chooses one.
-- **A ladder or an extra column can start at any stitch,** including a crossing, an increase, a
-  decrease or a yarn over. It explains a needle that's one stitch short or one over, and that
-  difference is in its patch.
-- A plain knit can be reported as a wrong color, and covered if the count is right, whenever its own
-  row or a knitted row next to it has another yarn. Where else that look fits is only tested.
-- Any stitch but a yarn over can be reported as either a stray bump or a missing one. Which of the
-  two is only tested.
-- A stitch is in an area of the chart if, and only if, one of its loops is. Which area each answer
-  stands for is only tested.
-- A stitch is ruled out only by an answer that doesn't fit it, and no answer on offer rules out all
-  the stitches. The diagnosis is of the one stitch that's left, with her look and her count.
-- **Her pattern is accepted only if each row uses exactly the stitches on the needle,** and there are
-  1 to 200 rows of at most 250. Read from its own side, each row of the chart has the stitches and
-  yarns that were worked, and there's a term for each from that side. Getting from her text to
-  the cast-on and those stitches is only tested, and so is that a good pattern is accepted.
-- Reading a pattern always comes to an end, and no text makes the reading of a line panic.
+  knit there and her count is the chart's.
+- **Dropping is offered if, and only if,** the mistake explains her count and the patch is at most six
+  columns wide.
+- **She can drop anyway if, and only if,** the mistake explains her count and the patch is wider than
+  that. It's never the advice, and it's the only repair that ends by easing the slack.
+- Unraveling is always offered. The advice is the remedy on offer with the least estimated time, and
+  the reason given against a remedy is true.
+- The repair that's shown is the one that she chose. **One that's ruled out is shown only if it's a
+  drop that's saved as overruled.** That only "Drop anyway" saves it so, and that leaving forgets it,
+  is only tested.
+- Moving between steps never changes her choice. Changing an answer, the pin, the rows or the count
+  ends the repair.
+
+### The steps
+
+These hold for "Drop anyway" too.
+
+- **After the repair, the needle holds exactly the chart's number of stitches,** and no loop is left
+  on a pin or a spare needle. What's proved is the sum: her count, less what the steps take off, plus
+  what they put on.
+- **The steps come in a workable order,** and by that sum none takes more loops than she has. The
+  lifeline goes in before anything is unraveled, and comes out at the last step. The markers come off
+  only after the top row is reworked.
+- Dropping and unraveling redo each row once, from the mistake's up to the needle's, with the chart's
+  own stitches and yarns.
+- **When dropping, the markers enclose just the top of the patch,** and all that's between them is
+  let down. Each reworked row goes into the loops that the chart has below it. She's told to pin just
+  the loops that she'll take back, on the same sides.
+
+### Finding the stitch
+
+- A stitch is ruled out only by an answer that doesn't fit it, and no answer on offer rules out every
+  stitch. The remedies are for the one stitch that's left, and go by how she says it looks and what
+  she counted.
+- **She can report a ladder or an extra column at any stitch.** It explains a count that's one short
+  or one over.
+- She can report a wrong color at a plain knit whenever its own row, or a knitted row next to it, has
+  another yarn.
+- She can report either a stray bump or a missing one at any stitch but a yarn over.
+- A stitch is in an area of the chart if, and only if, one of its loops is.
+- The rest of which answers fit which stitches is only tested. So is that true answers lead to the
+  stitch that's really wrong.
+
+### Her own pattern
+
+- **It's accepted only if each row uses exactly the stitches on the needle,** and it has 1 to 200 rows
+  of at most 250 stitches.
+- The chart has the stitches and yarns that were read from it, in order, and the directions have a
+  term for each. That her text is read correctly, with each row on its proper side, is only tested.
+  So is that a good pattern is accepted.
+- Reading it always comes to an end, and no text can crash the reading of a single line.
 - A refused pattern changes nothing that's saved, and an accepted one starts afresh. Starting over,
   a sample and an example all keep it.
 
-The proofs stop at the list of steps, and don't reach its words or its pictures. They take as given
-how many loops each kind of stitch takes and makes, and what each kind of step does with its loops.
-They say nothing of a call that panics, as one would if its arithmetic overflowed on a chart far
-larger than these. That the faulty stitch is on the chart is checked as the page runs.
+### Where the proofs stop
+
+- **They're about the chart, and not her real knitting.** If a mistake added or lost a stitch, the rows
+  above it can't quite match the chart. So it isn't proved that the markers go round the right
+  stitches there, or that the loops she's told to pin come free. After a missed increase with a
+  decrease above it, they may not, and the drop can't be done. REVIEWS.md has that bug.
+- If she gives no count, or one that can't be read, it's taken to be what the mistake would leave.
+- They end at the list of steps, and don't reach its words, its pictures or the page's buttons.
+- They take as given how many loops each kind of stitch takes and makes, and what each kind of step
+  does with its loops.
+- They don't rule out a crash, as from an overflow on a chart far larger than these. That the faulty
+  stitch is on the chart is checked as the page runs.
+
+### What's tested
 
 These are only tested. "Everywhere" is at every stitch of both samples, with any number of rows
 knitted. It's also at every stitch of generated patterns, flat and in the round, of up to 8 rows of
@@ -171,7 +199,8 @@ knitted. It's also at every stitch of generated patterns, flat and in the round,
 
 As a check on the claims themselves, dropping is also acted out everywhere that it's on offer or can
 be overruled, by a model in which each loop has a name: with the count right, and with a ladder, an
-extra column, a missed increase and a missed decrease.
+extra column, a missed increase and a missed decrease. Like the proofs, that model takes it that the
+loops to be pinned come free.
 
 `stet prove --thorough` checks the proofs, and `stet test --thorough --scripts` runs the tests, which
 need Chromium.
