@@ -140,6 +140,13 @@ pub fn steps_for(diagnosis: Diagnosis, remedy: Remedy) -> List<Step> {
   // She's told to pin just the loops that she'll be told to take back, row by row.
   claim takes_back_its_pins(result)
 
+  // The rows above a missing hole aren't the chart's, so she's never sent to pin a loop of theirs.
+  claim if diagnosis.look == :missed_increase {
+    every step in result {
+      if step is :let_down(_, pins) { pins.is_empty() }
+    }
+  }
+
   var steps: List<Step> = match remedy {
     :cover => [:thread_yarn, :embroider, :weave_in]
     :drop => drop_columns(diagnosis)
