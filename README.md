@@ -7,13 +7,6 @@ decreases, and takes her through the quickest repair, with a picture of the knit
 It runs in the browser, with no server. It's written in Stet, whose pages are experimental, and has
 only been tried in Chromium.
 
-## An open question
-
-Should "Drop anyway" also be there when it's the count that rules dropping out? It was asked for
-wherever dropping is ruled out, but for now it only overrules the width. A repair has to end on the
-chart's number of stitches, with the markers round just the patch. If the mistake doesn't explain
-the count, the page can't tell where the other stitches went, so it can't promise either.
-
 ## Using it
 
     stet run --watch    # serves it at http://127.0.0.1:8080
@@ -29,13 +22,20 @@ the count, the page can't tell where the other stitches went, so it can't promis
 4. Follow the steps. The browser remembers your place. After the first step and before the last,
    "Remedies" and "Start over" ask before they forget it.
 
+## A missing hole
+
+The page can't know how you worked the rows above a stitch that you missed. So after "A missing hole",
+dropping is ruled out if the patch above that stitch has a decrease or a cable. Above a missed yarn
+over, an increase rules it out too. Whatever the count and the width, the card then has only that
+reason, and no button. Such a drop that's saved already opens at the remedies.
+
 ## Dropping anyway
 
 - If dropping is ruled out only because the patch is too wide, its card keeps its place and its
   reason, and gains the line about columns, stitches and time, and "Drop anyway". There's no limit on
   width.
-- If the count rules it out, however wide the patch is, the card has only its reason. That includes a
-  patch whose top has fewer stitches than the mistake lost, such as a closed leaf over a missed kyok.
+- It overrules only the width. If the count or a missing hole rules dropping out, however wide the
+  patch is, the card has only its reason.
 - The steps are the usual ones, and the last ends with a sentence about easing the slack. No other
   repair has that sentence.
 - It's never the advice, even when it's quickest, and never begins unless you press "Drop anyway".
@@ -79,6 +79,8 @@ the count, the page can't tell where the other stitches went, so it can't promis
 The rules below are proved, for any chart whose rows fit together. The *patch* is the stitches that
 have to be undone to reach the mistake. A mistake *explains her count* if the needle is out by just
 what that mistake adds or loses, and the patch's top row has at least as many stitches as were lost.
+A patch is *off the chart* if it's for a missing hole, and has a decrease or a cable above that, or an
+increase above a missed yarn over.
 
 ### The patch
 
@@ -91,12 +93,13 @@ what that mistake adds or loses, and the patch's top row has at least as many st
 
 - **Covering is offered if, and only if,** she says that it's a wrong color, the chart has a plain
   knit there and her count is the chart's.
-- **Dropping is offered if, and only if,** the mistake explains her count and the patch is at most six
-  columns wide.
-- **She can drop anyway if, and only if,** the mistake explains her count and the patch is wider than
-  that. It's never the advice, and it's the only repair that ends by easing the slack.
+- **Dropping is offered if, and only if,** the mistake explains her count, and the patch isn't off the
+  chart and is at most six columns wide.
+- **She can drop anyway if, and only if,** all of that holds but the width. It's never the advice, and
+  it's the only repair that ends by easing the slack.
 - Unraveling is always offered. The advice is the remedy on offer with the least estimated time, and
-  the reason given against a remedy is true.
+  the reason given against a remedy is true. If the patch is off the chart, that's the reason given
+  against dropping.
 - The repair that's shown is the one that she chose. **One that's ruled out is shown only if it's a
   drop that's saved as overruled.** That only "Drop anyway" saves it so, and that leaving forgets it,
   is only tested.
@@ -118,6 +121,7 @@ These hold for "Drop anyway" too.
 - **When dropping, the markers enclose just the top of the patch,** and all that's between them is
   let down. Each reworked row goes into the loops that the chart has below it. She's told to pin just
   the loops that she'll take back, on the same sides.
+- **No drop to a missing hole has her pin a loop.**
 
 ### Finding the stitch
 
@@ -148,8 +152,7 @@ These hold for "Drop anyway" too.
 
 - **They're about the chart, and not her real knitting.** If a mistake added or lost a stitch, the rows
   above it can't quite match the chart. So it isn't proved that the markers go round the right
-  stitches there, or that the loops she's told to pin come free. After a missed increase with a
-  decrease above it, they may not, and the drop can't be done. REVIEWS.md has that bug.
+  stitches there, or that the loops she's told to pin come free.
 - If she gives no count, or one that can't be read, it's taken to be what the mistake would leave.
 - They end at the list of steps, and don't reach its words, its pictures or the page's buttons.
 - They take as given how many loops each kind of stitch takes and makes, and what each kind of step

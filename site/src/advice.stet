@@ -2,13 +2,19 @@
 import ./chart { Chart, Place }
 import ./mistake { Look }
 import ./patch { Patch, columns_in, find_patch, is_traced }
-import ./stitch { Stitch }
+import ./stitch { Family, Kind, Stitch }
 
 // Past this many columns, the loose strands are too long to reknit evenly.
 pub const most_columns_to_drop = 6
 
 pub type Remedy = cover | drop | unravel
-pub type Obstacle = not_a_color_mistake | not_a_plain_knit | count_is_off | too_wide
+
+pub type Obstacle =
+  | not_a_color_mistake
+  | not_a_plain_knit
+  | worked_without_it
+  | count_is_off
+  | too_wide
 
 // All that's known about one mistake. `chart` is the rows that have been knitted, and `counted` is
 // the number of stitches that the knitter has on her needle.
@@ -58,6 +64,28 @@ pub fn Diagnosis.explains_count(self) -> Bool {
   @counted == @chart.needle_count() + @look.surplus(@stitch()) and @split_needle().1 >= 0
 }
 
+// Whether she can't have worked the patch as it's charted, for want of an increase that she missed.
+fn Diagnosis.is_off_chart(self) -> Bool {
+  claim result == not follows_chart(self)
+
+  if @look != :missed_increase { return false }
+  missed = @stitch().kind
+  for row in @patch.fault.row + 1..@chart.rows.size {
+    run = @patch.runs[row]
+    stitches = @chart.rows[row].stitches[run.from..run.to]
+    if stitches.any(above => depends_on(above.kind.family, missed)) { return true }
+  }
+
+  false
+}
+
+// A missed yarn over leaves no loop at all for an increase to be worked into.
+table depends_on(above: Family, missed: Kind) -> Bool {
+  :decrease or :cable | _          => true
+  :increase           | :yarn_over => true
+  _                   | _          => false
+}
+
 // A knitter with a ladder, wherever it starts, can report it and her true count. She's never told
 // that something else has gone wrong too, and the lost stitch is missing from the patch.
 pub proof fn any_ladder_is_explained(chart: Chart, fault: Place) {
@@ -105,14 +133,19 @@ pub fn Diagnosis.obstacle(self, remedy: Remedy) -> Obstacle? {
   claim match result {
     some(:not_a_color_mistake) => remedy == :cover and @look != :wrong_color
     some(:not_a_plain_knit) => remedy == :cover and @chart.at(@patch.fault).kind != :knit
+    some(:worked_without_it) => remedy == :drop and not follows_chart(self)
     some(:count_is_off) => not is_accounted_for(self)
     some(:too_wide) => remedy == :drop and not is_a_few_columns(self)
     none => true
   }
 
+  // That reason comes before the count and the width.
+  claim if remedy == :drop and not follows_chart(self) { result == :worked_without_it }
+
   match remedy {
     :cover if @look != :wrong_color => :not_a_color_mistake
     :cover if @stitch().kind != :knit => :not_a_plain_knit
+    :drop if @is_off_chart() => :worked_without_it
     :cover | :drop if not @explains_count() => :count_is_off
     :drop if @patch.width(@chart) > most_columns_to_drop => :too_wide
     else => none
@@ -124,7 +157,7 @@ pub fn Diagnosis.offers(self, remedy: Remedy) -> Bool {
     :cover => @look == :wrong_color
       and @chart.at(@patch.fault).kind == :knit
       and @counted == @chart.needle_count()
-    :drop => is_accounted_for(self) and is_a_few_columns(self)
+    :drop => follows_chart(self) and is_accounted_for(self) and is_a_few_columns(self)
     :unravel => true
   }
 
@@ -132,9 +165,14 @@ pub fn Diagnosis.offers(self, remedy: Remedy) -> Bool {
 }
 
 // Uneven strands are hers to put up with. A count that the mistake doesn't explain is not, since
-// markers that are counted in from the edges would then enclose the wrong loops.
+// markers that are counted in from the edges would then enclose the wrong loops. Nor are rows that
+// she can't have worked as they're charted.
 pub fn Diagnosis.can_overrule(self, remedy: Remedy) -> Bool {
-  claim result == (remedy == :drop and is_accounted_for(self) and not is_a_few_columns(self))
+  claim result
+    == (remedy == :drop
+      and follows_chart(self)
+      and is_accounted_for(self)
+      and not is_a_few_columns(self))
 
   @obstacle(remedy) == :too_wide
 }
@@ -160,6 +198,17 @@ spec fn is_accounted_for(diagnosis: Diagnosis) -> Bool {
   extra = gained(diagnosis.look, chart.at(patch.fault))
   diagnosis.counted == chart.needle_count() + extra
     and columns_in(patch, chart, chart.rows.size - 1) + extra >= 0
+}
+
+// Above a missing hole, no stitch of the patch takes several loops, and above a missing yarn over
+// none makes several. This goes by loops, to check the code's table of families.
+pub spec fn follows_chart(diagnosis: Diagnosis) -> Bool {
+  (chart, patch) = (diagnosis.chart, diagnosis.patch)
+  diagnosis.look != :missed_increase or every row in patch.fault.row + 1..chart.rows.size {
+    every stitch in chart.rows[row].stitches[patch.runs[row].from..patch.runs[row].to] {
+      stitch.kind.takes <= 1 and (stitch.kind.makes == 1 or chart.at(patch.fault).kind.takes > 0)
+    }
+  }
 }
 
 // The six is written out, so that a change to the code's limit is noticed.

@@ -43,7 +43,12 @@ test "the stitches that a mistake adds or loses are in the patch" {
 test "a patch can't be short of more stitches than it has" {
   chart = read_chart(" .^.\n.WWW.\n ...")
   diagnosis = Diagnosis(chart, Place { row: 1, index: 1 }, :missed_increase, none)
-  expect diagnosis.obstacle(:drop) == :count_is_off
+  expect not diagnosis.explains_count() and diagnosis.obstacle(:drop) == :worked_without_it
+}
+
+test "a missed kfb can be dropped to under an increase, or a yarn over that's between its loops" {
+  chart = read_chart(each("kk..\n kk.", ".o..\n kk."))
+  expect Diagnosis(chart, Place { row: 0, index: 1 }, :missed_increase, none).offers(:drop)
 }
 
 test "a mistake can't leave fewer than no stitches on the needle" {

@@ -27,10 +27,14 @@ test "a hole that's missing from a wrong-side row is reworked from the front, or
   tab = knitting(shaped_pattern, ["A missing hole", "Rows 1–3", "Row 2"])
   expect heading(tab) == "Row 2, stitch 10" and tab.texts(css(".patch-size dd")) == ["7", "1", "7"]
   expect tab.texts(css(".count small")) == ["The chart has 14, and this mistake leaves 13."]
+  expect remedies(tab)[2].starts_with("Drop down to it The rows above were worked without")
+
+  // Row 4 has a decrease over it.
+  tab.type("Rows knitted", "3")
   expect remedies(tab)[0]
-    == "Drop down to it Advised Let down 1 column, and rework 7 stitches. About 5 min."
+    == "Drop down to it Advised Let down 1 column, and rework 2 stitches. About 3 min."
   tab.click("Show me: Drop down to it")
-  expect rows_worked(tab)[..3] == ["yo", "k1", "k2tog"]
+  expect rows_worked(tab) == ["yo", "k1"]
 
   for label in ["Remedies", "Show me: Unravel whole rows", "Step 4: Knit row 2"] {
     tab.click(label)

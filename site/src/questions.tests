@@ -122,5 +122,5 @@ test "a left diamond offers the increase that's half in its margin, as a right o
   expect tab.texts(css(".patch-size dd")) == ["18", "4", "48"]
   expect tab.texts(css(".count small")) == ["The chart has 47, and this mistake leaves 46."]
   expect tab.texts(css(".advised > div"))
-    == ["Drop down to it Advised Let down 4 columns, and rework 48 stitches. About 20 min."]
+    == ["Unravel whole rows Advised Take out 18 rows, and reknit 894 stitches. About 1 h 5 min."]
 }

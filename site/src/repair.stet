@@ -1,5 +1,5 @@
 // Works out the steps of each remedy, and keeps account of every loop while they're followed.
-import ./advice { Diagnosis, Remedy }
+import ./advice { Diagnosis, Remedy, follows_chart }
 import ./chart { Chart, Row, is_in_order }
 import ./patch { Patch, is_traced, run_adds_up }
 import ./sequence {
@@ -172,6 +172,11 @@ fn drop_columns(diagnosis: Diagnosis) -> List<Step> {
   claim is_in_sequence(result, diagnosis, :drop) and result.last() is some(:rejoin(_))
   claim every step in result { is_on_target(step, diagnosis) }
   claim takes_back_its_pins(result)
+  claim if diagnosis.look == :missed_increase and follows_chart(diagnosis) {
+    every step in result {
+      if step is :let_down(_, pins) { pins.is_empty() }
+    }
+  }
 
   (chart, patch) = (diagnosis.chart, diagnosis.patch)
   foot = diagnosis.stitch().below.size()
@@ -182,6 +187,7 @@ fn drop_columns(diagnosis: Diagnosis) -> List<Step> {
     invariant reworks.sum(needle_gain) == 0 and not reworks.any(step => step is :embroider)
     invariant reworks.sum(parting_gain) == 0
     invariant pins == reworks.flat_map(pins_asked_for)
+    invariant if diagnosis.look == :missed_increase and follows_chart(diagnosis) { pins.is_empty() }
     invariant every step in reworks { is_on_target(step, diagnosis) }
     invariant every freed in pins { freed.right >= 0 and freed.left >= 0 }
     invariant every i, step in reworks {
@@ -224,6 +230,13 @@ spec fn waiting_for(chart: Chart, patch: Patch, row: Int) -> Int {
 fn freed_by(chart: Chart, patch: Patch, row: Int) -> Freed {
   proved require is_traced(patch, chart) and patch.rows().has(row)
   claim result.right >= 0 and result.left >= 0
+
+  // Only a stitch that takes several loops can free one beside the patch.
+  claim if every stitch in chart.rows[row].stitches[patch.runs[row].from..patch.runs[row].to] {
+    stitch.kind.takes <= 1
+  } {
+    result.right == 0 and result.left == 0
+  }
 
   if row == patch.fault.row { return Freed { row, right: 0, left: 0 } }
   taken = chart.rows[row].taken_by(patch.runs[row])

@@ -157,20 +157,31 @@ fn loops_undone_by_model(chart: Chart, fault: Place) -> List<Span> {
   rows
 }
 
+// Whether a stitch in the patch above a missing hole rules out dropping to it.
+fn rules_out_hole(above: Kind, missed: Kind) -> Bool {
+  match above {
+    :k2tog | :ssk | :p2tog | :cdd | :cross_right | :cross_left => true
+    :kfb | :pfb | :kyok => missed == :yarn_over
+    :knit | :purl | :twisted | :yarn_over => false
+  }
+}
+
 // Returns how often each mistake was dropped down to while that was on offer. It's also done where
-// she has to overrule the page. A wide patch, or with `may_run_short` any patch, can narrow to
-// fewer loops than its mistake has lost, and then can't be dropped.
-fn drop_everywhere(whole: Chart, may_run_short: Bool = false) -> Map<Look, Int> {
+// she has to overrule the page.
+fn drop_everywhere(whole: Chart) -> Map<Look, Int> {
   charts = List.filled_by(whole.rows.size, top => whole.first_rows(top + 1))
   var tried = Map<Look, Int>()
   for fault in whole.places() {
     var widest = 0
+    in_the_way = undone_by_model(whole, fault)[1..]
+      .first_where(place => rules_out_hole(whole.at(place).kind, whole.at(fault).kind))
+
     for depth, top in loops_undone_by_model(whole, fault) {
       chart = charts[fault.row + depth]
       widest = max(widest, top.size())
       for (look, extra) in miscounts(chart.at(fault).kind) {
         diagnosis = Diagnosis(chart, fault, look, chart.needle_count() + extra)
-        can_drop = not ((may_run_short or widest > 6) and top.size() + extra < 0)
+        can_drop = not (look == :missed_increase and in_the_way is some(place) and chart.has(place))
         expect diagnosis.offers(:drop) == (can_drop and widest <= 6)
         expect diagnosis.can_overrule(:drop) == (can_drop and widest > 6)
         if not can_drop { continue }
@@ -198,7 +209,7 @@ test "a leaf that closes to one stitch can't be dropped anyway, if its foot is s
 }
 
 test "in her own pattern too, dropping puts every loop back where the chart has it" (seed: u32) {
-  expect drop_everywhere(sketched_chart(seed), may_run_short: true).size >= 3
+  expect drop_everywhere(sketched_chart(seed)).size >= 3
 }
 
 // The tests of true answers take a sample's word for where its figures and their parts are.

@@ -64,6 +64,8 @@ pub fn excuse(obstacle: Obstacle) -> Text {
   match obstacle {
     :not_a_color_mistake => "Embroidery only hides a wrong color."
     :not_a_plain_knit => "Embroidery traces a V, so it only covers a plain knit."
+    :worked_without_it => "The rows above were worked without that stitch, so there's no telling "
+      + "which loops would come free."
     :count_is_off => "That wouldn't put your stitch count right."
     :too_wide => "Past {most_columns_to_drop} columns, the loose strands won't knit up evenly."
   }
