@@ -1,6 +1,7 @@
 // These are about what a tap in the picture does.
-import test_tabs { BrowserTab, css, wait }
-import ./helpers { after, heading, tap_box, trail }
+import random
+import test_tabs { BoundingBox, BrowserTab, css, open_blank_tab, wait }
+import ./helpers { after, heading, shaped_pattern, tap_box, trail, write_pattern }
 
 with test_tabs
 
@@ -41,4 +42,75 @@ test "a tap beside the letters pins the stitch that's there" {
   tab = asked(alpaca_row)
   tap_box(tab, 18, 9)
   expect trail(tab) == ["Row 18, stitch 9", "Wrong color"]
+}
+
+type Device = mouse | finger
+
+// A fresh page, on a desktop computer or on a phone.
+fn opened_for(device: Device, is_still: Bool) -> BrowserTab {
+  tab = open_blank_tab()
+  if device == :finger { tab.add_touch_screen() }
+  (width, height) = if device == :finger { (390, 800) } else { (1300, 850) }
+  tab.resize(width, height)
+  tab.set_reduced_motion(is_still)
+  tab.visit("/")
+  tab.set_frame_rate(10)
+  tab
+}
+
+// A point in pixels from the corner of the felt, which stays put however the picture moves.
+data Spot { x: F64, y: F64 }
+
+// The point that's these fractions of the way across and down a box.
+fn spot_in(tab: BrowserTab, box: BoundingBox, across: F64 = 0.5, down: F64 = 0.5) -> Spot {
+  felt = tab.bounding_box(css(".felt"))
+  Spot { x: box.x + across * box.width - felt.x, y: box.y + down * box.height - felt.y }
+}
+
+fn tap_at(tab: BrowserTab, device: Device, spot: Spot) {
+  if device == :finger {
+    tab.finger_down(css(".felt"), spot.x, spot.y)
+    tab.finger_up()
+  } else {
+    tab.point_at(css(".felt"), spot.x, spot.y)
+    tab.pointer_down()
+    tab.pointer_up()
+  }
+}
+
+// All that she has told the page, what it shows, and whether the focus is at the top of that.
+fn outcome(tab: BrowserTab) -> (Text?, Text, Bool) {
+  wait(1s)
+  (tab.stored(:local, "session"), heading(tab), tab.is_focused(css("h2")))
+}
+
+test "anywhere in any letter's circle, a tap does just what pressing that choice does" {
+  set_time_limit(3m)
+  (device, piece) = (each(Device.mouse, Device.finger), each("Sweater front", "My own pattern"))
+  tab = opened_for(device, true)
+  tab.type("What you're knitting", piece)
+  if piece == "My own pattern" { write_pattern(tab, shaped_pattern) }
+  var rng = random.new(u32(Int(device))), tried = 0
+  while tab.count(css(".choice")) > 0 {
+    labels = tab.texts(css(".choice b"))
+    for i in 0..tab.count(css(".tag")) {
+      tab.click(labels[i])
+      pressed = outcome(tab)
+      tab.click("Take back: {labels[i]}")
+      wait(1s)
+
+      circle = tab.bounding_boxes(css(".tag circle"))[i]
+      (across, down) = (0.2 + 0.6 * rng.float(), 0.2 + 0.6 * rng.float())
+      tap_at(tab, device, spot_in(tab, circle, across: across, down: down))
+      expect (labels[i], outcome(tab)) == (labels[i], pressed)
+      tab.click("Take back: {labels[i]}")
+      wait(1s)
+      tried += 1
+    }
+
+    tab.click(if labels.has("A ladder") { "A ladder" } else { labels[rng.below(labels.size)] })
+    wait(1s)
+  }
+
+  expect tried >= 6
 }
