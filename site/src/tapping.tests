@@ -1,6 +1,7 @@
 // These are about what a tap in the picture does.
 import random
 import test_tabs { BoundingBox, BrowserTab, css, open_blank_tab, wait }
+import ./frame { Bounds }
 import ./helpers { after, heading, shaped_pattern, tap_box, trail, write_pattern }
 
 with test_tabs
@@ -113,4 +114,56 @@ test "anywhere in any letter's circle, a tap does just what pressing that choice
   }
 
   expect tried >= 6
+}
+
+// Where the middle of a box of the chart is drawn just now.
+fn spot_of(tab: BrowserTab, row: Int, column: Int) -> Spot {
+  view_box = tab.attribute(css("#knitting"), "viewBox") else ""
+  [left, top, width, height] =
+    view_box.split_text(" ").filter_map(it => it.to_float()) else panic("the picture has a frame")
+  (box, frame) = (tab.bounding_box(css("#knitting")), Bounds { left, top, width, height })
+  seen = frame.seen_in(box.width, box.height)
+  across = (20.0 - F64(column) * 40.0 - seen.left) / seen.width
+  spot_in(tab, box, across: across, down: (15.0 - F64(row) * 30.0 - seen.top) / seen.height)
+}
+
+fn tap_twice(tab: BrowserTab, device: Device, spot: Spot, gap: Duration) {
+  tap_at(tab, device, spot)
+  wait(gap)
+  tap_at(tab, device, spot)
+  wait(1s)
+}
+
+test "a double click or a double tap pins the stitch that she first pointed at" {
+  set_time_limit(3m)
+  (device, is_still) = (each(Device.mouse, Device.finger), each(false, true))
+  tab = opened_for(device, is_still)
+  tab.resize(1300, 850)
+  for (row, column, gap, pin) in [
+    (19, 30, 100ms, "Row 19, stitch 30"),
+    (19, 30, 200ms, "Row 19, stitch 30"),
+    (19, 30, 250ms, "Row 19, stitch 30"),
+    (8, 45, 200ms, "Row 8, stitch 45"),
+    (35, 8, 100ms, "Row 35, stitches 7–10"),
+  ] {
+    wait(1s)
+    tap_twice(tab, device, spot_of(tab, row, column), gap)
+    expect trail(tab) == [pin]
+    tab.click("Start over")
+  }
+}
+
+test "a double click on a letter answers that one question" {
+  tab = asked(second_twist)
+  tap_twice(tab, :mouse, spot_in(tab, tab.bounding_box(tag("E"))), 200ms)
+  expect trail(tab) == second_twist + ["Row 34"] and heading(tab) == "Which stitch is it?"
+}
+
+test "two separate taps move the pin" {
+  device = each(Device.mouse, Device.finger)
+  tab = opened_for(device, false)
+  tap_at(tab, device, spot_of(tab, 19, 30))
+  wait(1s)
+  tap_at(tab, device, spot_of(tab, 20, 30))
+  expect trail(tab) == ["Row 20, stitch 30"]
 }
