@@ -79,10 +79,10 @@ fn tap_at(tab: BrowserTab, device: Device, spot: Spot) {
   }
 }
 
-// All that she has told the page, what it shows, and whether the focus is at the top of that.
-fn outcome(tab: BrowserTab) -> (Text?, Text, Bool) {
+// All that she has told the page, and what it shows.
+fn outcome(tab: BrowserTab) -> (Text?, Text) {
   wait(1s)
-  (tab.stored(:local, "session"), heading(tab), tab.is_focused(css("h2")))
+  (tab.stored(:local, "session"), heading(tab))
 }
 
 test "anywhere in any letter's circle, a tap does just what pressing that choice does" {
@@ -103,7 +103,7 @@ test "anywhere in any letter's circle, a tap does just what pressing that choice
       circle = tab.bounding_boxes(css(".tag circle"))[i]
       (across, down) = (0.2 + 0.6 * rng.float(), 0.2 + 0.6 * rng.float())
       tap_at(tab, device, spot_in(tab, circle, across: across, down: down))
-      expect (labels[i], outcome(tab)) == (labels[i], pressed)
+      expect (labels[i], outcome(tab)) == (labels[i], pressed) and tab.is_focused(css("h2"))
       tab.click("Take back: {labels[i]}")
       wait(1s)
       tried += 1
@@ -166,4 +166,48 @@ test "two separate taps move the pin" {
   wait(1s)
   tap_at(tab, device, spot_of(tab, 20, 30))
   expect trail(tab) == ["Row 20, stitch 30"]
+}
+
+test "wherever it lands, a quick run of taps does just what its first one does alone" {
+  set_time_limit(3m)
+  (device, is_still) = (each(Device.mouse, Device.finger), each(false, true))
+  tab = opened_for(device, is_still)
+  var rng = random.new(u32(Int(device) * 2 + if is_still { 1 } else { 0 }))
+  for answers in [List<Text>(), cables, ["A red spot on an alpaca"]] {
+    for label in answers { tab.click(label) }
+    wait(1s)
+    before = tab.stored(:local, "session")
+
+    // These are somewhere on the knitting, on the bare felt beside it, and on any letter.
+    felt = tab.bounding_box(css(".felt"))
+    var spots: List<Spot> = [
+      spot_in(tab, felt, across: 0.2 + 0.6 * rng.float(), down: 0.2 + 0.6 * rng.float()),
+      spot_in(tab, felt, down: 0.02),
+    ]
+
+    if tab.count(tag("B")) > 0 { spots.push(spot_in(tab, tab.bounding_box(tag("B")))) }
+    for spot in spots {
+      tap_at(tab, device, spot)
+      alone = outcome(tab)
+      go_back_to(tab, before)
+
+      // A hand isn't quite still, and may tap once too often.
+      tap_at(tab, device, spot)
+      for _ in 0..1 + rng.below(2) {
+        wait(Duration.from_ms(50 + rng.below(400)))
+        tap_at(tab, device, Spot { x: spot.x + 8.0 * rng.float(), y: spot.y + 8.0 * rng.float() })
+      }
+
+      expect outcome(tab) == alone
+      go_back_to(tab, before)
+    }
+
+    go_back_to(tab, none)
+  }
+}
+
+fn go_back_to(tab: BrowserTab, session: Str?) {
+  tab.store(:local, "session", session)
+  tab.reload()
+  wait(1s)
 }
