@@ -16,7 +16,8 @@ only been tried in Chromium.
    on your needle.
 2. Say which motif the mistake is near and what it looks like, until one stitch is left. Or tap it
    in the picture, or try one of the examples. Tapping a choice's letter in the picture does just
-   what pressing that choice does.
+   what pressing that choice does. A double click or double tap zooms, and otherwise counts as its
+   first half. So does any run of taps that are within half a second and 26 pixels of each other.
 3. Count the stitches on your needle, and choose a remedy: cover it, drop down to it, or unravel
    whole rows. The remedies follow the count as you type it, and text that isn't a count is taken
    as none.

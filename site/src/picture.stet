@@ -11,6 +11,7 @@ import ./needle { Needle }
 import ./repair { Step }
 import ./scene { as_knitted, scene_after, subject_of }
 import ./state
+import ./taps { take_tap }
 import ./tracing { wraps_of }
 import ./zones { Zones, is_about_places }
 
@@ -88,7 +89,8 @@ fn pin_under(event: PointerEvent) {
 
 pub view Picture() {
   <section class="picture" aria-label="Your knitting">
-    <div class="felt">
+    // A double tap on the bare felt zooms, which can bring a stitch under its second half.
+    <div class="felt" role="presentation" on.click={take_tap(event)}>
       <Zoomable
         label={if state.is_own { "Your pattern" } else { "The sample" }}
         zoom={edit @zoom}
@@ -101,7 +103,7 @@ pub view Picture() {
           style.--enlarged={max(@magnitude / @zoom.scale, 1.0)}
           viewBox={@frame.view_box()}
           role="presentation"
-          on.click={pin_under(event)}
+          on.click={if take_tap(event) { pin_under(event) }}
         >
           <g role="img" aria-label="{state.title}, knitted to row {state.rows}">
             <Knitting/>

@@ -168,6 +168,17 @@ test "two separate taps move the pin" {
   expect trail(tab) == ["Row 20, stitch 30"]
 }
 
+test "two taps are separate if they're far apart, in place or in time" {
+  device = each(Device.mouse, Device.finger)
+  (across, gap) = each((0.0, 700ms), (60.0, 200ms))
+  tab = opened_for(device, true)
+  spot = spot_of(tab, 8, 45)
+  tap_at(tab, device, spot)
+  wait(gap)
+  tap_at(tab, device, Spot { ..spot, x: spot.x + across })
+  expect trail(tab).size == 1 and trail(tab) != ["Row 8, stitch 45"]
+}
+
 test "wherever it lands, a quick run of taps does just what its first one does alone" {
   set_time_limit(3m)
   (device, is_still) = (each(Device.mouse, Device.finger), each(false, true))
@@ -210,4 +221,13 @@ fn go_back_to(tab: BrowserTab, session: Str?) {
   tab.store(:local, "session", session)
   tab.reload()
   wait(1s)
+}
+
+test "a double click still zooms" {
+  tab = opened_for(:mouse, true)
+  for label in ["A red spot on an alpaca", "Show me: Unravel whole rows"] { tab.click(label) }
+  wait(1s)
+  before = tab.bounding_box(css("#knitting")).width
+  tap_twice(tab, :mouse, spot_of(tab, 19, 30), 200ms)
+  expect tab.bounding_box(css("#knitting")).width > 1.5 * before
 }

@@ -1,20 +1,15 @@
 // Marks on the picture where each of a question's choices is.
 import ./chart { Chart }
 import ./frame { bounds_of }
-import ./interview { Choice, Question }
+import ./interview { Question }
 import ./layout { Layout }
 import ./state
+import ./taps { take_tap }
 
 pub fn letter(position: Int) -> Text { "{Char(u8(Int('A') + position))}" }
 
 pub fn is_about_places(question: Question) -> Bool {
   question.topic is :figure | :part | :row | :stitch
-}
-
-// The tap is the letter's alone, and doesn't go on to pin the stitch under it.
-fn choose(choice: Choice, event: PointerEvent) {
-  event.stop_propagation()
-  state.answer(choice.answer)
 }
 
 // `scale` is how large the stitches are shown, which the letters shrink by so as to stay the same
@@ -34,7 +29,7 @@ pub view Zones(question: Question, chart: Chart, layout: Layout, scale: F64) {
     }
 
     <g transform="translate({spot.x} {spot.y}) scale({1.0 / scale})">
-      <g class="tag" role="presentation" on.click={choose(question.choices[i], event)}>
+      <g class="tag" role="presentation" on.click={if take_tap(event) { state.answer(question.choices[i].answer) }}>
         <circle r="34"/><text>{letter(i)}</text>
       </g>
     </g>
