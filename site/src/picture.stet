@@ -11,14 +11,16 @@ import ./needle { Needle }
 import ./repair { Step }
 import ./scene { as_knitted, scene_after, subject_of }
 import ./state
-import ./taps { take_tap }
+import ./taps { Tap, tap_of }
 import ./tracing { wraps_of }
-import ./zones { Zones, is_about_places }
+import ./zones { Zones, choice_under, is_about_places }
 
 var zoom = Zoom.new()
 
 // The width and height of the picture on the screen.
 var size = (0.0, 0.0)
+
+var last_tap: Tap? = none
 
 live scene = state.diagnosis.map(diagnosis => scene_after(diagnosis, steps_so_far()))
 live shows_mistake = @scene is some(scene) and not scene.is_mended
@@ -81,6 +83,16 @@ task measure {
   @size = (felt.width, felt.height)
 }
 
+fn follow_tap(event: PointerEvent) {
+  tap = tap_of(event)
+  if @last_tap is some(last) and tap.repeats(last) { return }
+  if state.question is some(question) and choice_under(question, tap) is some(choice) {
+    state.answer(choice.answer)
+  } else {
+    pin_under(event)
+  }
+}
+
 fn pin_under(event: PointerEvent) {
   point =
     @frame.seen_in(event.width, event.height).point(event.x / event.width, event.y / event.height)
@@ -89,8 +101,9 @@ fn pin_under(event: PointerEvent) {
 
 pub view Picture() {
   <section class="picture" aria-label="Your knitting">
-    // A double tap on the bare felt zooms, which can bring a stitch under its second half.
-    <div class="felt" role="presentation" on.click={take_tap(event)}>
+    // This hears a tap after the knitting does. One on the bare felt counts too, since a double tap
+    // there zooms, which can bring a stitch under its second half.
+    <div class="felt" role="presentation" on.click={@last_tap = tap_of(event)}>
       <Zoomable
         label={if state.is_own { "Your pattern" } else { "The sample" }}
         zoom={edit @zoom}
@@ -103,7 +116,7 @@ pub view Picture() {
           style.--enlarged={max(@magnitude / @zoom.scale, 1.0)}
           viewBox={@frame.view_box()}
           role="presentation"
-          on.click={if take_tap(event) { pin_under(event) }}
+          on.click={follow_tap(event)}
         >
           <g role="img" aria-label="{state.title}, knitted to row {state.rows}">
             <Knitting/>

@@ -223,6 +223,16 @@ fn go_back_to(tab: BrowserTab, session: Str?) {
   wait(1s)
 }
 
+test "a tap on a letter's rim is its answer, and one just outside pins a stitch" {
+  device = each(Device.mouse, Device.finger)
+  (across, first) = each((-0.02, "Rope cables"), (1.2, "Row "))
+  tab = opened_for(device, true)
+  for label in cables { tab.click(label) }
+  wait(1s)
+  tap_at(tab, device, spot_in(tab, tab.bounding_box(tag("A")), across: across))
+  expect trail(tab)[0].starts_with(first)
+}
+
 test "a double click still zooms" {
   tab = opened_for(:mouse, true)
   for label in ["A red spot on an alpaca", "Show me: Unravel whole rows"] { tab.click(label) }

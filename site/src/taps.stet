@@ -6,23 +6,16 @@
 const most_ms_apart = 500.0
 const most_pixels_apart = 26.0
 
-// `time` is in milliseconds, and the rest in pixels from the corner of the window.
-data Tap { time: F64, x: F64, y: F64 }
+// `time` is in milliseconds, and `x` and `y` in pixels from the corner of the window.
+// `is_double_click` goes by her mouse's own setting, which may allow a slower one.
+pub data Tap { time: F64, x: F64, y: F64, is_double_click: Bool = false }
 
-fn Tap.repeats(self, last: Tap) -> Bool {
-  @time - last.time <= most_ms_apart
-    and max((@x - last.x).abs(), (@y - last.y).abs()) <= most_pixels_apart
+pub fn tap_of(event: PointerEvent) -> Tap {
+  is_double_click = not event.touch and event.click_count > 1
+  Tap { time: event.time_stamp, x: event.client_x, y: event.client_y, is_double_click }
 }
 
-var last_tap: Tap? = none
-
-// Takes a tap for the caller alone, and returns whether to act on it.
-pub fn take_tap(event: PointerEvent) -> ignorable Bool {
-  event.stop_propagation()
-  tap = Tap { time: event.time_stamp, x: event.client_x, y: event.client_y }
-  is_repeat = @last_tap is some(last) and tap.repeats(last)
-  @last_tap = tap
-
-  // She may have set her mouse to allow a slower double click.
-  not is_repeat and (event.touch or event.click_count <= 1)
+pub fn Tap.repeats(self, last: Tap) -> Bool {
+  is_near = max((@x - last.x).abs(), (@y - last.y).abs()) <= most_pixels_apart
+  is_near and (@is_double_click or @time - last.time <= most_ms_apart)
 }

@@ -14,3 +14,8 @@ test "a tap that's later, or somewhere else, isn't a repeat" {
   (time, x, y) = each((600.0, 0.0, 0.0), (100.0, -30.0, 0.0), (100.0, 0.0, 30.0))
   expect not Tap { time, x, y }.repeats(Tap { time: 0.0, x: 0.0, y: 0.0 })
 }
+
+test "a slow double click is a repeat, if her mouse says that it's one" {
+  slow = tap_of(PointerEvent { time_stamp: 900.0, click_count: 2 })
+  expect slow.repeats(tap_of(PointerEvent { click_count: 1 }))
+}
