@@ -1,5 +1,5 @@
 // These are about what she types as her count.
-import test_tabs { BrowserTab, css }
+import test_tabs { BrowserTab, css, wait }
 import ./helpers { after, count_field, count_needle }
 
 with test_tabs
@@ -49,4 +49,44 @@ test "with a count of 0, unraveling has no stitches to slide off" {
     "Pull the yarn out gently as far as the lifeline, winding it as you go. Alpaca clings, so ease "
       + "it where it catches.",
   ]
+}
+
+// The count that some text gives a repair, where a blank gives the chart's.
+table count_meant(typed: Str) -> Str? {
+  "" or "  "                                 => "47"
+  "46" or " 046 " or "+46" or "٤٦" or "４６" => "46"
+  "0"                                        => "0"
+  "999"                                      => "999"
+  else                                       => none
+}
+
+const entries = [
+  "", "  ", "46", " 046 ", "+46", "٤٦", "４６", "0", "999", "1000", "-1", "46 sts", "4 6", "46.0",
+  "47?", "1e1", "🧶", "99999999999999999999",
+]
+
+type Meanwhile = nothing | reloading | pinning_again | changing_tabs
+
+test "whatever she types and does next, a repair begins on the count that she gave, or not at all" {
+  set_time_limit(3m)
+  meanwhile = Meanwhile.all[each(0..Meanwhile.all.size)]
+  first = after([spot])
+  tab = if meanwhile == :changing_tabs { after([]) } else { first }
+  for typed in entries {
+    first.type(count_field, typed)
+    if meanwhile == :reloading { tab.reload() }
+    if meanwhile == :pinning_again {
+      for label in ["Take back: Wrong color", "Wrong color"] { tab.click(label) }
+    }
+
+    wait(1s)
+    can_begin = not open(tab).is_empty()
+    expect (typed, can_begin) == (typed, count_meant(typed) is not none)
+    expect (line(tab) == [asks_again]) == not can_begin and advised(tab).is_empty() == not can_begin
+    if not can_begin { continue }
+    tab.click("Show me: Unravel whole rows")
+    expect tab.texts(css(".tally dd"))[0] == count_meant(typed)
+    tab.click("Remedies")
+    wait(1s)
+  }
 }

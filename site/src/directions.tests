@@ -253,6 +253,21 @@ test "any repair of her own pattern leaves the chart's count and nothing else in
   }
 }
 
+test "whatever she has counted, no step has her do something with none of a thing" (seed: u32) {
+  chart = sketched_chart(seed)
+  for fault in chart.places() {
+    for look in Look.all.filter(look => look.can_be_at(chart, fault)) {
+      for counted in [none, some(0), some(1)] {
+        diagnosis = Diagnosis(chart, fault, look, counted)
+        for remedy in Remedy.all.filter(remedy => diagnosis.allows(remedy)) {
+          texts = directions(diagnosis, remedy).flat_map(it => it.notes + [it.text])
+          expect texts.filter(text => text.contains(" 0 ")) == []
+        }
+      }
+    }
+  }
+}
+
 test "the pins that a cable needs are taken out again" {
   expect hands_after(on("..RRRR.\n.......", 0, 2, :bump), :drop) == Hands { needle: 7 }
 }
