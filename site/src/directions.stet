@@ -54,8 +54,8 @@ pub fn direction_for(step: Step, diagnosis: Diagnosis) -> Direction {
     }
     :rip_back(count) => Direction {
       title: "Unravel {diagnosis.patch.rows().numbered("row", "rows")}",
-      text: "Slide all {stitch_count(count)} off the needle. Pull the yarn out gently as far as the "
-        + "lifeline, winding it as you go. Alpaca clings, so ease it where it catches.",
+      text: "{sliding_off(count)}Pull the yarn out gently as far as the lifeline, winding it as you "
+        + "go. Alpaca clings, so ease it where it catches.",
     }
     :put_back(count) => Direction { title: "Back on the needle", text: putting_back(count) }
     :knit_row(number, stitches) => knitting(number, stitches, diagnosis)
@@ -77,6 +77,10 @@ fn loop_count(count: Int) -> Text { count.with_noun("loop", "loops") }
 
 fn the_loops(count: Int) -> Text {
   if count == 1 { "the loop" } else { "the {count} loops" }
+}
+
+fn sliding_off(count: Int) -> Text {
+  if count == 0 { "" } else { "Slide all {stitch_count(count)} off the needle. " }
 }
 
 fn putting_back(count: Int) -> Text {
