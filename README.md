@@ -19,8 +19,9 @@ only been tried in Chromium.
    what pressing that choice does. A double click or double tap zooms, and otherwise counts as its
    first half. So does any run of taps that are within half a second and 26 pixels of each other.
 3. Count the stitches on your needle, and choose a remedy: cover it, drop down to it, or unravel
-   whole rows. The remedies follow the count as you type it, and text that isn't a count is taken
-   as none.
+   whole rows. The remedies follow the count as you type it. A blank means that you haven't counted.
+   While the field holds anything but that or a whole number from 0 to 999, nothing is advised and no
+   repair can be begun. Such text is kept for as long as a count would be, even over a reload.
 4. Follow the steps. The browser remembers your place. After the first step and before the last,
    "Remedies" and "Start over" ask before they forget it.
 
@@ -105,6 +106,7 @@ increase above a missed yarn over.
 - The repair that's shown is the one that she chose. **One that's ruled out is shown only if it's a
   drop that's saved as overruled.** That only "Drop anyway" saves it so, and that leaving forgets it,
   is only tested.
+- **No repair is shown while her count is text that wasn't read as one.** Reading it is only tested.
 - Moving between steps never changes her choice. Changing an answer, the pin, the rows or the count
   ends the repair.
 
@@ -155,7 +157,7 @@ These hold for "Drop anyway" too.
 - **They're about the chart, and not her real knitting.** If a mistake added or lost a stitch, the rows
   above it can't quite match the chart. So it isn't proved that the markers go round the right
   stitches there, or that the loops she's told to pin come free.
-- If she gives no count, or one that can't be read, it's taken to be what the mistake would leave.
+- If she gives no count, it's taken to be what the mistake would leave.
 - They end at the list of steps, and don't reach its words, its pictures or the page's buttons.
 - They take as given how many loops each kind of stitch takes and makes, and what each kind of step
   does with its loops.
@@ -195,7 +197,9 @@ knitted. It's also at every stitch of generated patterns, flat and in the round,
   lifeline, so none is left in if she goes to a lower mistake. That's tried on generated mistakes,
   with a model of a knitter who only reads the words.
 - One press on "Show me" starts that remedy with the count that's in the field, and Tab from the
-  field goes to the first remedy. That's tried with right, wrong, blank and unreadable counts.
+  field goes to the first remedy. That's tried with right, wrong and blank counts.
+- Text that isn't a count is asked for again, and leaves nothing advised and no button to press. That's
+  tried after a reload, after pinning again and in another tab.
 - No single press loses her place partway through a repair. That's tried on every control that Tab
   reaches, in each remedy. "Back", "Next", the slider and the list of steps move her without asking,
   but only to another step of the same repair.

@@ -17,8 +17,9 @@ fn open(tab: BrowserTab) -> List<Text> { tab.texts(css(".remedy:has(button:enabl
 
 test "a count that can't be read is asked for again, and nothing is advised or begun" {
   tab = after([spot])
-  for typed in ["46 sts", "abc", "-1", "1000"] {
-    count_needle(tab, typed)
+  for typed in ["46 sts", "abc", "-1", "1000", "4.5"] {
+    count_needle(tab, "45")
+    tab.type(count_field, typed)
     expect line(tab) == [asks_again] and tab.value(count_field) == typed
     expect advised(tab) == [] and tab.count(css(".advised")) == 0 and open(tab) == []
   }
@@ -38,6 +39,30 @@ test "“Drop anyway” waits for a count that can be read" {
   count_needle(tab, "33")
   tab.click("Drop anyway")
   expect tab.texts(css(".step small")) == ["Step 1 of 29"]
+}
+
+test "a count that can't be read is forgotten like any other" {
+  tab = after([spot])
+  count_needle(tab, "46 sts")
+  if each(true, false) {
+    tab.type("Rows knitted", "49")
+  } else {
+    for label in ["Start over", spot] { tab.click(label) }
+  }
+
+  expect tab.value(count_field) == "" and advised(tab) == ["Cover it Advised"]
+}
+
+test "a count that was saved as just a number is in the field, and can be emptied" {
+  tab = after([spot])
+  count_needle(tab, "46")
+  saved = tab.stored(:local, "session") else panic("the session is saved")
+  expect saved.contains(`,"typed_count":"46"`)
+  tab.store(:local, "session", saved.replace(`,"typed_count":"46"`, ""))
+  tab.reload()
+  expect tab.value(count_field) == "46" and open(tab) == ["Unravel whole rows Advised"]
+  count_needle(tab, "")
+  expect tab.value(count_field) == "" and advised(tab) == ["Cover it Advised"]
 }
 
 test "with a count of 0, unraveling has no stitches to slide off" {
@@ -83,6 +108,7 @@ test "whatever she types and does next, a repair begins on the count that she ga
     can_begin = not open(tab).is_empty()
     expect (typed, can_begin) == (typed, count_meant(typed) is not none)
     expect (line(tab) == [asks_again]) == not can_begin and advised(tab).is_empty() == not can_begin
+    expect tab.value(count_field) == typed
     if not can_begin { continue }
     tab.click("Show me: Unravel whole rows")
     expect tab.texts(css(".tally dd"))[0] == count_meant(typed)

@@ -1,5 +1,6 @@
 // All that the knitter has told the page. Everything that it shows is worked out from this.
 import json { Json }
+import unicode
 import ./advice { Diagnosis, Remedy }
 import ./chart { Place }
 import ./clue { Answer, look_in, pinned_at }
@@ -8,10 +9,25 @@ import ./piece { Piece }
 import ./repair { Step, steps_for }
 import ./samples { Sample }
 
-pub type Count = Int where 0 <= it <= 999, "Give a whole number, up to 999."
+pub type Count = Int where 0 <= it <= 999
+
+// The digits can be those of any script.
+fn read_count(typed: Str) -> Count? {
+  var plain = Text()
+  for letter in unicode.trim(typed).chars {
+    if unicode.digit_value(letter) is some(digit) {
+      plain.add("{digit}")
+    } else {
+      plain.push_char(letter)
+    }
+  }
+
+  Count.of(try plain.to_int())
+}
 
 // `rows` is how many she has knitted, or none if that's the whole chart. `counted` is the stitches
-// on her needle, if she has counted them. `pattern` is the last of her own that she used, as she
+// on her needle, if she has counted them, and `typed_count` is the text that she gave for that,
+// even if it couldn't be read. `pattern` is the last of her own that she used, as she
 // typed it, and `is_own` is whether she's knitting that in place of the sample.
 pub data Session {
   sample: Sample = :front,
@@ -20,6 +36,7 @@ pub data Session {
   rows: Int? = none,
   answers: List<Answer> = [],
   counted: Count? = none,
+  typed_count: Text = "",
   progress: Progress? = none,
 }
 
@@ -41,6 +58,15 @@ pub fn Repair.is_partway(self) -> Bool { @current > 0 and not @is_finished() }
 
 pub fn Session.rows_knitted(self, whole: Piece) -> Int {
   (@rows else whole.chart.rows.size).clamp(1, whole.chart.rows.size)
+}
+
+// What her count's field holds. An older version of the page saved only the number.
+pub fn Session.count_text(self) -> Text {
+  if @typed_count.is_empty() and @counted is some(count) { "{count}" } else { @typed_count }
+}
+
+pub fn Session.has_unread_count(self) -> Bool {
+  @counted is none and not unicode.trim(@typed_count).is_empty()
 }
 
 // There's a diagnosis once one stitch is left, and it's known how that looks.
@@ -70,20 +96,26 @@ pub fn Session.repair(self, diagnosis: Diagnosis) -> Repair? {
     @progress is some(chosen) and chosen.is_overruled and chosen.remedy == :drop
   }
 
-  // None is followed unless she has chosen it, and one that's chosen and on offer always is.
+  // None is followed on a count that she typed and the page couldn't read.
+  spec is_count_known = @counted is not none or unicode.trim(@typed_count).is_empty()
+  claim if not is_count_known { result is none }
+
+  // None is followed unless she has chosen it. Otherwise, one that's chosen and on offer always is.
   claim if @progress is none { result is none }
-  claim if @progress is some(chosen) and diagnosis.offers(chosen.remedy) {
+  claim if is_count_known and @progress is some(chosen) and diagnosis.offers(chosen.remedy) {
     result is some(repair) and repair.remedy == chosen.remedy
   }
 
   // So is one that she has overruled, if it can be.
-  claim if @progress is some(chosen)
+  claim if is_count_known
+      and @progress is some(chosen)
       and chosen.is_overruled
       and diagnosis.can_overrule(chosen.remedy) {
     result is some(repair) and repair.remedy == chosen.remedy
   }
 
   progress = try @progress
+  if @has_unread_count() { return none }
   if not diagnosis.allows(progress.remedy) { return none }
   if not diagnosis.offers(progress.remedy) and not progress.is_overruled { return none }
   steps = steps_for(diagnosis, progress.remedy)
@@ -105,14 +137,14 @@ pub fn Session.set_rows(edit self, rows: Int) {
   claim @progress is none
 
   @rows = rows
-  @counted = none
+  (@counted, @typed_count) = (none, "")
   @progress = none
 }
 
-pub fn Session.set_count(edit self, counted: Count?) {
-  claim @progress is none
+pub fn Session.set_count(edit self, typed: Str) {
+  claim @progress is none and @typed_count == typed
 
-  @counted = counted
+  (@counted, @typed_count) = (read_count(typed), typed)
   @progress = none
 }
 
@@ -168,6 +200,7 @@ pub fn Session.use_pattern(edit self, text: Str) {
       and @pattern == text
       and @rows is none
       and @counted is none
+      and @typed_count.is_empty()
       and @answers.is_empty()
       and @progress is none
   }

@@ -12,7 +12,7 @@ import ./own_pattern { read_pattern }
 import ./piece { Piece }
 import ./refusal { Refusal }
 import ./samples { Sample }
-import ./session { Count, Progress, Session }
+import ./session { Progress, Session }
 
 pub const own_label = "My own pattern"
 
@@ -93,7 +93,7 @@ pub fn use_draft() {
 
 pub fn set_rows(rows: Int) { @saved.change(it => it.set_rows(rows)) }
 
-pub fn set_count(counted: Count?) { @saved.change(it => it.set_count(counted)) }
+pub fn set_count(typed: Str) { @saved.change(it => it.set_count(typed)) }
 
 pub fn preview(choice: Int?) { @previewed = choice }
 

@@ -54,35 +54,30 @@ view Nudges(diagnosis: Diagnosis) {
 // The count is taken at each key. If that waited until she left the field, the cards would move
 // under the very press or Tab that she left it by.
 view CountField(diagnosis: Diagnosis) {
-  // This is none while the text isn't a count, so "1000" isn't left standing as 100.
-  var typed = state.session.counted
-
-  // The count can also be changed by the rows, or in another tab.
-  task follow_count {
-    restart on state.session.counted
-
-    @typed = state.session.counted
-  }
+  is_unread = state.session.has_unread_count()
+  is_off = diagnosis.counted != diagnosis.expected_count()
 
   <div class="count">
     <span>
       <label for="count">"Count the stitches on your needle"</label>
-      <small class.danger={diagnosis.counted != diagnosis.expected_count()} aria-live="polite">
-        {words.count_verdict(diagnosis)}
+      <small class.danger={is_unread or is_off} aria-live="polite">
+        if is_unread { {words.unread_count} } else { {words.count_verdict(diagnosis)} }
       </small>
     </span>
     <input
       inputmode="numeric"
       id="count"
       placeholder="{diagnosis.expected_count()}"
-      value={edit @typed}
-      on.input={state.set_count(@typed)}
+      aria-invalid={is_unread}
+      value={state.session.count_text()}
+      on.input={state.set_count(value)}
     />
   </div>
 }
 
 view RemedyCard(diagnosis: Diagnosis, remedy: Remedy) {
-  is_advised = remedy == diagnosis.advice()
+  awaits_count = state.session.has_unread_count()
+  is_advised = remedy == diagnosis.advice() and not awaits_count
 
   <li class="remedy" class.advised={is_advised} class.ruled-out={not diagnosis.offers(remedy)}>
     <div>
@@ -104,12 +99,15 @@ view RemedyCard(diagnosis: Diagnosis, remedy: Remedy) {
       <button
         class.primary={is_advised}
         aria-label="Show me: {words.remedy_name(remedy)}"
+        disabled={awaits_count}
         on.click={state.begin(remedy)}
       >
         "Show me"
       </button>
     } else if diagnosis.can_overrule(remedy) {
-      <button on.click={state.begin(remedy, is_overruled: true)}>"Drop anyway"</button>
+      <button disabled={awaits_count} on.click={state.begin(remedy, is_overruled: true)}>
+        "Drop anyway"
+      </button>
     }
   </li>
 }

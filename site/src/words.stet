@@ -31,6 +31,8 @@ pub fn path_upward(diagnosis: Diagnosis) -> Text {
   "Its patch runs up through {listed(met)}."
 }
 
+pub const unread_count = "Give a whole number, up to 999, or leave it blank."
+
 pub fn count_verdict(diagnosis: Diagnosis) -> Text {
   (charted, expected) = (diagnosis.chart.needle_count(), diagnosis.expected_count())
   should = if expected == charted {
