@@ -1,7 +1,7 @@
 // These are about writing a pattern, and keeping it.
 import test_tabs { BrowserTab, becomes_true, css, open_tab, role }
 import ./helpers {
-  after, cabled_pattern, count_needle, heading, knitting, shaped_pattern, trail, typed,
+  after, cabled_pattern, count_needle, heading, knitting, rows_worked, shaped_pattern, trail, typed,
   write_pattern,
 }
 
@@ -40,6 +40,64 @@ test "a refusal quotes the line and says why, and her text stays in the box" {
   expect refusal(tab) == ["Row 1: k4, k2tog, k3", "Row 1 uses 9 stitches, and there are 10."]
   expect tab.value("Your pattern") == "Cast on 10\nRow 1: k4, k2tog, k3"
   expect tab.is_focused(css(".refusal"))
+}
+
+const flat_rounds = "Cast on 8 / Rounds 1-4: k to end"
+
+const says_round =
+  "The cast-on is flat, so it has no rounds. Add “in the round” to the cast-on, or write “Row”."
+
+test "a round under a flat cast-on is refused" {
+  pattern = each(flat_rounds, "Cast on 8 / Row 1: k8 / Row 2: repeat round 1")
+  tab = knitting(pattern)
+  expect refusal(tab) == [typed(pattern).lines().last() else "", says_round]
+  expect tab.value("Your pattern") == typed(pattern)
+}
+
+test "in the round, rounds and rows are both stockinette" {
+  tab = knitting("Cast on 8 in the round / {each("Rounds", "Rows")} 1-4: k to end", [
+    "A ladder",
+    "Row 2",
+    "Stitches 4–6",
+    "Stitch 4",
+    "Show me: Drop down to it",
+  ])
+
+  expect rows_worked(tab) == ["k1", "k1", "k1"]
+}
+
+// Loads what an older version saved partway through a drop, when it accepted these rounds.
+fn with_flat_rounds_saved() -> BrowserTab {
+  tab = knitting(flat_rounds.replace("Rounds", "Rows"), [
+    "A ladder",
+    "Row 2",
+    "Stitches 4–6",
+    "Stitch 4",
+    "Show me: Unravel whole rows",
+    "Next",
+  ])
+
+  saved = tab.stored(:local, "session") else panic("the session is saved")
+  tab.store(:local, "session", saved.replace("Rows 1-4", "Rounds 1-4"))
+  tab.reload()
+  tab
+}
+
+test "a saved pattern that's now refused opens in the editor, where she can put it right" {
+  tab = with_flat_rounds_saved()
+  expect heading(tab) == "Write your pattern" and tab.value("Your pattern") == typed(flat_rounds)
+  expect refusal(tab) == ["Rounds 1-4: k to end", says_round] and not tab.is_visible("Cancel")
+  write_pattern(tab, flat_rounds.replace("on 8", "on 8 in the round"))
+  expect size(tab) == ("4", 8) and trail(tab) == []
+}
+
+test "she can leave such a pattern for a sample, and come back to her text" {
+  tab = with_flat_rounds_saved()
+  choose(tab, "Sleeve")
+  tab.reload()
+  expect size(tab) == ("40", 34)
+  choose(tab, "My own pattern")
+  expect tab.value("Your pattern") == typed(flat_rounds)
 }
 
 test "her pattern outlasts a reload, starting over, an example and a refusal" {
