@@ -114,6 +114,31 @@ test "a pattern is accepted just if a slow knitter can work it" (seed: u32) {
   for text in made.refused { expect refusal_of(text) != "It's accepted." }
 }
 
+table Synonym | text: Str {
+  row         | "row"
+  rows        | "Rows"
+  round       | "Round"
+  rounds      | "ROUNDS"
+}
+
+test "rounds are rows in the round, and under a flat cast-on the first is quoted" (
+  seed: u32,
+  synonyms: List<Synonym>,
+) {
+  made = sketch(seed)
+  var text = Text()
+  for i, part in made.text.replace("Row", "row").split_text("row") {
+    text += if i == 0 { part } else { "{(synonyms.get(i - 1) else :row).text}{part}" }
+  }
+
+  first = text.lines()[1..].first_where(line => line.lower_ascii().contains("round"))
+  if first is some(line) and not made.is_round {
+    expect read_pattern(text) fails Refusal { line, .. }
+  } else {
+    expect read_pattern(text) == read_pattern(made.text)
+  }
+}
+
 test "a row is centered to within half a box" (seed: u32) {
   chart = read_pattern(sketch(seed).text)
   for row in chart.rows {
