@@ -61,8 +61,10 @@ reason, and no button. Such a drop that's saved already opens at the remedies.
   group in brackets goes "× 3", "to end" or "to last 3", and has to fit a whole number of times, at
   least once. A lone "k" or "p" can do the last two, as in "k to end red" or "k red to end".
   Brackets don't nest, and numbers start at 1.
-- "Round" can stand for "Row", "x" for "×" and "-" for "–". Capitals, extra spaces and blank lines
-  don't matter.
+- "x" can stand for "×" and "-" for "–". Capitals, extra spaces and blank lines don't matter.
+- In the round, "Round" can stand for "Row". Under a flat cast-on, a line that says "Round" or
+  "Rounds" anywhere is refused. Such a pattern that's saved already opens in the editor, with your
+  text and the refusal.
 - Flat, even rows are worked from the wrong side, and charted reversed. There k and p swap, as do
   k2tog and p2tog, and kfb and pfb. "yo" is itself, "p1 tbl" is a twisted knit and is allowed nowhere
   else, and other terms are refused.
@@ -172,7 +174,8 @@ knitted. It's also at every stitch of generated patterns, flat and in the round,
 
 - A generated pattern is accepted if, and only if, a slow model of a knitter can work it a term at a
   time. Unraveling then gives her the same stitches, order, yarns and sides. With scraps typed into
-  it, it's accepted or one of its lines is quoted.
+  it, it's accepted or one of its lines is quoted. With "round" for some of its rows, it has the same
+  chart if it's in the round, and the first such line is quoted if it's flat.
 - The rows that the page gives for unraveling a sample are a pattern with that sample's very chart.
 - A pattern of 200 rows of 250 can be questioned, zoomed and tapped on a phone's screen. On a desktop
   computer it takes under a second to open, and about a fifth of one for a press, even while dropping
@@ -182,6 +185,8 @@ knitted. It's also at every stitch of generated patterns, flat and in the round,
   the mistake can happen, as "What it assumes" has it. The tests work that out from how each stitch
   is made, and not from the program's table. They take a sample's word for how far a motif reaches,
   which has to be the same on the left as on the right.
+- A tap on a letter does what its choice does, along whole paths of answers, and a quick run of taps
+  does what its first does alone. Those are tried with a mouse and with a simulated finger.
 - The words say what the steps do. A reader with its own glossary knits each row of an unraveling
   from the side that's named, changing yarn only when it's told to, and has to get that line of the
   chart's text, color for color. It reads the markers, pins and rows for dropping down to every stitch
@@ -249,6 +254,7 @@ need Chromium.
 | The rules above | patch, advice, repair and sequence |
 | Words | words, pattern and directions |
 | Drawing | layout, ink, knitted, charted, scene, tracing, frame and camera |
+| Tapping the picture | taps, zones and picture |
 | State | session and state |
 | Views | app, editor, picture, mending, questions, verdict, walkthrough and the small ones that they use |
 
@@ -256,4 +262,5 @@ Of Stet's parts, the page uses the look, icons, widgets/dialog and extra/zoomabl
 widgets/tabs, since the two pictures are one drawing with a switch and not two panels, and
 extra/undo, since the answers are already a list that's taken back from any point. It leaves
 extra/code_view too. That field doesn't wrap a long row on a phone and keeps Tab for indenting, and
-the example has no language to color.
+the example has no language to color. And it leaves extra/gestures' Taps, which starts afresh at a
+third tap, so that a triple tap would move the pin.

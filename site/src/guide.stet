@@ -57,8 +57,8 @@ pub view Guide() {
       </dd>
       <dt>"Typing"</dt>
       <dd>
-        "You can write “Round” for “Row”, “x” for “×” and “-” for “–”. Capitals, extra spaces and "
-        "blank lines don't matter."
+        "You can write “x” for “×” and “-” for “–”, and in the round, “Round” for “Row”. Capitals, "
+        "extra spaces and blank lines don't matter."
       </dd>
     </dl>
   </section>

@@ -55,6 +55,13 @@ pub fn read_line(line: Str) -> Line {
   Line { rows, body: :groups(between_commas(body).map(read_group)) }
 }
 
+pub fn says_round(line: Str) -> Bool {
+  claim never panics
+
+  // Splitting a long row into tokens is slow, and few have the word.
+  line.lower_ascii().contains("round") and tokens_of(line).any(token => token is "round" | "rounds")
+}
+
 // Reads such as "row 4" or "rounds 2-6".
 fn read_rows(tokens: [Text], otherwise: Reason) -> Span {
   if tokens is not ["row" | "rows" | "round" | "rounds", ..] { fail otherwise }

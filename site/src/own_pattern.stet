@@ -1,7 +1,7 @@
 // Knits a pattern that she has written into a chart, or says which line can't be knitted.
 import unicode
 import ./chart { Chart, Row, is_wrong_side }
-import ./line { Entry, Group, Line, Number, read_cast_on, read_line }
+import ./line { Entry, Group, Line, Number, read_cast_on, read_line, says_round }
 import ./pattern { term_for }
 import ./refusal { Reason, Refusal, most_rows, most_stitches }
 import ./stitch { Kind, Symbol, Yarn }
@@ -55,6 +55,10 @@ pub fn read_pattern(text: Str) -> Chart {
   first = lines.first() else fail Refusal { line: "", reason: :empty }
   var knitting = cast_on(first) catch reason { fail Refusal { line: first, reason } }
   for line in lines[1..] {
+    if not knitting.is_round and says_round(line) {
+      fail Refusal { line, reason: :round_when_flat }
+    }
+
     knitting.follow(read_line(line)) catch reason { fail Refusal { line, reason } }
   }
 

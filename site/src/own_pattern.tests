@@ -82,6 +82,15 @@ test "a row that can't be knitted is quoted, and she's told why" {
   expect refusal_of("Cast on 10 / {rows}").first_bytes(why.size) == why
 }
 
+test "a round is what's wrong with its line, wherever it is, unless an earlier line is bad" {
+  line = each("Round1:k8", "Row 1: k8 round", "Round 2: bobble", "in the round")
+  expect refusal_of("Cast on 8 / {line}").starts_with("The cast-on is flat")
+  expect chart_of("Cast on 8 / Row 1: k7 / {line}") fails Refusal {
+    line: "Row 1: k7",
+    reason: :miscounted(0, 7, 8),
+  }
+}
+
 test "a pattern needs a cast-on and a row" {
   expect read_pattern(each("", " \n\n")) fails Refusal { line: "", reason: :empty }
   expect refusal_of("Cast on 10").starts_with("There are no rows yet.")
@@ -133,7 +142,7 @@ test "rounds are rows in the round, and under a flat cast-on the first is quoted
 
   first = text.lines()[1..].first_where(line => line.lower_ascii().contains("round"))
   if first is some(line) and not made.is_round {
-    expect read_pattern(text) fails Refusal { line, .. }
+    expect read_pattern(text) fails Refusal { line, reason: :round_when_flat }
   } else {
     expect read_pattern(text) == read_pattern(made.text)
   }

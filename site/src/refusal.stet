@@ -13,6 +13,7 @@ pub type Reason =
   | no_rows
   | not_a_cast_on
   | not_a_row
+  | round_when_flat
   | not_a_repeat
   | runs_backward
   | zero
@@ -39,6 +40,8 @@ pub fn Reason.explained(self) -> Text {
     :no_rows => "There are no rows yet. Add a line like “Row 1: k to end”."
     :not_a_cast_on => "The first line has to be like “Cast on 36” or “Cast on 36 in the round”."
     :not_a_row => "After the cast-on, each line has to begin like “Row 1:” or “Rows 2–6:”."
+    :round_when_flat =>
+      "The cast-on is flat, so it has no rounds. Add “in the round” to the cast-on, or write “Row”."
     :not_a_repeat => "A repeat has to be the whole row, like “repeat row 2” or “repeat rows 1–4”."
     :runs_backward => "A range of rows has to go from the lower number to the higher."
     :zero => "Numbers start at 1."

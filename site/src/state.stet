@@ -21,9 +21,9 @@ pub var style = Style.knitted
 // The choice that the pointer or the focus is on, whose stitches the picture lights up.
 pub var previewed: Int? = none
 
-// What's in the editor's box, and why it was last refused.
-pub var draft = ""
-pub var refusal: Refusal? = none
+// What she has put in the editor's box, and why it was last refused.
+var typed: Text? = none
+var last_refusal: Refusal? = none
 var is_editing = false
 
 // A repair can take an hour, so her place in it outlasts a reload.
@@ -36,6 +36,11 @@ live pattern = @session.pattern
 live own = if @is_own { piece_of(@pattern) } else { none }
 pub live has_pattern = @own is not none
 
+// A pattern that an older version accepted may now be refused, and then waits in the editor.
+live lacks_pattern = @is_own and not @has_pattern
+pub live draft = @typed else @pattern
+pub live refusal = @last_refusal else if @lacks_pattern { refusal_of(@pattern) } else { none }
+
 // Until she has a pattern, the editor is all that's shown, and the sample only stands in for it.
 pub live whole = @own else @sample.piece()
 pub live title = if @is_own { own_label } else { @sample.label }
@@ -44,14 +49,20 @@ pub live piece = @whole.first_rows(@rows)
 pub live answers = @session.answers
 pub live suspects = clue.suspects(@piece, @answers)
 pub live question = next_question(@piece, @answers, @suspects)
-pub live diagnosis = @session.diagnosis(@piece, @suspects)
+pub live diagnosis = if @lacks_pattern { none } else { @session.diagnosis(@piece, @suspects) }
 pub live repair = if @diagnosis is some(diagnosis) { @session.repair(diagnosis) } else { none }
 
 // A repair that's begun in another tab closes the editor, which could otherwise end it.
-pub live shows_editor = @is_own and (not @has_pattern or (@is_editing and @repair is none))
+pub live shows_editor = @lacks_pattern or (@is_own and @is_editing and @repair is none)
 
 fn piece_of(pattern: Str) -> Piece? {
   Piece { chart: read_pattern(pattern) catch _ { return none }, motifs: [] }
+}
+
+fn refusal_of(pattern: Str) -> Refusal? {
+  if pattern.is_empty() { return none }
+  _ = read_pattern(pattern) catch refused { return refused }
+  none
 }
 
 pub fn set_style(style: Style) { @style = style }
@@ -69,21 +80,21 @@ pub fn choose(sample: Sample?) {
 }
 
 pub fn open_editor() {
-  (@draft, @refusal, @is_editing) = (@pattern, none, true)
+  (@typed, @last_refusal, @is_editing) = (@pattern, none, true)
   turn_page()
 }
 
 pub fn close_editor() {
-  (@refusal, @is_editing) = (none, false)
+  (@last_refusal, @is_editing) = (none, false)
   turn_page()
 }
 
-pub fn set_draft(draft: Str) { @draft = draft }
+pub fn set_draft(draft: Str) { @typed = draft }
 
 pub fn use_draft() {
   text = @draft
   @saved.change(it => it.use_pattern(text)) catch refused {
-    @refusal = refused
+    @last_refusal = refused
     Window.focus("refusal")
     return
   }
