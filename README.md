@@ -16,8 +16,8 @@ only been tried in Chromium.
    on your needle.
 2. Say which motif the mistake is near and what it looks like, until one stitch is left. Or tap it
    in the picture, or try one of the examples. Tapping a choice's letter in the picture does just
-   what pressing that choice does. A double click or double tap zooms, and otherwise counts as its
-   first half. So does any run of taps that are within half a second and 26 pixels of each other.
+   what pressing that choice does. A double click or double tap zooms, and only its first half pins
+   or answers. A tap counts as a second half if it's within half a second and 26 pixels of the last.
 3. Count the stitches on your needle, and choose a remedy: cover it, drop down to it, or unravel
    whole rows. The remedies follow the count as you type it. A blank means that you haven't counted.
    While the field holds anything but that or a whole number from 0 to 999, nothing is advised and no

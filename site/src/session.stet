@@ -27,8 +27,8 @@ fn read_count(typed: Str) -> Count? {
 
 // `rows` is how many she has knitted, or none if that's the whole chart. `counted` is the stitches
 // on her needle, if she has counted them, and `typed_count` is the text that she gave for that,
-// even if it couldn't be read. `pattern` is the last of her own that she used, as she
-// typed it, and `is_own` is whether she's knitting that in place of the sample.
+// even if it couldn't be read. `pattern` is the last of her own that she used, as she typed it,
+// and `is_own` is whether she's knitting that in place of the sample.
 pub data Session {
   sample: Sample = :front,
   pattern: Text = "",
@@ -100,7 +100,8 @@ pub fn Session.repair(self, diagnosis: Diagnosis) -> Repair? {
   spec is_count_known = @counted is not none or unicode.trim(@typed_count).is_empty()
   claim if not is_count_known { result is none }
 
-  // None is followed unless she has chosen it. Otherwise, one that's chosen and on offer always is.
+  // None is followed unless she has chosen it. On any other count, one that's chosen and on offer
+  // always is.
   claim if @progress is none { result is none }
   claim if is_count_known and @progress is some(chosen) and diagnosis.offers(chosen.remedy) {
     result is some(repair) and repair.remedy == chosen.remedy
