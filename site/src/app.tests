@@ -1,5 +1,5 @@
 import test_tabs { becomes_true, css, open_tab }
-import ./helpers { after, backward_cable, count_field, heading }
+import ./helpers { after, backward_cable, card_titles, count_field, heading }
 
 test "the sample is drawn as knitting or as a chart" with test_tabs {
   tab = open_tab("/")
@@ -83,13 +83,13 @@ test "pressing things at random never breaks the page" with test_tabs {
 test "the examples are what they say, and each has its own remedy" with test_tabs {
   tab = after(["A red spot on an alpaca"])
   expect tab.has_text(css(".story"), "a knit stitch in cream")
-  expect tab.texts(css(".advised h3")) == ["Cover it Advised"]
+  expect card_titles(tab, :advised) == ["Cover it Advised"]
   tab.click("Start over")
   tab.click("A cable that twists backward")
-  expect tab.texts(css(".advised h3")) == ["Drop down to it Advised"]
+  expect card_titles(tab, :advised) == ["Drop down to it Advised"]
   tab.click("Start over")
   tab.click("A dropped stitch under a plait")
-  expect tab.texts(css(".advised h3")) == ["Unravel whole rows Advised"]
+  expect card_titles(tab, :advised) == ["Unravel whole rows Advised"]
 }
 
 test "the chart's key has just the symbols that it uses" with test_tabs {

@@ -1,6 +1,6 @@
 // These are about what she types as her count.
 import test_tabs { BrowserTab, css, wait }
-import ./helpers { after, count_field, count_needle }
+import ./helpers { after, card_titles, count_field, count_needle, place }
 
 with test_tabs
 
@@ -10,26 +10,21 @@ const asks_again = "Give a whole number, up to 999, or leave it blank."
 
 fn line(tab: BrowserTab) -> List<Text> { tab.texts(css(".count small")) }
 
-fn advised(tab: BrowserTab) -> List<Text> { tab.texts(css(".remedy h3", showing: "Advised")) }
-
-// The remedies whose buttons can be pressed.
-fn open(tab: BrowserTab) -> List<Text> { tab.texts(css(".remedy:has(button:enabled) h3")) }
-
 test "a count that can't be read is asked for again, and nothing is advised or begun" {
   tab = after([spot])
   for typed in ["46 sts", "abc", "-1", "1000", "4.5"] {
     count_needle(tab, "45")
     tab.type(count_field, typed)
     expect line(tab) == [asks_again] and tab.value(count_field) == typed
-    expect advised(tab) == [] and tab.count(css(".advised")) == 0 and open(tab) == []
+    expect card_titles(tab, :advised) == [] and card_titles(tab, :ready) == []
   }
 
   count_needle(tab, "")
-  expect line(tab) == ["The chart has 47."] and advised(tab) == ["Cover it Advised"]
+  expect line(tab) == ["The chart has 47."] and card_titles(tab, :advised) == ["Cover it Advised"]
   count_needle(tab, "46")
-  expect open(tab) == ["Unravel whole rows Advised"]
+  expect card_titles(tab, :ready) == ["Unravel whole rows Advised"]
   tab.click("Show me: Unravel whole rows")
-  expect tab.texts(css(".step small")) == ["Step 1 of 36"]
+  expect place(tab) == ["Step 1 of 36"]
 }
 
 test "“Drop anyway” waits for a count that can be read" {
@@ -38,7 +33,7 @@ test "“Drop anyway” waits for a count that can be read" {
   expect tab.is_disabled("Drop anyway")
   count_needle(tab, "33")
   tab.click("Drop anyway")
-  expect tab.texts(css(".step small")) == ["Step 1 of 29"]
+  expect place(tab) == ["Step 1 of 29"]
 }
 
 test "a count that can't be read is forgotten like any other" {
@@ -50,7 +45,7 @@ test "a count that can't be read is forgotten like any other" {
     for label in ["Start over", spot] { tab.click(label) }
   }
 
-  expect tab.value(count_field) == "" and advised(tab) == ["Cover it Advised"]
+  expect tab.value(count_field) == "" and card_titles(tab, :advised) == ["Cover it Advised"]
 }
 
 test "a count that was saved as just a number is in the field, and can be emptied" {
@@ -60,16 +55,17 @@ test "a count that was saved as just a number is in the field, and can be emptie
   expect saved.contains(`,"typed_count":"46"`)
   tab.store(:local, "session", saved.replace(`,"typed_count":"46"`, ""))
   tab.reload()
-  expect tab.value(count_field) == "46" and open(tab) == ["Unravel whole rows Advised"]
+  expect tab.value(count_field) == "46"
+    and card_titles(tab, :ready) == ["Unravel whole rows Advised"]
   count_needle(tab, "")
-  expect tab.value(count_field) == "" and advised(tab) == ["Cover it Advised"]
+  expect tab.value(count_field) == "" and card_titles(tab, :advised) == ["Cover it Advised"]
 }
 
 test "with a count of 0, unraveling has no stitches to slide off" {
   tab = after([spot])
   count_needle(tab, "0")
   for label in ["Show me: Unravel whole rows", "Next"] { tab.click(label) }
-  expect tab.texts(css(".step small")) == ["Step 2 of 36"]
+  expect place(tab) == ["Step 2 of 36"]
   expect tab.texts(css(".step .text")) == [
     "Pull the yarn out gently as far as the lifeline, winding it as you go. Alpaca clings, so ease "
       + "it where it catches.",
@@ -105,9 +101,10 @@ test "whatever she types and does next, a repair begins on the count that she ga
     }
 
     wait(1s)
-    can_begin = not open(tab).is_empty()
+    can_begin = not card_titles(tab, :ready).is_empty()
     expect (typed, can_begin) == (typed, count_meant(typed) is not none)
-    expect (line(tab) == [asks_again]) == not can_begin and advised(tab).is_empty() == not can_begin
+    expect (line(tab) == [asks_again]) == not can_begin
+      and card_titles(tab, :advised).is_empty() == not can_begin
     expect tab.value(count_field) == typed
     if not can_begin { continue }
     tab.click("Show me: Unravel whole rows")

@@ -1,8 +1,8 @@
 // These are about overruling the page, where it rules out a drop as too wide.
 import test_tabs { BrowserTab, becomes_true, css, open_tab, wait }
 import ./helpers {
-  after, count_needle, edge_words, heading, knitting, read_through, rows_worked, slack_words,
-  tap_box,
+  after, card_titles, cards, count_needle, edge_words, heading, knitting, place, read_through,
+  rows_worked, slack_words, tap_box,
 }
 
 with test_tabs
@@ -21,11 +21,6 @@ fn mistake_in(pattern: Str, row: Int, column: Int, look: Str = "A backward cable
   tab
 }
 
-// Each card, with its button.
-fn cards(tab: BrowserTab) -> List<Text> { tab.texts(css(".remedy")) }
-
-fn place(tab: BrowserTab) -> List<Text> { tab.texts(css(".step small")) }
-
 const braid_cards = [
   "Unravel whole rows Advised Take out 14 rows, and reknit 2,688 stitches. About 3 h 5 min. Show me",
   "Cover it Embroidery only hides a wrong color.",
@@ -36,7 +31,7 @@ test "a braid is dropped anyway, though unraveling is advised and takes far long
   set_time_limit(2m)
   tab = mistake_in(body, 19, 15)
   expect heading(tab) == "Row 19, stitches 15–18" and cards(tab) == braid_cards
-  expect tab.texts(css(".ruled-out h3")) == ["Cover it", "Drop down to it"]
+  expect card_titles(tab, :ruled_out) == ["Cover it", "Drop down to it"]
 
   tab.click("Drop anyway")
   expect place(tab) == ["Step 1 of 19"] and tab.is_focused(css("h2"))
@@ -139,7 +134,7 @@ const red_spot = "Cast on 8 / Row 1: k3, k1 red, k4 / Row 2: p8 / Row 3: k2, 2/2
 
 test "a wrong color is dropped anyway from edge to edge, and covering is still advised" {
   tab = mistake_in(red_spot, 1, 4, look: "Wrong color")
-  expect tab.texts(css(".advised h3")) == ["Cover it Advised"]
+  expect card_titles(tab, :advised) == ["Cover it Advised"]
   expect cards(tab)[2]
     == "{too_wide} Let down 8 columns, and rework 26 stitches. About 11 min. Drop anyway"
   tab.click("Drop anyway")
@@ -208,7 +203,7 @@ test "nothing that's saved begins a ruled-out drop, unless she overruled its wid
   saved = tab.stored(:local, "session") else panic("the session is saved")
   tab.store(:local, "session", saved.replace(was, now))
   tab.reload()
-  expect place(tab) == [] and tab.texts(css(".ruled-out h3")) == ["Cover it", "Drop down to it"]
+  expect place(tab) == [] and card_titles(tab, :ruled_out) == ["Cover it", "Drop down to it"]
 }
 
 test "another tab follows the repair, and leaving it there rules it out in both" {

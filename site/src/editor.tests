@@ -1,8 +1,8 @@
 // These are about writing a pattern, and keeping it.
 import test_tabs { BrowserTab, becomes_true, css, open_tab, role }
 import ./helpers {
-  after, cabled_pattern, count_needle, heading, knitting, rows_worked, shaped_pattern, trail, typed,
-  write_pattern,
+  after, cabled_pattern, count_needle, heading, knitting, place, rows_worked, shaped_pattern, trail,
+  typed, write_pattern,
 }
 
 with test_tabs
@@ -106,7 +106,7 @@ test "her pattern outlasts a reload, starting over, an example and a refusal" {
   tab = knitting(text, dropping)
   tab.type("Step", "7")
   tab.reload()
-  expect tab.texts(css(".step small")) == ["Step 7 of 21"] and tab.is_disabled("Edit pattern")
+  expect place(tab) == ["Step 7 of 21"] and tab.is_disabled("Edit pattern")
 
   for label in ["Start over", "Leave"] { tab.click(label) }
   expect size(tab) == ("22", 36)
@@ -173,7 +173,7 @@ test "a repair that was saved before there were patterns opens at its step" {
   progress = `"progress":{"remedy":"drop","step":6}`
   tab.store(:local, "session", "\{\"sample\":\"front\",\"answers\":[{pin},{look}],{progress}\}")
   tab.reload()
-  expect tab.texts(css(".step small")) == ["Step 7 of 21"] and heading(tab) == "Rework row 38"
+  expect place(tab) == ["Step 7 of 21"] and heading(tab) == "Rework row 38"
 }
 
 test "the editor and her pattern fit a phone, however long the bad line is" {

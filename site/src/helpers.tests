@@ -16,6 +16,35 @@ pub fn heading(tab: BrowserTab) -> Text { tab.texts(css("h2")).join(" and ") }
 
 pub fn trail(tab: BrowserTab) -> List<Text> { tab.texts(css(".trail button")) }
 
+// Which of the remedies' cards to read. A ready one has a button that can be pressed.
+pub table Cards | selector: Str {
+  every_one     | ".remedy"
+  advised       | ".remedy.advised"
+  ruled_out     | ".remedy.ruled-out"
+  with_button   | ".remedy:has(button)"
+  ready         | ".remedy:has(button:enabled)"
+}
+
+// All that each card says, with its badge and its button.
+pub fn cards(tab: BrowserTab, only: Cards = :every_one) -> List<Text> { read_cards(tab, only, "") }
+
+pub fn card_titles(tab: BrowserTab, only: Cards = :every_one) -> List<Text> {
+  read_cards(tab, only, " h3")
+}
+
+pub fn card(tab: BrowserTab, title: Str) -> Text {
+  cards(tab).filter(text => text.contains(title)).join(" and ")
+}
+
+fn read_cards(tab: BrowserTab, only: Cards, part: Str) -> List<Text> {
+  // A card stands out as the advice just when it says that it is.
+  expect tab.texts(css(".advised")) == tab.texts(css(".remedy", showing: "Advised"))
+  tab.texts(css("{only.selector}{part}"))
+}
+
+// Her place in a repair, such as "Step 2 of 21", if she's in one.
+pub fn place(tab: BrowserTab) -> List<Text> { tab.texts(css(".step small")) }
+
 // The stitches of each row in the list of steps.
 pub fn rows_worked(tab: BrowserTab) -> List<Text> { tab.texts(css(".all-steps .muted")) }
 

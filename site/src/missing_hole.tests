@@ -1,6 +1,6 @@
 // These are about a missed increase or yarn over, which the rows above were worked without.
 import test_tabs { BrowserTab, css, wait }
-import ./helpers { after, count_needle, heading, knitting, pinned, tap_box }
+import ./helpers { after, card, cards, count_needle, heading, knitting, pinned, tap_box }
 
 with test_tabs
 
@@ -16,39 +16,35 @@ const missed_eyelet = [
   "Stitch 13",
 ]
 
-// The whole card, with any button.
-fn dropping(tab: BrowserTab) -> Text {
-  tab.texts(css(".remedy", showing: "Drop down to it")).join(" and ")
-}
-
 test "a missed yarn over under decreases is unraveled, whatever the count" {
   tab = after(missed_eyelet)
   for count in ["46", "45", ""] {
     count_needle(tab, count)
-    expect dropping(tab) == ruled_out
-    expect tab.texts(css(".advised > div"))
-      == ["Unravel whole rows Advised Take out 8 rows, and reknit 384 stitches. About 30 min."]
+    expect card(tab, "Drop down to it") == ruled_out
+    expect cards(tab, :advised) == [
+      "Unravel whole rows Advised Take out 8 rows, and reknit 384 stitches. About 30 min. Show me",
+    ]
   }
 }
 
 test "a missed increase under decreases can't be dropped to, in a wide patch or a narrow one" {
-  (row, column, place) =
+  (row, column, stitch) =
     each((27, 26, "Row 27, stitches 25–27"), (33, 29, "Row 33, stitches 29–30"))
   tab = pinned(row, column, "A missing hole")
-  expect heading(tab) == place and dropping(tab) == ruled_out
+  expect heading(tab) == stitch and card(tab, "Drop down to it") == ruled_out
 }
 
 test "a missed yarn over is dropped to until a decrease is worked above it" {
   tab = after(missed_eyelet)
   tab.type("Rows knitted", "44")
-  expect dropping(tab)
+  expect card(tab, "Drop down to it")
     == "Drop down to it Advised Let down 1 column, and rework 2 stitches. About 3 min. Show me"
 }
 
 test "a ladder in the same place is still dropped to" {
   tab = pinned(43, 14, "A ladder")
   expect heading(tab) == "Row 43, stitch 13"
-  expect dropping(tab).starts_with("Drop down to it Advised")
+  expect card(tab, "Drop down to it").starts_with("Drop down to it Advised")
 }
 
 fn eyelet_under(row_3: Str) -> BrowserTab {
@@ -66,11 +62,11 @@ fn eyelet_under(row_3: Str) -> BrowserTab {
 
 test "a decrease, a cable or an increase over a missed yarn over rules dropping out" {
   tab = eyelet_under(each("k3, k2tog, k3", "k2, 2/2 RC, k2", "k3, kfb, k4"))
-  expect dropping(tab) == ruled_out
+  expect card(tab, "Drop down to it") == ruled_out
 }
 
 test "a decrease that's outside the patch doesn't" {
-  expect dropping(eyelet_under("k6, k2tog"))
+  expect card(eyelet_under("k6, k2tog"), "Drop down to it")
     == "Drop down to it Advised Let down 1 column, and rework 4 stitches. About 4 min. Show me"
 }
 
@@ -81,7 +77,7 @@ test "a missed kfb under increases and plain stitches is dropped to" {
   tap_box(tab, 13, 6)
   tab.click("A missing hole")
   expect heading(tab) == "Row 13, stitches 2–3"
-  expect dropping(tab)
+  expect card(tab, "Drop down to it")
     == "Drop down to it Advised Let down 6 columns, and rework 108 stitches. About 40 min. Show me"
 }
 
@@ -93,5 +89,5 @@ test "a drop that's saved, and has since been ruled out, opens at the remedies" 
   expect saved != drop and drop != overruled
   tab.store(:local, "session", each(drop, overruled))
   tab.reload()
-  expect heading(tab) == "Row 43, stitch 13" and dropping(tab) == ruled_out
+  expect heading(tab) == "Row 43, stitch 13" and card(tab, "Drop down to it") == ruled_out
 }

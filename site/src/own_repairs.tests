@@ -1,12 +1,11 @@
 // These follow a mistake in her own pattern through the page, from the first question to the steps.
 import test_tabs { BrowserTab, css }
 import ./helpers {
-  cabled_pattern, edge_words, heading, knitting, read_through, rows_worked, shaped_pattern, tap_box,
+  cabled_pattern, cards, edge_words, heading, knitting, read_through, rows_worked, shaped_pattern,
+  tap_box,
 }
 
 with test_tabs
-
-fn remedies(tab: BrowserTab) -> List<Text> { tab.texts(css(".remedy > div")) }
 
 fn looks(tab: BrowserTab) -> List<Text> { tab.texts(css(".choice b")) }
 
@@ -17,9 +16,9 @@ test "a backward cable is found by true answers, and dropped down to" {
   expect heading(tab) == "Row 7, stitches 17–20"
   expect tab.texts(css(".patch-size dd")) == ["16", "4", "64"]
   expect tab.texts(css(".count small")) == ["The chart has 36."]
-  expect remedies(tab)[..2] == [
-    "Drop down to it Advised Let down 4 columns, and rework 64 stitches. About 25 min.",
-    "Unravel whole rows Take out 16 rows, and reknit 576 stitches. About 40 min.",
+  expect cards(tab)[..2] == [
+    "Drop down to it Advised Let down 4 columns, and rework 64 stitches. About 25 min. Show me",
+    "Unravel whole rows Take out 16 rows, and reknit 576 stitches. About 40 min. Show me",
   ]
 }
 
@@ -27,12 +26,12 @@ test "a hole that's missing from a wrong-side row is reworked from the front, or
   tab = knitting(shaped_pattern, ["A missing hole", "Rows 1–3", "Row 2"])
   expect heading(tab) == "Row 2, stitch 10" and tab.texts(css(".patch-size dd")) == ["7", "1", "7"]
   expect tab.texts(css(".count small")) == ["The chart has 14, and this mistake leaves 13."]
-  expect remedies(tab)[2].starts_with("Drop down to it The rows above were worked without")
+  expect cards(tab)[2].starts_with("Drop down to it The rows above were worked without")
 
   // Row 4 has a decrease over it.
   tab.type("Rows knitted", "3")
-  expect remedies(tab)[0]
-    == "Drop down to it Advised Let down 1 column, and rework 2 stitches. About 3 min."
+  expect cards(tab)[0]
+    == "Drop down to it Advised Let down 1 column, and rework 2 stitches. About 3 min. Show me"
   tab.click("Show me: Drop down to it")
   expect rows_worked(tab) == ["yo", "k1"]
 
@@ -87,17 +86,17 @@ test "a wrong color is covered in a knit" {
   tab = knitting(colored_ribbing)
   tap_box(tab, 1, 1)
   tab.click("Wrong color")
-  expect remedies(tab)[0]
-    == "Cover it Advised Embroider one red stitch over it, and undo nothing. About 5 min."
+  expect cards(tab)[0]
+    == "Cover it Advised Embroider one red stitch over it, and undo nothing. About 5 min. Show me"
 }
 
 test "a wrong color in a purl is dropped down to, and she's told why it can't be covered" {
   tab = knitting(colored_ribbing)
   tap_box(tab, 1, 3)
   tab.click("Wrong color")
-  expect remedies(tab)[0]
-    == "Drop down to it Advised Let down 1 column, and rework 10 stitches. About 6 min."
-  expect remedies(tab)[2] == "Cover it Embroidery traces a V, so it only covers a plain knit."
+  expect cards(tab)[0]
+    == "Drop down to it Advised Let down 1 column, and rework 10 stitches. About 6 min. Show me"
+  expect cards(tab)[2] == "Cover it Embroidery traces a V, so it only covers a plain knit."
   expect not tab.is_visible("Show me: Cover it")
   tab.click("Show me: Drop down to it")
   expect rows_worked(tab)[0] == "p1 teal"

@@ -1,6 +1,6 @@
 // These are about patterns that are much larger or smaller than the samples.
 import test_tabs { BrowserTab, css, open_blank_tab, wait }
-import ./helpers { heading, largest_pattern, tap_box, trail, write_pattern }
+import ./helpers { cards, heading, largest_pattern, tap_box, trail, write_pattern }
 
 with test_tabs
 
@@ -38,8 +38,8 @@ test "the largest pattern can be questioned on a phone" {
   expect heading(tab) == "Row 101, stitch 5"
   expect tab.texts(css(".patch-size dd")) == ["100", "1", "100"]
   expect tab.texts(css(".count small")) == ["The chart has 250, and this mistake leaves 249."]
-  expect tab.texts(css(".advised > div"))
-    == ["Drop down to it Advised Let down 1 column, and rework 100 stitches. About 35 min."]
+  expect cards(tab, :advised)
+    == ["Drop down to it Advised Let down 1 column, and rework 100 stitches. About 35 min. Show me"]
 }
 
 test "the largest pattern can be zoomed until a finger can tap one stitch" {

@@ -1,5 +1,5 @@
 import test_tabs { css, wait }
-import ./helpers { after, heading, tap_box, trail }
+import ./helpers { after, cards, heading, tap_box, trail }
 
 with test_tabs
 
@@ -121,6 +121,7 @@ test "a left diamond offers the increase that's half in its margin, as a right o
   tab.click("Stitches 29–30")
   expect tab.texts(css(".patch-size dd")) == ["18", "4", "48"]
   expect tab.texts(css(".count small")) == ["The chart has 47, and this mistake leaves 46."]
-  expect tab.texts(css(".advised > div"))
-    == ["Unravel whole rows Advised Take out 18 rows, and reknit 894 stitches. About 1 h 5 min."]
+  expect cards(tab, :advised) == [
+    "Unravel whole rows Advised Take out 18 rows, and reknit 894 stitches. About 1 h 5 min. Show me",
+  ]
 }

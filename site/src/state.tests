@@ -1,14 +1,12 @@
 // These are about beginning a repair, and keeping her place in it.
 import test_tabs { BrowserTab, becomes_true, css, open_tab }
-import ./helpers { after, heading, trail }
+import ./helpers { after, heading, place, trail }
 
 with test_tabs
 
 const dropping = ["A cable that twists backward", "Show me: Drop down to it"]
 
 fn at_step_7() -> BrowserTab { after(dropping[..] + ["Step 7: Rework row 38"]) }
-
-fn place(tab: BrowserTab) -> List<Text> { tab.texts(css(".step small")) }
 
 fn is_asking(tab: BrowserTab) -> Bool { tab.count(css("dialog")) > 0 }
 

@@ -1,11 +1,10 @@
 import test_tabs { BrowserTab, css }
 import ./helpers {
-  after, backward_cable, count_field, count_needle, heading, ladder_in_row_35, pinned, trail,
+  after, backward_cable, card_titles, cards, count_field, count_needle, heading, ladder_in_row_35,
+  pinned, place, trail,
 }
 
 with test_tabs
-
-fn remedies(tab: BrowserTab) -> List<Text> { tab.texts(css(".remedy > div")) }
 
 test "a backward cable is dropped down to, and can't be covered" {
   tab = after(backward_cable)
@@ -17,17 +16,17 @@ test "a backward cable is dropped down to, and can't be covered" {
   expect tab.texts(css(".patch-size dd")) == ["16", "4", "64"]
 
   // Rows 35 to 42 have 51 stitches, rows 43 to 46 have 49, and the last four have 47.
-  expect remedies(tab) == [
-    "Drop down to it Advised Let down 4 columns, and rework 64 stitches. About 25 min.",
-    "Unravel whole rows Take out 16 rows, and reknit 792 stitches. About 55 min.",
+  expect cards(tab) == [
+    "Drop down to it Advised Let down 4 columns, and rework 64 stitches. About 25 min. Show me",
+    "Unravel whole rows Take out 16 rows, and reknit 792 stitches. About 55 min. Show me",
     "Cover it Embroidery only hides a wrong color.",
   ]
 }
 
 test "a wrong color far below is covered" {
   tab = pinned(15, 6, "Wrong color")
-  expect remedies(tab)[0]
-    == "Cover it Advised Embroider one teal stitch over it, and undo nothing. About 5 min."
+  expect cards(tab)[0]
+    == "Cover it Advised Embroider one teal stitch over it, and undo nothing. About 5 min. Show me"
 }
 
 const tall_ear = [
@@ -39,9 +38,9 @@ test "a cream stitch in an all-red row is found and covered, or dropped if it's 
   tab = after(tall_ear)
   expect heading(tab) == "Row 24, stitch 10"
   expect tab.texts(css(".patch-size dd")) == ["27", "4", "93"]
-  expect remedies(tab)[..2] == [
-    "Cover it Advised Embroider one red stitch over it, and undo nothing. About 5 min.",
-    "Drop down to it Let down 4 columns, and rework 93 stitches. About 35 min.",
+  expect cards(tab)[..2] == [
+    "Cover it Advised Embroider one red stitch over it, and undo nothing. About 5 min. Show me",
+    "Drop down to it Let down 4 columns, and rework 93 stitches. About 35 min. Show me",
   ]
   for label in ["Show me: Drop down to it", "Step 4: Rework row 24"] { tab.click(label) }
   expect tab.texts(css(".pattern")) == ["k1 red"]
@@ -49,13 +48,13 @@ test "a cream stitch in an all-red row is found and covered, or dropped if it's 
   for label in ["Step 1: Mark the place", "Remedies"] { tab.click(label) }
   tab.type("Rows knitted", "24")
   expect tab.texts(css(".patch-size dd")) == ["1", "1", "1"]
-  expect tab.texts(css(".advised h3")) == ["Drop down to it Advised"]
+  expect card_titles(tab, :advised) == ["Drop down to it Advised"]
 }
 
 test "a tapped stitch in a one-yarn row is covered in that yarn" {
   (row, yarn) = each((11, "red"), (26, "cream"))
-  expect remedies(pinned(row, 3, "Wrong color"))[0]
-    == "Cover it Advised Embroider one {yarn} stitch over it, and undo nothing. About 5 min."
+  expect cards(pinned(row, 3, "Wrong color"))[0]
+    == "Cover it Advised Embroider one {yarn} stitch over it, and undo nothing. About 5 min. Show me"
 }
 
 test "a mistake under a leaf spreads too wide to drop" {
@@ -63,12 +62,12 @@ test "a mistake under a leaf spreads too wide to drop" {
 
   // Each of the two leaves has one increase, five decreases and four eyelets.
   expect tab.has_text(css(".story"), "up through 2 increases, 10 decreases and 8 eyelets.")
-  expect remedies(tab)[0].starts_with("Unravel whole rows Advised Take out 31 rows")
+  expect cards(tab)[0].starts_with("Unravel whole rows Advised Take out 31 rows")
 
   // There are 7 stitches below the leaves, and 48 in each.
-  expect remedies(tab)[2]
+  expect cards(tab)[2]
     == "Drop down to it Past 6 columns, the loose strands won't knit up evenly. "
-      + "Let down 7 columns, and rework 103 stitches. About 35 min."
+      + "Let down 7 columns, and rework 103 stitches. About 35 min. Drop anyway"
 }
 
 test "a count that the mistake doesn't explain rules out all but unraveling" {
@@ -76,9 +75,9 @@ test "a count that the mistake doesn't explain rules out all but unraveling" {
   expect tab.texts(css(".count small")) == ["The chart has 47, and this mistake leaves 46."]
   count_needle(tab, "45")
   expect tab.has_text(css(".count small"), "With 45, something else has gone wrong too.")
-  expect tab.texts(css(".ruled-out h3")) == ["Cover it", "Drop down to it"]
+  expect card_titles(tab, :ruled_out) == ["Cover it", "Drop down to it"]
   count_needle(tab, "")
-  expect tab.texts(css(".ruled-out h3")) == ["Cover it"]
+  expect card_titles(tab, :ruled_out) == ["Cover it"]
 }
 
 // Presses where the button is as the mouse goes down, and lets go there, wherever the button goes.
@@ -92,16 +91,16 @@ test "one press starts a remedy with the count that's in the field" {
   tab = after(["A cable that twists backward"])
   tab.type(count_field, "45")
   press_once(tab, "Show me: Unravel whole rows")
-  expect tab.texts(css(".step small")) == ["Step 1 of 20"]
+  expect place(tab) == ["Step 1 of 20"]
   tab.click("Next")
   expect tab.has_text(css(".step"), "Slide all 45 stitches off the needle.")
 
   for label in ["Back", "Remedies"] { tab.click(label) }
   expect tab.value(count_field) == "45"
-  expect tab.texts(css(".remedy:has(button) h3")) == ["Unravel whole rows Advised"]
+  expect card_titles(tab, :with_button) == ["Unravel whole rows Advised"]
   tab.type(count_field, "47")
   press_once(tab, "Show me: Drop down to it")
-  expect tab.texts(css(".step small")) == ["Step 1 of 21"]
+  expect place(tab) == ["Step 1 of 21"]
 }
 
 test "Tab goes from a typed count to the first remedy" {
@@ -125,8 +124,8 @@ test "whatever count is typed, the cards go by it at once, and each one's button
   for remedy in offered {
     count_needle(tab, before)
     tab.type(count_field, typed)
-    expect tab.value(count_field) == typed and tab.count(css(".remedy button")) == offered.size
-    expect tab.count(css(".ruled-out"), showing: "stitch count right") == 3 - offered.size
+    expect tab.value(count_field) == typed and cards(tab, :with_button).size == offered.size
+    expect cards(tab, :ruled_out).count(it => it.contains("stitch count right")) == 3 - offered.size
     press_once(tab, "Show me: {remedy}")
     expect tab.has_text(css(".context"), remedy)
     expect tab.texts(css(".tally dd"))[0] == meant
@@ -183,12 +182,13 @@ test "a ladder from a crossing is dropped down to, unless no stitch is missing" 
   tab.click("Stitches 7–10")
   expect tab.texts(css(".count small")) == ["The chart has 47, and this mistake leaves 46."]
   expect tab.texts(css(".patch-size dd")) == ["16", "4", "64"]
-  dropping = "Drop down to it Advised Let down 4 columns, and rework 64 stitches. About 25 min."
-  expect remedies(tab)[0] == dropping
+  dropping =
+    "Drop down to it Advised Let down 4 columns, and rework 64 stitches. About 25 min. Show me"
+  expect cards(tab)[0] == dropping
   count_needle(tab, "46")
-  expect remedies(tab)[0] == dropping
+  expect cards(tab)[0] == dropping
   count_needle(tab, "47")
-  expect tab.texts(css(".remedy:has(button) h3")) == ["Unravel whole rows Advised"]
+  expect card_titles(tab, :with_button) == ["Unravel whole rows Advised"]
 }
 
 test "a ladder from a crossing is pinned and outlined, with the needle one short" {

@@ -1,7 +1,7 @@
 import test_tabs { BrowserTab, css, wait }
 import ./helpers {
-  after, backward_cable, count_needle, edge_words, heading, ladder_in_row_35, pinned, tap_box,
-  trail,
+  after, backward_cable, card_titles, cards, count_needle, edge_words, heading, ladder_in_row_35,
+  pinned, place, tap_box, trail,
 }
 
 with test_tabs
@@ -11,8 +11,6 @@ fn counts(tab: BrowserTab) -> (Text, Int, Text) {
   figures = tab.texts(css(".tally dd"))
   (figures[0], tab.count(css(".needle .wrap")), figures[1])
 }
-
-fn advice(tab: BrowserTab) -> Text { tab.texts(css(".advised > div")).join(" and ") }
 
 test "a cable is let down and reworked" {
   tab = after(backward_cable)
@@ -99,8 +97,7 @@ test "a wrong color is reworked with its row's float, since its loose strand is 
 
 test "there's no way to embroider over anything but a wrong color" {
   tab = pinned(25, 1, "A stray bump")
-  expect tab.texts(css(".remedy:has(button) h3"))
-    == ["Drop down to it Advised", "Unravel whole rows"]
+  expect card_titles(tab, :with_button) == ["Drop down to it Advised", "Unravel whole rows"]
 }
 
 test "a stray tap or slide doesn't lose her place in a repair" {
@@ -139,9 +136,9 @@ test "a purl in the hem is dropped down to, and reworked as a twisted knit" {
   expect heading(tab) == "Row 3, stitch 13"
   expect tab.texts(css(".patch-size dd")) == ["48", "1", "48"]
   expect tab.texts(css(".count small")) == ["The chart has 47."]
-  expect advice(tab)
-    == "Drop down to it Advised Let down 1 column, and rework 48 stitches. About 20 min."
-  expect tab.texts(css(".ruled-out h3")) == ["Cover it"]
+  expect cards(tab, :advised)
+    == ["Drop down to it Advised Let down 1 column, and rework 48 stitches. About 20 min. Show me"]
+  expect card_titles(tab, :ruled_out) == ["Cover it"]
   tab.click("Show me: Drop down to it")
   expect tab.has_text(
     css(".step"),
@@ -160,8 +157,8 @@ test "a purl in the cuff is found and dropped down to" {
   }
 
   expect heading(tab) == "Row 2, stitch 5" and tab.texts(css(".patch-size dd")) == ["9", "1", "9"]
-  expect advice(tab)
-    == "Drop down to it Advised Let down 1 column, and rework 9 stitches. About 5 min."
+  expect cards(tab, :advised)
+    == ["Drop down to it Advised Let down 1 column, and rework 9 stitches. About 5 min. Show me"]
   tab.click("Show me: Drop down to it")
   tab.click("Step 14: Count, and carry on")
   expect counts(tab) == ("24", 24, "0")
@@ -184,8 +181,8 @@ test "a ladder from a decrease is caught by both its loops" {
   tab = pinned(45, 15, "A ladder")
   expect heading(tab) == "Row 45, stitch 14" and tab.texts(css(".patch-size dd")) == ["6", "1", "6"]
   expect tab.texts(css(".count small")) == ["The chart has 47, and this mistake leaves 46."]
-  expect advice(tab)
-    == "Drop down to it Advised Let down 1 column, and rework 6 stitches. About 4 min."
+  expect cards(tab, :advised)
+    == ["Drop down to it Advised Let down 1 column, and rework 6 stitches. About 4 min. Show me"]
   tab.click("Show me: Drop down to it")
   expect tab.has_text(
     css(".step"),
@@ -251,7 +248,7 @@ test "letting down an edge stitch tells her of the long loops, and letting down 
   tab = pinned(40, column, look)
   expect heading(tab) == "Row 40, stitch {column}"
   for label in ["Show me: Drop down to it", "Next"] { tab.click(label) }
-  expect tab.texts(css(".step small")) == ["Step 2 of 16"]
+  expect place(tab) == ["Step 2 of 16"]
   expect tab.has_text(css(".step"), edge_words) == is_edge
 }
 
@@ -262,7 +259,7 @@ test "the lifeline stays in until the last step of unraveling, which has her pul
     tab.click("Next")
   }
 
-  expect tab.texts(css(".step small")) == ["Step 20 of 20"] and tab.count(css(".lifeline")) == 0
+  expect place(tab) == ["Step 20 of 20"] and tab.count(css(".lifeline")) == 0
   expect tab.texts(css(".step .text")) == [
     "Your needle now holds 47 stitches, just as the chart has for row 50. Once your count is right, "
       + "pull the lifeline out.",
