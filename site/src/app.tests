@@ -1,5 +1,7 @@
 import test_tabs { becomes_true, css, open_tab }
-import ./helpers { after, backward_cable, card_titles, count_field, heading }
+import ./helpers {
+  after, backward_cable, card_titles, choose, count_field, heading, reopen_changed, reopen_with,
+}
 
 test "the sample is drawn as knitting or as a chart" with test_tabs {
   tab = open_tab("/")
@@ -11,7 +13,7 @@ test "the sample is drawn as knitting or as a chart" with test_tabs {
 test "choosing the sleeve starts afresh on its own chart" with test_tabs {
   tab = after(["Alpacas"])
   tab.type("Rows knitted", "45")
-  tab.type("What you're knitting", "Sleeve")
+  choose(tab, "Sleeve")
   expect tab.texts(css(".choice b")) == ["Plait", "Seed stitch", "Mountains", "Ribbed cuff"]
   expect tab.value("Rows knitted") == "40" and tab.count(css(".needle .wrap")) == 34
 
@@ -46,9 +48,7 @@ test "a count that's typed in one tab is in the field of another" with test_tabs
 test "a saved session can't bring back a remedy that isn't on offer" with test_tabs {
   tab = after(backward_cable)
   tab.click("Show me: Drop down to it")
-  saved = tab.stored(:local, "session") else panic("the session is saved")
-  tab.store(:local, "session", saved.replace(`"drop"`, `"cover"`))
-  tab.reload()
+  reopen_changed(tab, `"drop"`, `"cover"`)
   expect heading(tab) == "Row 35, stitches 7–10"
 }
 
@@ -58,20 +58,16 @@ test "her place in one repair doesn't start another partway through" with test_t
   tab.type("Step", "6")
 
   // Saved answers fit more stitches than they did, once a new version has widened their look.
-  saved = tab.stored(:local, "session") else panic("the session is saved")
-  tab.store(:local, "session", saved.replace(`"miscrossed"`, `"twisted"`))
-  tab.reload()
+  reopen_changed(tab, `"miscrossed"`, `"twisted"`)
   for label in ["Row 33", "Stitches 5–7", "Stitch 5"] { tab.click(label) }
   expect heading(tab) == "Row 33, stitch 5"
 }
 
 test "a saved session that makes no sense still leaves a page that works" with test_tabs {
   tab = after([])
-  tab.store(:local, "session", "knit one, purl one")
-  tab.reload()
+  reopen_with(tab, "knit one, purl one")
   expect heading(tab) == "Which motif is it near?"
-  tab.store(:local, "session", `{"rows": -3}`)
-  tab.reload()
+  reopen_with(tab, `{"rows": -3}`)
   expect tab.value("Rows knitted") == "1"
 }
 
@@ -95,7 +91,7 @@ test "the examples are what they say, and each has its own remedy" with test_tab
 test "the chart's key has just the symbols that it uses" with test_tabs {
   tab = after(["As charted", "Key to the chart"])
   expect tab.count(css(".key li")) == 13
-  tab.type("What you're knitting", "Sleeve")
+  choose(tab, "Sleeve")
   expect tab.texts(css(".key b")) == ["k", "p", "k1 tbl", "kfb", "2/2 RC", "2/2 LC"]
 }
 

@@ -1,6 +1,6 @@
 // These are about what she types as her count.
 import test_tabs { BrowserTab, css, wait }
-import ./helpers { after, card_titles, count_field, count_needle, place }
+import ./helpers { after, card_titles, count_field, count_needle, place, reopen_changed }
 
 with test_tabs
 
@@ -51,10 +51,7 @@ test "a count that can't be read is forgotten like any other" {
 test "a count that was saved as just a number is in the field, and can be emptied" {
   tab = after([spot])
   count_needle(tab, "46")
-  saved = tab.stored(:local, "session") else panic("the session is saved")
-  expect saved.contains(`,"typed_count":"46"`)
-  tab.store(:local, "session", saved.replace(`,"typed_count":"46"`, ""))
-  tab.reload()
+  reopen_changed(tab, `,"typed_count":"46"`, "")
   expect tab.value(count_field) == "46"
     and card_titles(tab, :ready) == ["Unravel whole rows Advised"]
   count_needle(tab, "")

@@ -1,8 +1,8 @@
 // These are about overruling the page, where it rules out a drop as too wide.
 import test_tabs { BrowserTab, becomes_true, css, open_tab, wait }
 import ./helpers {
-  after, card_titles, cards, count_needle, edge_words, heading, knitting, place, read_through,
-  rows_worked, slack_words, tap_box,
+  after, card_titles, cards, count_needle, edge_words, heading, knitting, mistake_in, place,
+  read_through, reopen_changed, reopen_with, rows_worked, slack_words,
 }
 
 with test_tabs
@@ -13,14 +13,6 @@ const plait = "A dropped stitch under a plait"
 
 const too_wide = "Drop down to it Past 6 columns, the loose strands won't knit up evenly."
 
-fn mistake_in(pattern: Str, row: Int, column: Int, look: Str = "A backward cable") -> BrowserTab {
-  tab = knitting(pattern, ["As charted"])
-  wait(1s)
-  tap_box(tab, row, column)
-  tab.click(look)
-  tab
-}
-
 const braid_cards = [
   "Unravel whole rows Advised Take out 14 rows, and reknit 2,688 stitches. About 3 h 5 min. Show me",
   "Cover it Embroidery only hides a wrong color.",
@@ -29,7 +21,7 @@ const braid_cards = [
 
 test "a braid is dropped anyway, though unraveling is advised and takes far longer" {
   set_time_limit(2m)
-  tab = mistake_in(body, 19, 15)
+  tab = mistake_in(body, 19, 15, "A backward cable")
   expect heading(tab) == "Row 19, stitches 15–18" and cards(tab) == braid_cards
   expect card_titles(tab, :ruled_out) == ["Cover it", "Drop down to it"]
 
@@ -58,7 +50,7 @@ test "a braid is dropped anyway, though unraveling is advised and takes far long
 
 test "it outlasts a reload, asks before it's left, and is then ruled out again" {
   set_time_limit(2m)
-  tab = mistake_in(body, 19, 15)
+  tab = mistake_in(body, 19, 15, "A backward cable")
   for label in ["Drop anyway", "Step 8: Rework row 23"] { tab.click(label) }
   tab.reload()
   for button in ["Start over", "Remedies"] {
@@ -76,7 +68,7 @@ test "it outlasts a reload, asks before it's left, and is then ruled out again" 
 
 test "six columns of the braid are an ordinary drop" {
   set_time_limit(2m)
-  tab = mistake_in(body, 19, 15)
+  tab = mistake_in(body, 19, 15, "A backward cable")
   for label in ["Drop anyway", "Remedies"] { tab.click(label) }
   tab.type("Rows knitted", "26")
   expect cards(tab)[0]
@@ -88,7 +80,7 @@ test "six columns of the braid are an ordinary drop" {
 
 test "seven columns are dropped anyway" {
   pattern = "Cast on 9 / Row 1: k1, 2/2 RC, k4 / Row 2: p9 / Row 3: k4, 2/2 LC, k1 / Row 4: p9"
-  tab = mistake_in(pattern, 1, 2)
+  tab = mistake_in(pattern, 1, 2, "A backward cable")
   expect heading(tab) == "Row 1, stitches 2–5"
   expect cards(tab)[2]
     == "{too_wide} Let down 7 columns, and rework 22 stitches. About 10 min. Drop anyway"
@@ -133,7 +125,7 @@ test "the card and its button fit a phone" {
 const red_spot = "Cast on 8 / Row 1: k3, k1 red, k4 / Row 2: p8 / Row 3: k2, 2/2 LC, k2 / Row 4: p8 / Row 5: 2/2 RC, 2/2 RC / Row 6: p8"
 
 test "a wrong color is dropped anyway from edge to edge, and covering is still advised" {
-  tab = mistake_in(red_spot, 1, 4, look: "Wrong color")
+  tab = mistake_in(red_spot, 1, 4, "Wrong color")
   expect card_titles(tab, :advised) == ["Cover it Advised"]
   expect cards(tab)[2]
     == "{too_wide} Let down 8 columns, and rework 26 stitches. About 11 min. Drop anyway"
@@ -145,7 +137,7 @@ test "a wrong color is dropped anyway from edge to edge, and covering is still a
 }
 
 test "the other remedies of a wide patch say nothing of slack" {
-  tab = mistake_in(red_spot, 1, 4, look: "Wrong color")
+  tab = mistake_in(red_spot, 1, 4, "Wrong color")
   for label in ["Drop anyway", "Remedies", "Show me: {each("Cover it", "Unravel whole rows")}"] {
     tab.click(label)
   }
@@ -200,9 +192,7 @@ test "nothing that's saved begins a ruled-out drop, unless she overruled its wid
   tab = after([plait])
   count_needle(tab, "33")
   tab.click("Drop anyway")
-  saved = tab.stored(:local, "session") else panic("the session is saved")
-  tab.store(:local, "session", saved.replace(was, now))
-  tab.reload()
+  reopen_changed(tab, was, now)
   expect place(tab) == [] and card_titles(tab, :ruled_out) == ["Cover it", "Drop down to it"]
 }
 
@@ -224,11 +214,6 @@ test "a repair that was saved before she could overrule opens at its step" {
   look = `{"topic":"look","label":"A backward cable","clue":{"looks":"miscrossed"}}`
   own = "\"pattern\":\"{body.replace(" / ", `\n`)}\",\"is_own\":true,\"rows\":{rows}"
   progress = "\"progress\":\{\"remedy\":\"{remedy}\",\"step\":7\}"
-  tab.store(
-    :local,
-    "session",
-    "\{\"sample\":\"front\",{own},\"answers\":[{pin},{look}],{progress}\}",
-  )
-  tab.reload()
+  reopen_with(tab, "\{\"sample\":\"front\",{own},\"answers\":[{pin},{look}],{progress}\}")
   expect place(tab) == [shown] and tab.has_text(css(".context"), "row 19, stitches 15–18")
 }

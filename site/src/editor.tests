@@ -1,15 +1,13 @@
 // These are about writing a pattern, and keeping it.
 import test_tabs { BrowserTab, becomes_true, css, open_tab, role }
 import ./helpers {
-  after, cabled_pattern, count_needle, heading, knitting, place, rows_worked, shaped_pattern, trail,
-  typed, write_pattern,
+  after, cabled_pattern, choose, count_needle, heading, knitting, place, reopen_changed,
+  reopen_with, rows_worked, shaped_pattern, trail, typed, write_pattern,
 }
 
 with test_tabs
 
 const dropping = ["A backward cable", "Row 7", "Stitches 17–20", "Show me: Drop down to it"]
-
-fn choose(tab: BrowserTab, label: Str) { tab.type("What you're knitting", label) }
 
 fn refusal(tab: BrowserTab) -> List<Text> { tab.texts(css(".refusal > *")) }
 
@@ -77,9 +75,7 @@ fn with_flat_rounds_saved() -> BrowserTab {
     "Next",
   ])
 
-  saved = tab.stored(:local, "session") else panic("the session is saved")
-  tab.store(:local, "session", saved.replace("Rows 1-4", "Rounds 1-4"))
-  tab.reload()
+  reopen_changed(tab, "Rows 1-4", "Rounds 1-4")
   tab
 }
 
@@ -171,8 +167,7 @@ test "a repair that was saved before there were patterns opens at its step" {
   pin = `{"topic":"stitch","label":"Row 35, stitches 7–10","clue":{"at":{"row":34,"index":6}}}`
   look = `{"topic":"look","label":"A backward cable","clue":{"looks":"miscrossed"}}`
   progress = `"progress":{"remedy":"drop","step":6}`
-  tab.store(:local, "session", "\{\"sample\":\"front\",\"answers\":[{pin},{look}],{progress}\}")
-  tab.reload()
+  reopen_with(tab, "\{\"sample\":\"front\",\"answers\":[{pin},{look}],{progress}\}")
   expect place(tab) == ["Step 7 of 21"] and heading(tab) == "Rework row 38"
 }
 

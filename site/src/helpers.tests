@@ -1,4 +1,4 @@
-import test_tabs { BrowserTab, css, open_tab }
+import test_tabs { BrowserTab, css, open_blank_tab, open_tab, wait }
 import ./chart { Chart, Place }
 import ./stitch { Yarn }
 
@@ -10,6 +10,37 @@ pub fn after(labels: [Str]) -> BrowserTab {
   tab.set_frame_rate(5)
   for label in labels { tab.click(label) }
   tab
+}
+
+pub type Device = mouse | finger
+
+// A fresh page, on a desktop computer or on a phone.
+pub fn opened_for(device: Device, is_still: Bool) -> BrowserTab {
+  tab = open_blank_tab()
+  if device == :finger { tab.add_touch_screen() }
+  (width, height) = if device == :finger { (390, 800) } else { (1300, 850) }
+  tab.resize(width, height)
+  tab.set_reduced_motion(is_still)
+  tab.visit("/")
+  tab.set_frame_rate(10)
+  tab
+}
+
+pub fn choose(tab: BrowserTab, label: Str) { tab.type("What you're knitting", label) }
+
+pub fn saved(tab: BrowserTab) -> Text? { tab.stored(:local, "session") }
+
+// Opens the page again, as if it had saved this.
+pub fn reopen_with(tab: BrowserTab, session: Str?) {
+  tab.store(:local, "session", session)
+  tab.reload()
+}
+
+// Opens the page again, with one part of what it saved changed.
+pub fn reopen_changed(tab: BrowserTab, was: Str, now: Str) {
+  session = saved(tab) else panic("the session is saved")
+  expect session.contains(was)
+  reopen_with(tab, session.replace(was, now))
 }
 
 pub fn heading(tab: BrowserTab) -> Text { tab.texts(css("h2")).join(" and ") }
@@ -124,8 +155,17 @@ pub fn write_pattern(tab: BrowserTab, pattern: Str) {
 // Opens the page, uses a pattern, and presses these buttons in turn.
 pub fn knitting(pattern: Str, labels: [Str] = []) -> BrowserTab {
   tab = after([])
-  tab.type("What you're knitting", "My own pattern")
+  choose(tab, "My own pattern")
   write_pattern(tab, pattern)
   for label in labels { tab.click(label) }
+  tab
+}
+
+// Taps a box of her own pattern's chart, and says how it looks.
+pub fn mistake_in(pattern: Str, row: Int, column: Int, look: Str) -> BrowserTab {
+  tab = knitting(pattern, ["As charted"])
+  wait(1s)
+  tap_box(tab, row, column)
+  tab.click(look)
   tab
 }

@@ -1,6 +1,8 @@
 // These are about a missed increase or yarn over, which the rows above were worked without.
 import test_tabs { BrowserTab, css, wait }
-import ./helpers { after, card, cards, count_needle, heading, knitting, pinned, tap_box }
+import ./helpers {
+  after, card, cards, choose, count_needle, heading, mistake_in, pinned, reopen_changed, tap_box,
+}
 
 with test_tabs
 
@@ -47,32 +49,25 @@ test "a ladder in the same place is still dropped to" {
   expect card(tab, "Drop down to it").starts_with("Drop down to it Advised")
 }
 
-fn eyelet_under(row_3: Str) -> BrowserTab {
-  tab = knitting(
-    "Cast on 7 / Row 1: k3, yo, k4 / Row 2: p to end / Row 3: {row_3} / Row 4: p to end",
-    ["As charted"],
+test "a decrease, a cable or an increase rules dropping out, if it's over a missed yarn over" {
+  (row_3, dropping) = each(
+    ("k3, k2tog, k3", ruled_out),
+    ("k2, 2/2 RC, k2", ruled_out),
+    ("k3, kfb, k4", ruled_out),
+    (
+      "k6, k2tog",
+      "Drop down to it Advised Let down 1 column, and rework 4 stitches. About 4 min. Show me",
+    ),
   )
 
-  wait(1s)
-  tap_box(tab, 1, 4)
-  tab.click("A missing hole")
-  expect heading(tab) == "Row 1, stitch 4"
-  tab
-}
-
-test "a decrease, a cable or an increase over a missed yarn over rules dropping out" {
-  tab = eyelet_under(each("k3, k2tog, k3", "k2, 2/2 RC, k2", "k3, kfb, k4"))
-  expect card(tab, "Drop down to it") == ruled_out
-}
-
-test "a decrease that's outside the patch doesn't" {
-  expect card(eyelet_under("k6, k2tog"), "Drop down to it")
-    == "Drop down to it Advised Let down 1 column, and rework 4 stitches. About 4 min. Show me"
+  pattern = "Cast on 7 / Row 1: k3, yo, k4 / Row 2: p to end / Row 3: {row_3} / Row 4: p to end"
+  tab = mistake_in(pattern, 1, 4, "A missing hole")
+  expect heading(tab) == "Row 1, stitch 4" and card(tab, "Drop down to it") == dropping
 }
 
 test "a missed kfb under increases and plain stitches is dropped to" {
   tab = after([])
-  tab.type("What you're knitting", "Sleeve")
+  choose(tab, "Sleeve")
   wait(1s)
   tap_box(tab, 13, 6)
   tab.click("A missing hole")
@@ -83,11 +78,10 @@ test "a missed kfb under increases and plain stitches is dropped to" {
 
 test "a drop that's saved, and has since been ruled out, opens at the remedies" {
   tab = after(missed_eyelet[..] + ["Show me: Unravel whole rows", "Next"])
-  saved = tab.stored(:local, "session") else panic("the session is saved")
-  drop = saved.replace(`"unravel"`, `"drop"`)
-  overruled = drop.replace(`"is_overruled":false`, `"is_overruled":true`)
-  expect saved != drop and drop != overruled
-  tab.store(:local, "session", each(drop, overruled))
-  tab.reload()
+  reopen_changed(tab, `"unravel"`, `"drop"`)
+  if each(false, true) {
+    reopen_changed(tab, `"is_overruled":false`, `"is_overruled":true`)
+  }
+
   expect heading(tab) == "Row 43, stitch 13" and card(tab, "Drop down to it") == ruled_out
 }

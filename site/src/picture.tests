@@ -1,17 +1,17 @@
 // These are about patterns that are much larger or smaller than the samples.
 import test_tabs { BrowserTab, css, open_blank_tab, wait }
-import ./helpers { cards, heading, largest_pattern, tap_box, trail, write_pattern }
+import ./helpers {
+  cards, choose, heading, largest_pattern, opened_for, tap_box, trail, write_pattern,
+}
 
 with test_tabs
 
+// Uses a pattern on a small phone.
 fn on_a_phone(pattern: Str) -> BrowserTab {
-  tab = open_blank_tab()
-  tab.add_touch_screen()
+  tab = opened_for(:finger, true)
   tab.resize(360, 700)
-  tab.set_reduced_motion(true)
-  tab.visit("/")
   tab.set_frame_rate(5)
-  tab.type("What you're knitting", "My own pattern")
+  choose(tab, "My own pattern")
   write_pattern(tab, pattern)
   wait(1s)
   tab

@@ -1,6 +1,6 @@
 // These are about beginning a repair, and keeping her place in it.
 import test_tabs { BrowserTab, becomes_true, css, open_tab }
-import ./helpers { after, heading, place, trail }
+import ./helpers { after, heading, place, reopen_with, saved, trail }
 
 with test_tabs
 
@@ -100,11 +100,10 @@ test "no single press of any control loses her place partway through a repair" {
 test "of all the controls beside a ruled-out drop, only “Drop anyway” begins it" {
   set_time_limit(3m)
   tab = after(["A dropped stitch under a plait"])
-  before = tab.stored(:local, "session") else panic("the session is saved")
+  before = saved(tab) else panic("the session is saved")
   var beginning = List<Text>()
   for name in controls(tab) {
-    tab.store(:local, "session", before)
-    tab.reload()
+    reopen_with(tab, before)
     tab.click(name)
     if tab.count(css(".context"), showing: "Drop down to it") > 0 { beginning.push(name) }
   }

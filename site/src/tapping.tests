@@ -2,7 +2,10 @@
 import random
 import test_tabs { BoundingBox, BrowserTab, css, open_blank_tab, wait }
 import ./frame { Bounds }
-import ./helpers { after, heading, shaped_pattern, tap_box, trail, write_pattern }
+import ./helpers {
+  Device, after, choose, heading, opened_for, reopen_with, saved, shaped_pattern, tap_box, trail,
+  write_pattern,
+}
 
 with test_tabs
 
@@ -45,20 +48,6 @@ test "a tap beside the letters pins the stitch that's there" {
   expect trail(tab) == ["Row 18, stitch 9", "Wrong color"]
 }
 
-type Device = mouse | finger
-
-// A fresh page, on a desktop computer or on a phone.
-fn opened_for(device: Device, is_still: Bool) -> BrowserTab {
-  tab = open_blank_tab()
-  if device == :finger { tab.add_touch_screen() }
-  (width, height) = if device == :finger { (390, 800) } else { (1300, 850) }
-  tab.resize(width, height)
-  tab.set_reduced_motion(is_still)
-  tab.visit("/")
-  tab.set_frame_rate(10)
-  tab
-}
-
 // A point in pixels from the corner of the felt, which stays put however the picture moves.
 data Spot { x: F64, y: F64 }
 
@@ -82,14 +71,14 @@ fn tap_at(tab: BrowserTab, device: Device, spot: Spot) {
 // All that she has told the page, and what it shows.
 fn outcome(tab: BrowserTab) -> (Text?, Text) {
   wait(1s)
-  (tab.stored(:local, "session"), heading(tab))
+  (saved(tab), heading(tab))
 }
 
 test "anywhere in any letter's circle, a tap does just what pressing that choice does" {
   set_time_limit(3m)
   (device, piece) = (each(Device.mouse, Device.finger), each("Sweater front", "My own pattern"))
   tab = opened_for(device, true)
-  tab.type("What you're knitting", piece)
+  choose(tab, piece)
   if piece == "My own pattern" { write_pattern(tab, shaped_pattern) }
   var rng = random.new(u32(Int(device))), tried = 0
   while tab.count(css(".choice")) > 0 {
@@ -187,7 +176,7 @@ test "wherever it lands, a quick run of taps does just what its first one does a
   for answers in [List<Text>(), cables, ["A red spot on an alpaca"]] {
     for label in answers { tab.click(label) }
     wait(1s)
-    before = tab.stored(:local, "session")
+    before = saved(tab)
 
     // These are somewhere on the knitting, on the bare felt beside it, and on any letter.
     felt = tab.bounding_box(css(".felt"))
@@ -218,8 +207,7 @@ test "wherever it lands, a quick run of taps does just what its first one does a
 }
 
 fn go_back_to(tab: BrowserTab, session: Str?) {
-  tab.store(:local, "session", session)
-  tab.reload()
+  reopen_with(tab, session)
   wait(1s)
 }
 

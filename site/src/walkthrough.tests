@@ -1,7 +1,7 @@
 import test_tabs { BrowserTab, css, wait }
 import ./helpers {
-  after, backward_cable, card_titles, cards, count_needle, edge_words, heading, ladder_in_row_35,
-  pinned, place, tap_box, trail,
+  after, backward_cable, card_titles, cards, choose, count_needle, edge_words, heading,
+  ladder_in_row_35, pinned, place, tap_box, trail,
 }
 
 with test_tabs
@@ -150,7 +150,7 @@ test "a purl in the hem is dropped down to, and reworked as a twisted knit" {
 
 test "a purl in the cuff is found and dropped down to" {
   tab = after([])
-  tab.type("What you're knitting", "Sleeve")
+  choose(tab, "Sleeve")
   tab.type("Rows knitted", "10")
   for label in ["Ribbed cuff", "A stray bump", "Cream", "Row 2", "Stitches 1–5", "Stitch 5"] {
     tab.click(label)
