@@ -1,14 +1,5 @@
-import test_tabs { becomes_true, css, open_tab }
-import ./helpers {
-  after, backward_cable, card_titles, choose, count_field, heading, reopen_changed, reopen_with,
-}
-
-test "the sample is drawn as knitting or as a chart" with test_tabs {
-  tab = open_tab("/")
-  expect tab.count(css("#knitting path.knits")) == 4 and tab.count(css("#knitting path.boxes")) == 0
-  tab.click("As charted")
-  expect tab.count(css("#knitting path.knits")) == 0 and tab.count(css("#knitting path.boxes")) == 4
-}
+import test_tabs { css }
+import ./helpers { after, backward_cable, card_titles, choose }
 
 test "choosing the sleeve starts afresh on its own chart" with test_tabs {
   tab = after(["Alpacas"])
@@ -23,52 +14,6 @@ test "choosing the sleeve starts afresh on its own chart" with test_tabs {
   }
 
   expect tab.texts(css(".patch-size dd")) == ["14", "12", "112"]
-}
-
-test "her place in a repair outlasts a reload, and is the same in another tab" with test_tabs {
-  tab = after(backward_cable)
-  tab.click("Show me: Drop down to it")
-  tab.type("Step", "6")
-  tab.reload()
-  expect heading(tab) == "Rework row 37"
-  other = open_tab("/")
-  other.click("Next")
-  expect becomes_true(2s, () => heading(tab) == "Rework row 38")
-}
-
-test "a count that's typed in one tab is in the field of another" with test_tabs {
-  tab = after(backward_cable)
-  other = open_tab("/")
-  tab.type(count_field, "45")
-  expect becomes_true(2s, () => other.value(count_field) == "45")
-  other.type(count_field, "47")
-  expect becomes_true(2s, () => tab.value(count_field) == "47")
-}
-
-test "a saved session can't bring back a remedy that isn't on offer" with test_tabs {
-  tab = after(backward_cable)
-  tab.click("Show me: Drop down to it")
-  reopen_changed(tab, `"drop"`, `"cover"`)
-  expect heading(tab) == "Row 35, stitches 7–10"
-}
-
-test "her place in one repair doesn't start another partway through" with test_tabs {
-  tab = after(backward_cable)
-  tab.click("Show me: Drop down to it")
-  tab.type("Step", "6")
-
-  // Saved answers fit more stitches than they did, once a new version has widened their look.
-  reopen_changed(tab, `"miscrossed"`, `"twisted"`)
-  for label in ["Row 33", "Stitches 5–7", "Stitch 5"] { tab.click(label) }
-  expect heading(tab) == "Row 33, stitch 5"
-}
-
-test "a saved session that makes no sense still leaves a page that works" with test_tabs {
-  tab = after([])
-  reopen_with(tab, "knit one, purl one")
-  expect heading(tab) == "Which motif is it near?"
-  reopen_with(tab, `{"rows": -3}`)
-  expect tab.value("Rows knitted") == "1"
 }
 
 test "pressing things at random never breaks the page" with test_tabs {

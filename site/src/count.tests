@@ -1,6 +1,10 @@
-// These are about what she types as her count.
-import test_tabs { BrowserTab, css, wait }
-import ./helpers { after, card_titles, count_field, count_needle, place, reopen_changed }
+// These are about her count: what she can type, what the remedies make of it, and how long it
+// lasts.
+import test_tabs { BrowserTab, becomes_true, css, open_tab, wait }
+import ./helpers {
+  after, backward_cable, card_titles, cards, count_field, count_needle, pinned, place,
+  reopen_changed,
+}
 
 with test_tabs
 
@@ -109,4 +113,98 @@ test "whatever she types and does next, a repair begins on the count that she ga
     tab.click("Remedies")
     wait(1s)
   }
+}
+
+test "a count that the mistake doesn't explain rules out all but unraveling" {
+  tab = pinned(15, 6, "A ladder")
+  expect tab.texts(css(".count small")) == ["The chart has 47, and this mistake leaves 46."]
+  count_needle(tab, "45")
+  expect tab.has_text(css(".count small"), "With 45, something else has gone wrong too.")
+  expect card_titles(tab, :ruled_out) == ["Cover it", "Drop down to it"]
+  count_needle(tab, "")
+  expect card_titles(tab, :ruled_out) == ["Cover it"]
+}
+
+// Presses where the button is as the mouse goes down, and lets go there, wherever the button goes.
+fn press_once(tab: BrowserTab, button: Str) {
+  tab.point_at(button, 10.0, 10.0)
+  tab.pointer_down()
+  tab.pointer_up()
+}
+
+test "one press starts a remedy with the count that's in the field" {
+  tab = after(["A cable that twists backward"])
+  tab.type(count_field, "45")
+  press_once(tab, "Show me: Unravel whole rows")
+  expect place(tab) == ["Step 1 of 20"]
+  tab.click("Next")
+  expect tab.has_text(css(".step"), "Slide all 45 stitches off the needle.")
+
+  for label in ["Back", "Remedies"] { tab.click(label) }
+  expect tab.value(count_field) == "45"
+  expect card_titles(tab, :with_button) == ["Unravel whole rows Advised"]
+  tab.type(count_field, "47")
+  press_once(tab, "Show me: Drop down to it")
+  expect place(tab) == ["Step 1 of 21"]
+}
+
+test "Tab goes from a typed count to the first remedy" {
+  tab = after(["A cable that twists backward"])
+  tab.type(count_field, "45")
+  tab.press("tab")
+  expect tab.is_focused("Show me: Unravel whole rows")
+}
+
+test "whatever count is typed, the cards go by it at once, and each one's button takes a single press" {
+  set_time_limit(2m)
+  (before, typed) = (each("", "45"), each("", "4", "47", "48"))
+  meant = if typed.is_empty() { "47" } else { typed }
+  offered: List<Text> = if meant == "47" {
+    ["Cover it", "Drop down to it", "Unravel whole rows"]
+  } else {
+    ["Unravel whole rows"]
+  }
+
+  tab = after(["A red spot on an alpaca"])
+  for remedy in offered {
+    count_needle(tab, before)
+    tab.type(count_field, typed)
+    expect tab.value(count_field) == typed and cards(tab, :with_button).size == offered.size
+    expect cards(tab, :ruled_out).count(it => it.contains("stitch count right")) == 3 - offered.size
+    press_once(tab, "Show me: {remedy}")
+    expect tab.has_text(css(".context"), remedy)
+    expect tab.texts(css(".tally dd"))[0] == meant
+    tab.click("Remedies")
+  }
+
+  count_needle(tab, before)
+  tab.type(count_field, typed)
+  tab.press("tab")
+  expect tab.is_focused("Show me: {offered[0]}")
+}
+
+test "a count is forgotten when the needle moves to another row" {
+  tab = after(backward_cable)
+  count_needle(tab, "47")
+  tab.type("Rows knitted", "35")
+  expect tab.value(count_field) == ""
+  expect tab.texts(css(".patch-size dd")) == ["1", "4", "4"]
+  expect tab.texts(css(".count small")) == ["The chart has 51."]
+}
+
+test "starting over forgets the count, which a repair may have changed" {
+  tab = after(backward_cable)
+  count_needle(tab, "45")
+  tab.click("Start over")
+  for label in backward_cable { tab.click(label) }
+  expect tab.value(count_field) == ""
+}
+
+test "a count that's typed in one tab is in the field of another" {
+  tab = after(backward_cable)
+  other = open_tab("/")
+  tab.type(count_field, "45")
+  expect becomes_true(2s, () => other.value(count_field) == "45")
+  other.type(count_field, "47")
+  expect becomes_true(2s, () => tab.value(count_field) == "47")
 }

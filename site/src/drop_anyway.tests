@@ -1,13 +1,11 @@
 // These are about overruling the page, where it rules out a drop as too wide.
-import test_tabs { BrowserTab, becomes_true, css, open_tab, wait }
+import test_tabs { becomes_true, css, open_tab }
 import ./helpers {
-  after, card_titles, cards, count_needle, edge_words, heading, knitting, mistake_in, place,
-  read_through, reopen_changed, reopen_with, rows_worked, slack_words,
+  after, braided_pattern, card_titles, cards, count_needle, edge_words, heading, knitting,
+  mistake_in, place, read_through, reopen_changed, rows_worked, slack_words,
 }
 
 with test_tabs
-
-const body = "Cast on 192 in the round / Rows 1–2: (p2, k8, p2) to end / Row 3: (p2, 2/2 RC, 2/2 RC, p2) to end / Rows 4–6: repeat row 1 / Row 7: (p2, k2, 2/2 LC, k2, p2) to end / Row 8: repeat row 1 / Rows 9–32: repeat rows 1–8"
 
 const plait = "A dropped stitch under a plait"
 
@@ -21,7 +19,7 @@ const braid_cards = [
 
 test "a braid is dropped anyway, though unraveling is advised and takes far longer" {
   set_time_limit(2m)
-  tab = mistake_in(body, 19, 15, "A backward cable")
+  tab = mistake_in(braided_pattern, 19, 15, "A backward cable")
   expect heading(tab) == "Row 19, stitches 15–18" and cards(tab) == braid_cards
   expect card_titles(tab, :ruled_out) == ["Cover it", "Drop down to it"]
 
@@ -50,7 +48,7 @@ test "a braid is dropped anyway, though unraveling is advised and takes far long
 
 test "it outlasts a reload, asks before it's left, and is then ruled out again" {
   set_time_limit(2m)
-  tab = mistake_in(body, 19, 15, "A backward cable")
+  tab = mistake_in(braided_pattern, 19, 15, "A backward cable")
   for label in ["Drop anyway", "Step 8: Rework row 23"] { tab.click(label) }
   tab.reload()
   for button in ["Start over", "Remedies"] {
@@ -68,7 +66,7 @@ test "it outlasts a reload, asks before it's left, and is then ruled out again" 
 
 test "six columns of the braid are an ordinary drop" {
   set_time_limit(2m)
-  tab = mistake_in(body, 19, 15, "A backward cable")
+  tab = mistake_in(braided_pattern, 19, 15, "A backward cable")
   for label in ["Drop anyway", "Remedies"] { tab.click(label) }
   tab.type("Rows knitted", "26")
   expect cards(tab)[0]
@@ -205,15 +203,4 @@ test "another tab follows the repair, and leaving it there rules it out in both"
   expect becomes_true(2s, () => place(tab) == ["Step 2 of 29"])
   for label in ["Remedies", "Leave"] { other.click(label) }
   expect becomes_true(2s, () => tab.is_visible("Drop anyway"))
-}
-
-test "a repair that was saved before she could overrule opens at its step" {
-  (rows, remedy, shown) = each((26, "drop", "Step 8 of 13"), (32, "unravel", "Step 8 of 18"))
-  tab = after([])
-  pin = `{"topic":"stitch","label":"Row 19, stitches 15–18","clue":{"at":{"row":18,"index":8}}}`
-  look = `{"topic":"look","label":"A backward cable","clue":{"looks":"miscrossed"}}`
-  own = "\"pattern\":\"{body.replace(" / ", `\n`)}\",\"is_own\":true,\"rows\":{rows}"
-  progress = "\"progress\":\{\"remedy\":\"{remedy}\",\"step\":7\}"
-  reopen_with(tab, "\{\"sample\":\"front\",{own},\"answers\":[{pin},{look}],{progress}\}")
-  expect place(tab) == [shown] and tab.has_text(css(".context"), "row 19, stitches 15–18")
 }

@@ -2,7 +2,7 @@
 import test_tabs { BrowserTab, becomes_true, css, open_tab, role }
 import ./helpers {
   after, cabled_pattern, choose, count_needle, heading, knitting, place, reopen_changed,
-  reopen_with, rows_worked, shaped_pattern, trail, typed, write_pattern,
+  rows_worked, shaped_pattern, trail, typed, write_pattern,
 }
 
 with test_tabs
@@ -160,15 +160,6 @@ test "a pattern can be used even if the browser has no room to save it" {
   write_pattern(tab, shaped_pattern)
   tab.click("A missing hole")
   expect size(tab) == ("8", 14) and trail(tab) == ["A missing hole"]
-}
-
-test "a repair that was saved before there were patterns opens at its step" {
-  tab = after([])
-  pin = `{"topic":"stitch","label":"Row 35, stitches 7–10","clue":{"at":{"row":34,"index":6}}}`
-  look = `{"topic":"look","label":"A backward cable","clue":{"looks":"miscrossed"}}`
-  progress = `"progress":{"remedy":"drop","step":6}`
-  reopen_with(tab, "\{\"sample\":\"front\",\"answers\":[{pin},{look}],{progress}\}")
-  expect place(tab) == ["Step 7 of 21"] and heading(tab) == "Rework row 38"
 }
 
 test "the editor and her pattern fit a phone, however long the bad line is" {

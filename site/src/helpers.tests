@@ -143,6 +143,8 @@ pub const cabled_pattern = "Cast on 36 / Row 1: (k2, p2, k4, p2, k2) × 3 / Row 
 
 pub const shaped_pattern = "Cast on 10 / Row 1: k1, kfb, k to end / Row 2: p2tog, yo, p to last 3, k3 / Rows 3–8: repeat rows 1–2"
 
+pub const braided_pattern = "Cast on 192 in the round / Rows 1–2: (p2, k8, p2) to end / Row 3: (p2, 2/2 RC, 2/2 RC, p2) to end / Rows 4–6: repeat row 1 / Row 7: (p2, k2, 2/2 LC, k2, p2) to end / Row 8: repeat row 1 / Rows 9–32: repeat rows 1–8"
+
 pub const largest_pattern = "Cast on 250 in the round / Rows 1–200: (k3, p2) to end"
 
 // It's pasted, since a key at a time is slow.

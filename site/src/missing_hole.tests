@@ -1,5 +1,5 @@
 // These are about a missed increase or yarn over, which the rows above were worked without.
-import test_tabs { BrowserTab, css, wait }
+import test_tabs { wait }
 import ./helpers {
   after, card, cards, choose, count_needle, heading, mistake_in, pinned, reopen_changed, tap_box,
 }

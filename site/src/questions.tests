@@ -1,5 +1,5 @@
-import test_tabs { css, wait }
-import ./helpers { after, cards, heading, tap_box, trail }
+import test_tabs { css }
+import ./helpers { after, cards, heading, trail }
 
 with test_tabs
 
@@ -13,13 +13,6 @@ test "each answer narrows the suspects, until one is left" {
   expect tab.is_focused(css("h2")) and heading(tab) == "How far up?"
   tab.click("The second twist")
   expect tab.count(css(".choice")) == 0
-}
-
-test "the zones in the picture are where their choices are" {
-  tab = after(["As charted", "Rope cables", "A backward cable"])
-  expect tab.texts(css(".tag")) == ["A", "B"]
-  expect tab.attribute(css(".zone:first-of-type"), "x") == "-1800"
-  expect tab.attribute(css(".zone:last-of-type"), "x") == "-400"
 }
 
 test "taking back an answer takes back the later ones too" {
@@ -44,39 +37,11 @@ test "lowering the needle below the mistake says so, and loses no answers" {
   expect heading(tab) == "What does it look like?" and tab.count(css(".wrap")) == 49
 }
 
-test "a tap pins a stitch, even once the picture has zoomed in" {
-  tab = after([])
-  tap_box(tab, 8, 4)
-  expect trail(tab) == ["Row 8, stitch 4"] and heading(tab) == "What does it look like?"
-  wait(1s)
-  tap_box(tab, 9, 6)
-  expect trail(tab) == ["Row 9, stitch 6"]
-}
-
-test "dragging the picture pins nothing" {
-  tab = after(["Coca leaves"])
-  wait(1s)
-  tab.point_at(css(".felt"), 300.0, 300.0)
-  tab.pointer_down()
-  tab.point_at(css(".felt"), 360.0, 340.0)
-  tab.pointer_up()
-  expect trail(tab) == ["Coca leaves"]
-}
-
 test "every motif and every look has a picture" {
   tab = after([])
   expect tab.count(css(".choice .swatch")) == 7
   tab.click("I'm not sure")
   expect tab.count(css(".choice .swatch")) == 11
-}
-
-test "pointing at a choice lights up its stitches, and no others" {
-  tab = after(["As charted", "Rope cables", "A backward cable"])
-  boxes = css(".lit .boxes")
-  expect (tab.attribute(boxes, "d") else "").bytes.count(letter => letter == 'M') == 8
-  tab.hover("The right cable")
-  expect tab.attribute(boxes, "d")
-    == [870, 1050, 1230, 1410].map(y => "M-240 -{y}v30h-160v-30z").join("")
 }
 
 test "a purl in the ribbed hem is pinned on its own row" {

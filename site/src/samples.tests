@@ -4,7 +4,7 @@ import ./advice { Diagnosis }
 import ./chart { Chart, Place }
 import ./mistake { Look }
 import ./patch { find_patch }
-import ./repair { Step, steps_for }
+import ./repair { steps_for }
 import ./sketch { sketched_chart }
 import ./stitch { Kind, Stitch }
 

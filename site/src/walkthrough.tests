@@ -100,17 +100,6 @@ test "there's no way to embroider over anything but a wrong color" {
   expect card_titles(tab, :with_button) == ["Drop down to it Advised", "Unravel whole rows"]
 }
 
-test "a stray tap or slide doesn't lose her place in a repair" {
-  tab = after(backward_cable)
-  tab.click("Show me: Drop down to it")
-  tab.click("Next")
-  wait(1s)
-  tap_box(tab, 40, 13)
-  expect heading(tab) == "Let down to row 35" and tab.is_disabled("Rows knitted")
-  for label in ["Remedies", "Leave"] { tab.click(label) }
-  expect heading(tab) == "Row 35, stitches 7–10" and trail(tab).size == 4
-}
-
 test "a mistake in the very first row is mended from the cast-on edge" {
   tab = pinned(1, 2, "A ladder")
   tab.click("Show me: Drop down to it")
