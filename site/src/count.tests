@@ -2,7 +2,7 @@
 // lasts.
 import test_tabs { BrowserTab, becomes_true, css, open_tab, wait }
 import ./helpers {
-  after, backward_cable, card_titles, cards, count_field, count_needle, pinned, place,
+  after, backward_cable, card_titles, cards, count_field, count_needle, heading, pinned, place,
   reopen_changed,
 }
 
@@ -207,4 +207,23 @@ test "a count that's typed in one tab is in the field of another" {
   expect becomes_true(2s, () => other.value(count_field) == "45")
   other.type(count_field, "47")
   expect becomes_true(2s, () => tab.value(count_field) == "47")
+}
+
+test "a count outlasts moving the pin, and can then be explained by another look" {
+  tab = after(["A cable that twists backward"])
+  count_needle(tab, "46")
+  tab.click("Move the pin up")
+  expect heading(tab) == "What does it look like?"
+  tab.click("A ladder")
+  expect heading(tab) == "Row 36, stitch 7" and tab.value(count_field) == "46"
+  expect cards(tab, :advised)
+    == ["Drop down to it Advised Let down 4 columns, and rework 45 stitches. About 15 min. Show me"]
+}
+
+test "a count that can't be read leaves the cards in order, and outlasts moving the pin too" {
+  tab = after(["A cable that twists backward"])
+  count_needle(tab, "46 sts")
+  expect card_titles(tab) == ["Drop down to it", "Unravel whole rows", "Cover it"]
+  for label in ["Move the pin up", "A ladder"] { tab.click(label) }
+  expect tab.value(count_field) == "46 sts" and cards(tab, :ready) == []
 }

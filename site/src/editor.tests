@@ -40,6 +40,20 @@ test "a refusal quotes the line and says why, and her text stays in the box" {
   expect tab.is_focused(css(".refusal"))
 }
 
+test "she's told of a row that's too long for one stitch, an open bracket and a wide cast-on" {
+  (pattern, line, why) = each(
+    ("Cast on 1 / Row 1: k2", "Row 1: k2", "Row 1 uses 2 stitches, and there is 1."),
+    (
+      "Cast on 4 / Row 1: (k1, p1 x 2",
+      "Row 1: (k1, p1 x 2",
+      "A bracket is opened, and never closed.",
+    ),
+    ("Cast on 251 / Row 1: k to end", "Cast on 251", "A pattern can be at most 250 stitches wide."),
+  )
+
+  expect refusal(knitting(pattern)) == [line, why]
+}
+
 const flat_rounds = "Cast on 8 / Rounds 1-4: k to end"
 
 const says_round =

@@ -1,8 +1,8 @@
 // These follow a mistake in her own pattern through the page, from the first question to the steps.
 import test_tabs { BrowserTab, css }
 import ./helpers {
-  cabled_pattern, cards, edge_words, heading, knitting, read_through, rows_worked, shaped_pattern,
-  tap_box,
+  cabled_pattern, cards, edge_words, heading, knitting, mistake_in, place, read_through,
+  rows_worked, shaped_pattern, tap_box,
 }
 
 with test_tabs
@@ -100,4 +100,53 @@ test "a wrong color in a purl is dropped down to, and she's told why it can't be
   expect not tab.is_visible("Show me: Cover it")
   tab.click("Show me: Drop down to it")
   expect rows_worked(tab)[0] == "p1 teal"
+}
+
+const red_in_row_3 = "Cast on 5 / Row 1: k5 / Row 2: p5 / Row 3: k2, k1 red, k2"
+
+test "a wrong color on the needle is dropped, or covered over the needle" {
+  tab = mistake_in(red_in_row_3, 3, 3, "Wrong color")
+  expect heading(tab) == "Row 3, stitch 3"
+  expect tab.has_text(css(".story"), "It's still on the needle, so nothing hangs on it.")
+  expect cards(tab) == [
+    "Drop down to it Advised Let down 1 column, and rework 1 stitch. About 3 min. Show me",
+    "Cover it Embroider one red stitch over it, and undo nothing. About 5 min. Show me",
+    "Unravel whole rows Take out 1 row, and reknit 5 stitches. About 4 min. Show me",
+  ]
+  for label in ["Show me: Cover it", "Next"] { tab.click(label) }
+  expect tab.texts(css(".step .text"))[0]
+    .starts_with("Pass the yarn over the knitting needle, beside the wrong loop")
+  tab.click("Next")
+  expect place(tab) == ["Step 3 of 4"] and heading(tab) == "Weave in the ends"
+}
+
+test "a wrong color just below the needle is covered behind the stitch above" {
+  tab = mistake_in(red_in_row_3, 2, 3, "Wrong color")
+  expect heading(tab) == "Row 2, stitch 3"
+  expect tab.has_text(css(".story"), "Only plain stitches hang on it.")
+  tab.click("Show me: Cover it")
+  texts = read_through(tab)
+  expect texts[0].contains("the cream yarn")
+  expect texts[1].starts_with(
+    "Pass the yarn from right to left behind both legs of the stitch above"
+  )
+}
+
+test "a missing decrease is dropped down to, and the needle loses its extra stitch" {
+  pattern = "Cast on 7 / Row 1: k2, k2tog, k3 / Row 2: p to end / Row 3: k to end"
+  tab = mistake_in(pattern, 1, 3, "A missing decrease")
+  expect heading(tab) == "Row 1, stitch 3"
+  expect tab.texts(css(".count small")) == ["The chart has 6, and this mistake leaves 7."]
+  expect cards(tab, :advised)
+    == ["Drop down to it Advised Let down 1 column, and rework 3 stitches. About 3 min. Show me"]
+  tab.click("Show me: Drop down to it")
+  expect place(tab) == ["Step 1 of 8"] and rows_worked(tab) == ["k2tog", "k1", "k1"]
+  texts = read_through(tab)
+  expect texts[0].contains(
+    "one marker 2 stitches in from the right edge, and another 3 stitches in from the left edge. "
+      + "That leaves 2 stitches between the markers."
+  )
+  expect texts[2].contains("the 2 loops of the cast-on edge")
+  expect texts[7].starts_with("Your needle now holds 6 stitches,")
+  expect tab.count(css(".needle .wrap")) == 6
 }

@@ -29,6 +29,13 @@ test "someone who isn't sure is asked for the row instead" {
     == [3, 9, 15, 21].map(rows => "{rows} rows below the needle")
 }
 
+test "not being sure is an answer, which can be taken back" {
+  tab = after(["I'm not sure", "A backward cable"])
+  expect trail(tab) == ["Not sure", "A backward cable"]
+  tab.click("Take back: Not sure")
+  expect trail(tab) == [] and heading(tab) == "Which motif is it near?"
+}
+
 test "lowering the needle below the mistake says so, and loses no answers" {
   tab = after(["Coca leaves"])
   tab.type("Rows knitted", "20")

@@ -1,7 +1,8 @@
 // These are about what the page saves, and how it opens on that.
 import test_tabs { becomes_true, css, open_tab }
 import ./helpers {
-  after, backward_cable, braided_pattern, heading, place, reopen_changed, reopen_with,
+  after, backward_cable, braided_pattern, count_field, heading, place, reopen_changed, reopen_with,
+  saved,
 }
 
 with test_tabs
@@ -61,4 +62,18 @@ test "a repair that was saved before she could overrule opens at its step" {
   progress = "\"progress\":\{\"remedy\":\"{remedy}\",\"step\":7\}"
   reopen_with(tab, "\{\"sample\":\"front\",{own},\"answers\":[{pin},{look}],{progress}\}")
   expect place(tab) == [shown] and tab.has_text(css(".context"), "row 19, stitches 15–18")
+}
+
+const overruled_drop = `{"sample":"sleeve","pattern":"","is_own":false,"answers":[{"topic":"stitch","label":"Row 17, stitch 13","clue":{"at":{"row":16,"index":12}}},{"topic":"look","label":"A ladder","clue":{"looks":"dropped"}}],"counted":33,"typed_count":" 033","progress":{"remedy":"drop","step":6,"is_overruled":true}}`
+
+test "an overruled drop opens at its step, with her count just as she typed it" {
+  tab = after([])
+  reopen_with(tab, overruled_drop)
+  expect place(tab) == ["Step 7 of 29"] and heading(tab) == "Rework row 20"
+  for label in ["Remedies", "Leave"] { tab.click(label) }
+  expect tab.value(count_field) == " 033" and tab.is_enabled("Drop anyway")
+
+  // It's saved in the same form again.
+  for label in ["Drop anyway", "Step 7: Rework row 20"] { tab.click(label) }
+  expect saved(tab) == overruled_drop
 }
