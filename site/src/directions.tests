@@ -3,12 +3,12 @@ import ./chart { Chart, Place }
 import ./helpers { edge_words }
 import ./mistake { Look }
 import ./notation { read_chart }
-import ./repair { steps_for }
+import ./repair { repairs_at, steps_for }
 import ./samples { Sample }
 import ./sketch { sketched_chart }
 import ./stitch { Kind }
 
-fn directions(diagnosis: Diagnosis, remedy: Remedy) -> List<Direction> {
+pub fn directions_for(diagnosis: Diagnosis, remedy: Remedy) -> List<Direction> {
   steps_for(diagnosis, remedy).map(step => direction_for(step, diagnosis))
 }
 
@@ -17,7 +17,7 @@ fn on(picture: Str, row: Int, index: Int, look: Look) -> Diagnosis {
 }
 
 test "the directions say which loops to pin, and when to take them back" {
-  all = directions(on("..RRRR.\n.......", 0, 2, :bump), :drop)
+  all = directions_for(on("..RRRR.\n.......", 0, 2, :bump), :drop)
   expect all[0].text.contains(
     "1 stitch in from the right edge, and another 2 stitches in from the left"
   )
@@ -31,7 +31,7 @@ test "the directions say which loops to pin, and when to take them back" {
 }
 
 test "a missing eyelet has nothing to drop and nothing to catch" {
-  all = directions(on("....\n./o.\n....", 1, 1, :missed_increase), :drop)
+  all = directions_for(on("....\n./o.\n....", 1, 1, :missed_increase), :drop)
   expect all[0].text.contains("The markers meet")
   expect all[1].text.starts_with("Spread the gap open")
   expect all[2].title == "Take a spare needle" and all[3].pattern == "yo"
@@ -46,14 +46,14 @@ test "a patch is at the edge if any of its rows is" {
     ("o...\n ...", 2, true),
   )
 
-  letting_down = directions(on(picture, 0, index, :bump), :drop)[1]
+  letting_down = directions_for(on(picture, 0, index, :bump), :drop)[1]
   expect letting_down.text.contains(edge_words) == is_at_edge
 }
 
 test "even rows are reknitted from the wrong side, but reworked from the right side" {
   diagnosis = on("#..--\n.....", 0, 0, :bump)
-  expect directions(diagnosis, :unravel)[4].pattern == "p1 red, p2 cream, k2 cream"
-  expect directions(diagnosis, :drop)[4].pattern == "p1 cream"
+  expect directions_for(diagnosis, :unravel)[4].pattern == "p1 red, p2 cream, k2 cream"
+  expect directions_for(diagnosis, :drop)[4].pattern == "p1 cream"
 }
 
 fn in_the_round(picture: Str, row: Int, index: Int, look: Look) -> Diagnosis {
@@ -63,7 +63,7 @@ fn in_the_round(picture: Str, row: Int, index: Int, look: Look) -> Diagnosis {
 }
 
 test "in the round, every row is reknitted from the right side" {
-  rows = directions(in_the_round("\\o--\n....", 0, 0, :bump), :unravel)[3..5]
+  rows = directions_for(in_the_round("\\o--\n....", 0, 0, :bump), :unravel)[3..5]
   expect rows.map(it => it.pattern) == ["k4", "p2, yo, ssk"]
   expect rows.all(it => it.text == "Work this row with the right side facing you.")
 }
@@ -75,14 +75,14 @@ test "in the round, markers are counted from its start and end, and there are no
     (3, "one marker 3 stitches from the start of the round, and another at its end."),
   )
 
-  all = directions(in_the_round("....\n....\n....", 1, index, :dropped), :drop)
+  all = directions_for(in_the_round("....\n....\n....", 1, index, :dropped), :drop)
   expect all[0].text.contains(markers)
   expect all.all(it => not it.text.contains("edge"))
 }
 
 test "after the sleeve's red row, she's told to go back to cream" {
   sleeve = Diagnosis(Sample.sleeve.piece().chart, Place { row: 10, index: 4 }, :bump, none)
-  expect directions(sleeve, :unravel)[3..5].map(it => it.pattern) == ["k24 red", "p24 cream"]
+  expect directions_for(sleeve, :unravel)[3..5].map(it => it.pattern) == ["k24 red", "p24 cream"]
 }
 
 test "any mistake in a sample has directions that end on the chart's count" (
@@ -95,13 +95,10 @@ test "any mistake in a sample has directions that end on the chart's count" (
   chart = whole.first_rows(Int(rows) % whole.rows.size + 1)
   places = chart.places()
   fault = places[Int(pick) % places.size]
-  for look in Look.all.filter(look => look.can_be_at(chart, fault)) {
-    diagnosis = Diagnosis(chart, fault, look, counted.map(count => Int(count)))
-    for remedy in Remedy.all.filter(remedy => diagnosis.allows(remedy)) {
-      all = directions(diagnosis, remedy)
-      expect all[all.size - 1].text.contains(" {chart.needle_count()} stitches")
-      expect all.all(it => not it.text.contains(" -"))
-    }
+  for (diagnosis, remedy) in repairs_at(chart, fault, counted: counted.map(count => Int(count))) {
+    all = directions_for(diagnosis, remedy)
+    expect all[all.size - 1].text.contains(" {chart.needle_count()} stitches")
+    expect all.all(it => not it.text.contains(" -"))
   }
 }
 
@@ -209,11 +206,18 @@ fn loops_of_term(term: Str) -> (Int, Int) {
 
 fn hands_after(diagnosis: Diagnosis, remedy: Remedy) -> Hands {
   var hands = Hands { needle: diagnosis.counted }
-  for direction in directions(diagnosis, remedy) {
+  for direction in directions_for(diagnosis, remedy) {
     hands.follow(direction, diagnosis.chart.rows.size)
   }
 
   hands
+}
+
+fn follow_every_repair(chart: Chart, fault: Place, counted: u8?) {
+  for (diagnosis, remedy) in repairs_at(chart, fault, counted: counted.map(count => Int(count))) {
+    expect diagnosis.counted >= 0
+    expect hands_after(diagnosis, remedy) == Hands { needle: chart.needle_count() }
+  }
 }
 
 test "any repair, done just as its words say, leaves the chart's count and nothing else in" (
@@ -229,12 +233,7 @@ test "any repair, done just as its words say, leaves the chart's count and nothi
   // dropped.
   places = chart.places().reversed()
   fault = places[Int(pick) % places.size]
-  for look in Look.all.filter(look => look.can_be_at(chart, fault)) {
-    diagnosis = Diagnosis(chart, fault, look, counted.map(count => Int(count)))
-    for remedy in Remedy.all.filter(remedy => diagnosis.allows(remedy)) {
-      expect hands_after(diagnosis, remedy) == Hands { needle: chart.needle_count() }
-    }
-  }
+  follow_every_repair(chart, fault, counted)
 }
 
 test "any repair of her own pattern leaves the chart's count and nothing else in" (
@@ -242,27 +241,16 @@ test "any repair of her own pattern leaves the chart's count and nothing else in
   counted: u8?,
 ) {
   chart = sketched_chart(seed)
-  for fault in chart.places() {
-    for look in Look.all.filter(look => look.can_be_at(chart, fault)) {
-      diagnosis = Diagnosis(chart, fault, look, counted.map(count => Int(count)))
-      expect diagnosis.counted >= 0
-      for remedy in Remedy.all.filter(remedy => diagnosis.allows(remedy)) {
-        expect hands_after(diagnosis, remedy) == Hands { needle: chart.needle_count() }
-      }
-    }
-  }
+  for fault in chart.places() { follow_every_repair(chart, fault, counted) }
 }
 
 test "whatever she has counted, no step has her do something with none of a thing" (seed: u32) {
   chart = sketched_chart(seed)
   for fault in chart.places() {
-    for look in Look.all.filter(look => look.can_be_at(chart, fault)) {
-      for counted in [none, some(0), some(1)] {
-        diagnosis = Diagnosis(chart, fault, look, counted)
-        for remedy in Remedy.all.filter(remedy => diagnosis.allows(remedy)) {
-          texts = directions(diagnosis, remedy).flat_map(it => it.notes + [it.text])
-          expect texts.filter(text => text.contains(" 0 ")) == []
-        }
+    for counted in [none, some(0), some(1)] {
+      for (diagnosis, remedy) in repairs_at(chart, fault, counted: counted) {
+        texts = directions_for(diagnosis, remedy).flat_map(it => it.notes + [it.text])
+        expect texts.filter(text => text.contains(" 0 ")) == []
       }
     }
   }

@@ -4,7 +4,6 @@ import ./helpers { yarns_to_hand }
 import ./pattern { how_to }
 import ./samples { Sample }
 import ./sketch { sketched_chart }
-import ./stitch { Kind }
 
 // Gives these answers in turn, and returns them.
 fn answering(piece: Piece, labels: [Str]) -> List<Answer> {
@@ -137,106 +136,46 @@ fn answer_truthfully(
   }
 }
 
-// Makes the mistake at each stitch where it can happen, at every height of the needle. The tests
-// say where that is from how a stitch is worked, and never ask the program where a look fits.
-fn expect_found_at(look: Look, can_happen: fn(Chart, Place) -> Bool) {
-  var tried = 0
-  for sample in Sample.all {
-    whole = sample.piece()
-    for rows in 1..=whole.chart.rows.size {
-      piece = whole.first_rows(rows)
-      places = piece.chart.places()
-      culprits = places.filter(place => can_happen(piece.chart, place))
-      answer_truthfully(piece, look, culprits, [], places)
-      tried += culprits.size
-    }
-  }
-
-  expect tried > 0
-}
-
-fn expect_found(look: Look, can_happen: fn(Kind) -> Bool) {
-  expect_found_at(look, (chart, place) => can_happen(chart.at(place).kind))
-}
-
-test "true answers about a stray bump end on the stitch that was purled" {
-  set_time_limit(2m)
-
-  // Whatever she's told to knit, she can purl instead.
-  expect_found(:bump, kind => how_to(kind).lower_ascii().contains("knit"))
-}
-
-test "true answers about a ladder end on the stitch that it starts from" {
-  set_time_limit(2m)
-
-  // Any loop can slide off a needle.
-  expect_found(:dropped, kind => kind.makes > 0)
-}
-
-test "true answers about a wrong color end on the stitch that has it" {
-  set_time_limit(2m)
-  expect_found_at(:wrong_color, (chart, place) => yarns_to_hand(chart, place).size > 1)
-}
-
-test "true answers about a backward cable end on its crossing" {
-  set_time_limit(2m)
-
-  // Only a stitch that takes several loops and keeps them apart can put them in the wrong order.
-  expect_found(:miscrossed, kind => kind.takes > 1 and kind.makes > 1)
-}
-
-test "true answers about a missing hole or decrease end where the count should have changed" {
-  set_time_limit(2m)
-  expect_found(:missed_increase, kind => kind.makes > kind.takes)
-  expect_found(:missed_decrease, kind => kind.makes < kind.takes)
-}
-
-test "true answers about anything else end on its stitch" {
-  set_time_limit(2m)
-  expect_found(:other, _ => true)
-}
-
-test "true answers about a missing bump end on the stitch that was knitted" {
-  set_time_limit(2m)
-
-  // Whatever she's told to purl, she can knit instead.
-  expect_found(:smooth, kind => how_to(kind).starts_with("Purl"))
-}
-
-test "true answers about a broken slant end on its decrease" {
-  set_time_limit(2m)
-
-  // Wherever loops are joined, the wrong one can end up on top.
-  expect_found(:wrong_lean, kind => kind.makes < kind.takes)
-}
-
-test "true answers about a twisted stitch end on the stitch that has the twist" {
-  set_time_limit(2m)
-
-  // Any loop can sit backward on a needle, which is a mistake unless the chart asks for a twist.
-  expect_found(:twisted, kind => not kind.short.ends_with("tbl"))
-}
-
-test "true answers about an extra column end on the stitch that it starts from" {
-  set_time_limit(2m)
-
-  // Any loop can be split, or worked twice.
-  expect_found(:doubled, kind => kind.makes > 0)
-}
-
-// The tests above, each in a line.
+// Where each mistake can happen. This goes by how a stitch is worked, and never asks the program
+// where a look fits.
 fn can_happen(look: Look, chart: Chart, place: Place) -> Bool {
   kind = chart.at(place).kind
   match look {
     :wrong_color => yarns_to_hand(chart, place).size > 1
+    // Whatever she's told to knit she can purl instead, and the other way round.
     :bump => how_to(kind).lower_ascii().contains("knit")
     :smooth => how_to(kind).starts_with("Purl")
+    // Any loop can sit backward on a needle, which is a mistake unless the chart asks for a twist.
     :twisted => not kind.short.ends_with("tbl")
+    // Any loop can slide off a needle, or be split, or be worked twice.
+    :dropped | :doubled => kind.makes > 0
+    // Only a stitch that takes several loops and keeps them apart can put them in the wrong order.
     :miscrossed => kind.takes > 1 and kind.makes > 1
     :missed_increase => kind.makes > kind.takes
+    // Wherever loops are joined, the wrong one can end up on top, or they can be left apart.
     :wrong_lean | :missed_decrease => kind.makes < kind.takes
-    :dropped | :doubled | :other => true
+    :other => true
   }
+}
+
+// Makes the mistake at each stitch where it can happen, and returns how many those are.
+fn find_everywhere(piece: Piece, look: Look) -> Int {
+  places = piece.chart.places()
+  culprits = places.filter(place => can_happen(look, piece.chart, place))
+  answer_truthfully(piece, look, culprits, [], places)
+  culprits.size
+}
+
+test "true answers about any mistake end on the stitch that has it, at every height of the needle" {
+  set_time_limit(2m)
+  look = Look.all[each(0..Look.all.size)]
+  var tried = 0
+  for sample in Sample.all {
+    whole = sample.piece()
+    for rows in 1..=whole.chart.rows.size { tried += find_everywhere(whole.first_rows(rows), look) }
+  }
+
+  expect tried > 0
 }
 
 test "in her own pattern, the look is asked first, and true answers end on the stitch" (seed: u32) {
@@ -246,9 +185,6 @@ test "in her own pattern, the look is asked first, and true answers end on the s
     places = piece.chart.places()
     expect next_question(piece, [], places)?.topic == :look
     expect explore(piece, [], places, true) <= 6
-    for look in Look.all {
-      culprits = places.filter(place => can_happen(look, piece.chart, place))
-      answer_truthfully(piece, look, culprits, [], places)
-    }
+    for look in Look.all { _ = find_everywhere(piece, look) }
   }
 }

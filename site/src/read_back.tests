@@ -1,14 +1,13 @@
 // These read the directions as a knitter would, and compare what she'd knit with the charts as
 // they're drawn in charts/. The abbreviations and the letters are written out again here, so that a
 // slip in the program's own tables shows.
-import ./advice { Diagnosis, Remedy }
+import ./advice { Diagnosis }
 import ./chart { Chart, Place, Row }
-import ./directions { Direction, direction_for }
+import ./directions { Direction, directions_for }
 import ./helpers { edge_words, slack_words, yarns_to_hand }
 import ./mistake { Look }
 import ./own_pattern
 import ./pattern { how_to, written }
-import ./repair { steps_for }
 import ./samples { Sample }
 import ./sketch { sketch, sketched_chart }
 import ./stitch { Kind, Symbol, Yarn }
@@ -166,10 +165,6 @@ fn yarn_before(drawn: [Text], number: Int) -> Yarn {
   yarn_of(if number % 2 == 0 { below[0] } else { below[below.size - 1] })
 }
 
-fn directions(diagnosis: Diagnosis, remedy: Remedy) -> List<Direction> {
-  steps_for(diagnosis, remedy).map(step => direction_for(step, diagnosis))
-}
-
 test "unraveling to any row, from any height, reknits each row just as it's drawn" {
   set_time_limit(2m)
   sample = each(Sample.front, Sample.sleeve)
@@ -177,7 +172,10 @@ test "unraveling to any row, from any height, reknits each row just as it's draw
   for height in 1..=drawn.size {
     chart = whole.first_rows(height)
     for lowest in 1..=height {
-      all = directions(Diagnosis(chart, Place { row: lowest - 1, index: 0 }, :other, 7), :unravel)
+      all = directions_for(
+        Diagnosis(chart, Place { row: lowest - 1, index: 0 }, :other, 7),
+        :unravel,
+      )
 
       // The first row of each sample has as many loops as were cast on.
       kept = drawn[max(lowest - 2, 0)].size
@@ -206,7 +204,7 @@ test "unraveling to any row, from any height, reknits each row just as it's draw
 
 // The rows that she's given for unraveling the whole of a chart.
 fn reknitting(chart: Chart) -> List<Direction> {
-  directions(Diagnosis(chart, Place { row: 0, index: 0 }, :other, none), :unravel)
+  directions_for(Diagnosis(chart, Place { row: 0, index: 0 }, :other, none), :unravel)
     .filter(it => not it.pattern.is_empty())
 }
 
@@ -283,7 +281,7 @@ fn the_loops(count: Int) -> Text {
 fn read_dropping(diagnosis: Diagnosis, drawn: [Text], extra: Int) {
   (chart, patch) = (diagnosis.chart, diagnosis.patch)
   (lowest, height) = (patch.fault.row + 1, chart.rows.size)
-  all = directions(diagnosis, :drop)
+  all = directions_for(diagnosis, :drop)
   (marking, letting_down, catching) = (all[0], all[1], all[2])
   reworks = all[3..all.size - 2]
   expect reworks.size == height - lowest + 1
@@ -408,7 +406,7 @@ fn strands_left(diagnosis: Diagnosis, used: Yarn) -> List<Strand> {
 // Picks up the strands that the words say, each of which has to belong to the row that's reworked.
 fn use_up_strands(diagnosis: Diagnosis, used: Yarn) {
   var loose = strands_left(diagnosis, used)
-  for i, direction in directions(diagnosis, :drop).filter(it => not it.pattern.is_empty()) {
+  for i, direction in directions_for(diagnosis, :drop).filter(it => not it.pattern.is_empty()) {
     (row, text) = (diagnosis.patch.fault.row + i, direction.text)
     if text.contains("push it to the back") { expect loose.remove(0) == Strand { row, yarn: used } }
     for yarn in Set.of(read_pattern(direction.pattern, false).map(it => it.yarn)) {

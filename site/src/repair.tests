@@ -2,6 +2,14 @@ import ./chart { Place }
 import ./mistake { Look }
 import ./notation { read_chart }
 
+// Every repair that she could follow at a stitch, for each way that it can look.
+pub fn repairs_at(chart: Chart, fault: Place, counted: Int? = none) -> List<(Diagnosis, Remedy)> {
+  Look.all.filter(look => look.can_be_at(chart, fault)).flat_map(look => {
+    diagnosis = Diagnosis(chart, fault, look, counted)
+    Remedy.all.filter(remedy => diagnosis.allows(remedy)).map(remedy => (copy diagnosis, remedy))
+  })
+}
+
 fn steps(picture: Str, row: Int, index: Int, look: Look, remedy: Remedy) -> List<Step> {
   steps_for(Diagnosis(read_chart(picture), Place { row, index }, look, none), remedy)
 }

@@ -1,9 +1,8 @@
-import ./advice { Remedy }
 import ./chart { Chart, Place }
 import ./layout { lay_out }
 import ./mistake { Look }
 import ./notation { read_chart }
-import ./repair { steps_for, tally_after }
+import ./repair { repairs_at, steps_for, tally_after }
 import ./samples { Sample }
 import ./scene { scene_after }
 import ./sketch { sketched_chart }
@@ -50,18 +49,15 @@ test "pins go in the loops beside the patch, in the row below the cable" {
 
 fn count_loops_drawn(chart: Chart, fault: Place) {
   layout = lay_out(chart, :charted)
-  for look in Look.all.filter(look => look.can_be_at(chart, fault)) {
-    diagnosis = Diagnosis(chart, fault, look, none)
-    for remedy in Remedy.all.filter(remedy => diagnosis.allows(remedy)) {
-      steps = steps_for(diagnosis, remedy)
-      for done in 0..=steps.size {
-        scene = scene_after(diagnosis, steps[..done])
-        tally = tally_after(steps[..done], diagnosis.counted)
-        expect needle_wraps(diagnosis, scene).size == tally.on_needle
-        on_pins = scene.pins.sum(freed => pinned_loops(diagnosis, layout, freed).size)
-        on_spare = scene.spare_row.map(row => spare_wraps(diagnosis, row).size) else 0
-        expect remedy != :drop or on_pins + on_spare == tally.held
-      }
+  for (diagnosis, remedy) in repairs_at(chart, fault) {
+    steps = steps_for(diagnosis, remedy)
+    for done in 0..=steps.size {
+      scene = scene_after(diagnosis, steps[..done])
+      tally = tally_after(steps[..done], diagnosis.counted)
+      expect needle_wraps(diagnosis, scene).size == tally.on_needle
+      on_pins = scene.pins.sum(freed => pinned_loops(diagnosis, layout, freed).size)
+      on_spare = scene.spare_row.map(row => spare_wraps(diagnosis, row).size) else 0
+      expect remedy != :drop or on_pins + on_spare == tally.held
     }
   }
 }
