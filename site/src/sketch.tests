@@ -1,5 +1,5 @@
 // Makes up patterns for other tests, with a slow model of a knitter who works them a term at a
-// time. It's written from the ticket's words, and uses none of the program's tables.
+// time. It goes by README.md's rules for her own pattern, and uses none of the program's tables.
 import random
 import ./chart { Chart }
 import ./own_pattern { read_pattern }
