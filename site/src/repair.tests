@@ -10,6 +10,16 @@ pub fn repairs_at(chart: Chart, fault: Place, counted: Int? = none) -> List<(Dia
   })
 }
 
+// A mistake under the highest needle from which dropping is on offer, and under the highest of all
+// if she has to overrule the page there. `charts` has the knitting at each height.
+pub fn highest_drops(charts: [Chart], fault: Place, look: Look) -> List<Diagnosis> {
+  highest = charts.last_where(it => Diagnosis(it, fault, look, none).offers(:drop))
+    else panic("a stitch on the needle can be dropped")
+  offered = Diagnosis(highest, fault, look, none)
+  top = Diagnosis(charts[charts.size - 1], fault, look, none)
+  if top.offers(:drop) { [offered] } else { [offered, top] }
+}
+
 fn steps(picture: Str, row: Int, index: Int, look: Look, remedy: Remedy) -> List<Step> {
   steps_for(Diagnosis(read_chart(picture), Place { row, index }, look, none), remedy)
 }
