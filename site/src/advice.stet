@@ -65,8 +65,8 @@ pub fn Diagnosis.explains_count(self) -> Bool {
 }
 
 // Whether she can't have worked the patch as it's charted, for want of an increase that she missed.
-fn Diagnosis.is_off_chart(self) -> Bool {
-  claim result == not follows_chart(self)
+fn Diagnosis.depends_on_missing_hole(self) -> Bool {
+  claim result == not is_clear_of_missing_hole(self)
 
   if @look != :missed_increase { return false }
   missed = @stitch().kind
@@ -133,19 +133,19 @@ pub fn Diagnosis.obstacle(self, remedy: Remedy) -> Obstacle? {
   claim match result {
     some(:not_a_color_mistake) => remedy == :cover and @look != :wrong_color
     some(:not_a_plain_knit) => remedy == :cover and @chart.at(@patch.fault).kind != :knit
-    some(:worked_without_it) => remedy == :drop and not follows_chart(self)
+    some(:worked_without_it) => remedy == :drop and not is_clear_of_missing_hole(self)
     some(:count_is_off) => not is_accounted_for(self)
     some(:too_wide) => remedy == :drop and not is_a_few_columns(self)
     none => true
   }
 
   // That reason comes before the count and the width.
-  claim if remedy == :drop and not follows_chart(self) { result == :worked_without_it }
+  claim if remedy == :drop and not is_clear_of_missing_hole(self) { result == :worked_without_it }
 
   match remedy {
     :cover if @look != :wrong_color => :not_a_color_mistake
     :cover if @stitch().kind != :knit => :not_a_plain_knit
-    :drop if @is_off_chart() => :worked_without_it
+    :drop if @depends_on_missing_hole() => :worked_without_it
     :cover | :drop if not @explains_count() => :count_is_off
     :drop if @patch.width(@chart) > most_columns_to_drop => :too_wide
     else => none
@@ -157,7 +157,7 @@ pub fn Diagnosis.offers(self, remedy: Remedy) -> Bool {
     :cover => @look == :wrong_color
       and @chart.at(@patch.fault).kind == :knit
       and @counted == @chart.needle_count()
-    :drop => follows_chart(self) and is_accounted_for(self) and is_a_few_columns(self)
+    :drop => is_clear_of_missing_hole(self) and is_accounted_for(self) and is_a_few_columns(self)
     :unravel => true
   }
 
@@ -170,7 +170,7 @@ pub fn Diagnosis.offers(self, remedy: Remedy) -> Bool {
 pub fn Diagnosis.can_overrule(self, remedy: Remedy) -> Bool {
   claim result
     == (remedy == :drop
-      and follows_chart(self)
+      and is_clear_of_missing_hole(self)
       and is_accounted_for(self)
       and not is_a_few_columns(self))
 
@@ -202,7 +202,7 @@ spec fn is_accounted_for(diagnosis: Diagnosis) -> Bool {
 
 // Above a missing hole, no stitch of the patch takes several loops, and above a missing yarn over
 // none makes several. This goes by loops, to check the code's table of families.
-pub spec fn follows_chart(diagnosis: Diagnosis) -> Bool {
+pub spec fn is_clear_of_missing_hole(diagnosis: Diagnosis) -> Bool {
   (chart, patch) = (diagnosis.chart, diagnosis.patch)
   diagnosis.look != :missed_increase or every row in patch.fault.row + 1..chart.rows.size {
     every stitch in chart.rows[row].stitches[patch.runs[row].from..patch.runs[row].to] {
@@ -219,12 +219,11 @@ spec fn is_a_few_columns(diagnosis: Diagnosis) -> Bool {
 
 // The loops that have to be made again, or embroidered.
 pub fn Diagnosis.loops_to_redo(self, remedy: Remedy) -> Int {
-  var loops = 0
-  for row in @patch.fault.row..@chart.rows.size {
-    loops += if remedy == :drop { @patch.loops(@chart, row).size() } else { @chart.rows[row].makes }
+  match remedy {
+    :cover => 1
+    :drop => @patch.loop_count(@chart)
+    :unravel => @chart.rows[@patch.fault.row..].sum(row => row.makes)
   }
-
-  if remedy == :cover { 1 } else { loops }
 }
 
 // These are rough guesses for a steady knitter. A stitch from a loose strand is slow work.

@@ -5,7 +5,8 @@ import ./stitch { Stitch, Symbol, makes, takes }
 // Rows are counted up from the hem and stitches from the right edge, both from 0.
 pub data Place { row: Int, index: Int }
 
-pub type Direction = left | up | down | right
+// A way to move from one stitch to the next, as she looks at the right side.
+pub type Arrow = left | up | down | right
 
 pub data Miscounted { row: Int }
 
@@ -96,12 +97,12 @@ pub fn Chart.has(self, place: Place) -> Bool {
 pub fn Chart.at(self, place: Place) -> Stitch { @rows[place.row].stitches[place.index] }
 
 // The next stitch to the left or the right, or else the nearest one in the row above or below.
-pub fn Chart.beside(self, place: Place, direction: Direction) -> Place? {
-  next = match direction {
+pub fn Chart.beside(self, place: Place, arrow: Arrow) -> Place? {
+  next = match arrow {
     :left => Place { ..place, index: place.index + 1 }
     :right => Place { ..place, index: place.index - 1 }
     :up | :down => {
-      row = place.row + if direction == :up { 1 } else { -1 }
+      row = place.row + if arrow == :up { 1 } else { -1 }
       column = @at(place).column
       index = (try @rows.get(row)).stitches.find_last_where(stitch => stitch.column <= column)
       Place { row, index: index else 0 }

@@ -1,7 +1,8 @@
 // Puts each step of a repair into words.
 import ./advice { Diagnosis }
 import ./chart { is_wrong_side }
-import ./pattern { Term, terms_in, written }
+import ./row_text { written }
+import ./terms { Term, terms_in }
 import ./repair { Finish, Freed, Step }
 import ./stitch { Stitch }
 import ./words { listed, stitch_count }

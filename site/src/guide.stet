@@ -1,5 +1,5 @@
 // How to write a pattern.
-import ./pattern { term_for }
+import ./terms { term_for }
 import ./refusal { most_rows, most_stitches }
 import ./stitch { Kind, Yarn }
 import ./words { listed }

@@ -1,7 +1,7 @@
 import ./chart { Chart }
 import ./clue { look_in, pinned_at, suspects }
 import ./helpers { yarns_to_hand }
-import ./pattern { how_to }
+import ./terms { how_to }
 import ./samples { Sample }
 import ./sketch { sketched_chart }
 

@@ -1,6 +1,6 @@
 // Reads one line of her own pattern, without yet asking whether it can be knitted.
 import unicode
-import ./pattern { term_for }
+import ./terms { term_for }
 import ./refusal { Reason }
 import ./span { Span }
 import ./stitch { Kind, Yarn }

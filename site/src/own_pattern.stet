@@ -2,7 +2,7 @@
 import unicode
 import ./chart { Chart, Row, is_wrong_side }
 import ./line { Entry, Group, Line, Number, read_cast_on, read_line, says_round }
-import ./pattern { term_for }
+import ./terms { term_for }
 import ./refusal { Reason, Refusal, most_rows, most_stitches }
 import ./stitch { Kind, Symbol, Yarn }
 

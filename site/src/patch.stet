@@ -14,6 +14,13 @@ pub fn Patch.rows(self) -> Span { Span { from: @fault.row, to: @runs.size } }
 // The loops of one row that come undone.
 pub fn Patch.loops(self, chart: Chart, row: Int) -> Span { chart.rows[row].made_by(@runs[row]) }
 
+// How many loops come undone in all its rows.
+pub fn Patch.loop_count(self, chart: Chart) -> Int {
+  var count = 0
+  for row in @fault.row..@runs.size { count += @loops(chart, row).size() }
+  count
+}
+
 pub fn Patch.places(self) -> List<Place> {
   claim every place: Place {
     result.has(place) == (0 <= place.row < @runs.size and @has(place))

@@ -38,6 +38,11 @@ test "an eyelet is undone between two undone stitches, but not beside one" {
   expect traced(".o.o.\n ...", 0, 1) == "..x.. .x."
 }
 
+test "its size is in loops, so a crossing counts as four" {
+  chart = read_chart("......\n..RRRR\n......\n......")
+  expect find_patch(chart, Place { row: 1, index: 0 }).loop_count(chart) == 9
+}
+
 test "the width is that of the widest row, and not of the top one" {
   chart = read_chart("  ^\n WWW\n  .")
   expect find_patch(chart, Place { row: 0, index: 0 }).width(chart) == 3

@@ -3,7 +3,7 @@
 // program's own tables shows.
 import ./chart { Row }
 import ./directions { Direction }
-import ./pattern { written }
+import ./row_text { written }
 import ./samples { Sample }
 import ./stitch { Kind, Symbol, Yarn }
 

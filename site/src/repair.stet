@@ -1,5 +1,5 @@
 // Works out the steps of each remedy, and keeps account of every loop while they're followed.
-import ./advice { Diagnosis, Remedy, follows_chart }
+import ./advice { Diagnosis, Remedy, is_clear_of_missing_hole }
 import ./chart { Chart, Row, is_in_order }
 import ./patch { Patch, is_traced, run_adds_up }
 import ./sequence {
@@ -172,7 +172,7 @@ fn drop_columns(diagnosis: Diagnosis) -> List<Step> {
   claim is_in_sequence(result, diagnosis, :drop) and result.last() is some(:rejoin(_))
   claim every step in result { is_on_target(step, diagnosis) }
   claim takes_back_its_pins(result)
-  claim if diagnosis.look == :missed_increase and follows_chart(diagnosis) {
+  claim if diagnosis.look == :missed_increase and is_clear_of_missing_hole(diagnosis) {
     every step in result {
       if step is :let_down(_, pins) { pins.is_empty() }
     }
@@ -187,7 +187,10 @@ fn drop_columns(diagnosis: Diagnosis) -> List<Step> {
     invariant reworks.sum(needle_gain) == 0 and not reworks.any(step => step is :embroider)
     invariant reworks.sum(parting_gain) == 0
     invariant pins == reworks.flat_map(pins_asked_for)
-    invariant if diagnosis.look == :missed_increase and follows_chart(diagnosis) { pins.is_empty() }
+    invariant if diagnosis.look == :missed_increase and is_clear_of_missing_hole(diagnosis) {
+      pins.is_empty()
+    }
+
     invariant every step in reworks { is_on_target(step, diagnosis) }
     invariant every freed in pins { freed.right >= 0 and freed.left >= 0 }
     invariant every i, step in reworks {

@@ -2,7 +2,7 @@
 import storage
 import widgets/dialog
 import ./advice { Remedy }
-import ./chart { Direction, Place }
+import ./chart { Arrow, Place }
 import ./clue
 import ./clue { Answer }
 import ./examples { Example }
@@ -126,9 +126,9 @@ pub fn pin(place: Place) {
   @previewed = none
 }
 
-pub fn nudge(direction: Direction) {
+pub fn nudge(arrow: Arrow) {
   fault = (@diagnosis else return).patch.fault
-  pin(@piece.chart.beside(fault, direction) else return)
+  pin(@piece.chart.beside(fault, arrow) else return)
   if @diagnosis is none { turn_page() }
 }
 

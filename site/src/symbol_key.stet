@@ -2,7 +2,7 @@
 import ./chart { Chart, Row }
 import ./fabric { Fabric }
 import ./layout { lay_out }
-import ./pattern { how_to }
+import ./terms { how_to }
 import ./stitch { Kind, Symbol }
 
 pub view SymbolKey(chart: Chart) {

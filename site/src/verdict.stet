@@ -1,7 +1,7 @@
 // The panel that says where the mistake is, what hangs on it and what to do about it.
 import icons { Icon }
 import ./advice { Diagnosis, Remedy }
-import ./chart { Direction }
+import ./chart { Arrow }
 import ./clue { stitch_numbers }
 import ./state
 import ./words
@@ -21,7 +21,7 @@ pub view Verdict(diagnosis: Diagnosis) {
   <dl class="figures patch-size">
     <div><dt>"Rows deep"</dt><dd>"{diagnosis.rows_to_redo()}"</dd></div>
     <div><dt>"Columns wide"</dt><dd>"{diagnosis.patch.width(chart)}"</dd></div>
-    <div><dt>"Stitches in the patch"</dt><dd>"{diagnosis.loops_to_redo(:drop)}"</dd></div>
+    <div><dt>"Stitches in the patch"</dt><dd>"{diagnosis.patch.loop_count(chart)}"</dd></div>
   </dl>
   <CountField diagnosis={diagnosis}/>
   <ul class="remedies">
@@ -33,14 +33,14 @@ pub view Verdict(diagnosis: Diagnosis) {
 
 view Nudges(diagnosis: Diagnosis) {
   <div class="nudges" role="group" aria-label="Move the pin">
-    for direction in Direction.all {
+    for arrow in Arrow.all {
       <button
         class="icon ghost small"
-        aria-label="Move the pin {direction.name}"
-        disabled={diagnosis.chart.beside(diagnosis.patch.fault, direction) is none}
-        on.click={state.nudge(direction)}
+        aria-label="Move the pin {arrow.name}"
+        disabled={diagnosis.chart.beside(diagnosis.patch.fault, arrow) is none}
+        on.click={state.nudge(arrow)}
       >
-        match direction {
+        match arrow {
           :left => <Icon name={icons.arrow_left}/>
           :up => <Icon name={icons.arrow_up}/>
           :down => <Icon name={icons.arrow_down}/>
