@@ -1,46 +1,26 @@
 // All that the knitter has told the page. Everything that it shows is worked out from this.
-import json { Json }
 import unicode
 import ./advice { Diagnosis, Remedy }
 import ./chart { Place }
 import ./clue { Answer, look_in, pinned_at }
+import ./count { Count }
 import ./own_pattern { read_pattern }
 import ./piece { Piece }
 import ./repair { Step, steps_for }
 import ./samples { Sample }
 
-pub type Count = Int where 0 <= it <= 999
-
-// The digits can be those of any script.
-fn read_count(typed: Str) -> Count? {
-  var plain = Text()
-  for letter in unicode.trim(typed).chars {
-    if unicode.digit_value(letter) is some(digit) {
-      plain.add("{digit}")
-    } else {
-      plain.push_char(letter)
-    }
-  }
-
-  Count.of(try plain.to_int())
-}
-
-// `rows` is how many she has knitted, or none if that's the whole chart. `counted` is the stitches
-// on her needle, if she has counted them, and `typed_count` is the text that she gave for that,
-// even if it couldn't be read. `pattern` is the last of her own that she used, as she typed it,
-// and `is_own` is whether she's knitting that in place of the sample.
+// `rows` is how many she has knitted, or none if that's the whole chart. `pattern` is the last of
+// her own that she used, as she typed it, and `is_own` is whether she's knitting that in place of
+// the sample.
 pub data Session {
   sample: Sample = :front,
   pattern: Text = "",
   is_own: Bool = false,
   rows: Int? = none,
   answers: List<Answer> = [],
-  counted: Count? = none,
-  typed_count: Text = "",
+  count: Count = Count {},
   progress: Progress? = none,
 }
-
-Session is Json
 
 // The remedy that she has chosen, and the step of it that she's on. `is_overruled` is whether she
 // chose it against the page's word. It's kept here so that it ends with the repair.
@@ -60,15 +40,6 @@ pub fn Session.rows_knitted(self, whole: Piece) -> Int {
   (@rows else whole.chart.rows.size).clamp(1, whole.chart.rows.size)
 }
 
-// What her count's field holds. An older version of the page saved only the number.
-pub fn Session.count_text(self) -> Text {
-  if @typed_count.is_empty() and @counted is some(count) { "{count}" } else { @typed_count }
-}
-
-pub fn Session.has_unread_count(self) -> Bool {
-  @counted is none and not unicode.trim(@typed_count).is_empty()
-}
-
 // There's a diagnosis once one stitch is left, and it's known how that looks.
 pub fn Session.diagnosis(self, piece: Piece, suspects: [Place]) -> Diagnosis? {
   claim (result is not none) == (suspects.size == 1 and look_in(@answers) is not none)
@@ -78,11 +49,11 @@ pub fn Session.diagnosis(self, piece: Piece, suspects: [Place]) -> Diagnosis? {
     found.chart == piece.chart
       and found.patch.fault == suspects[0]
       and @answers.any(answer => answer.clue == :looks(found.look))
-      and if @counted is some(count) { found.counted == count }
+      and if @count.reading() is :number(counted) { found.counted == counted }
   }
 
   [fault] = suspects else return none
-  Diagnosis(piece.chart, fault, try look_in(@answers), @counted.map(count => Int(count)))
+  Diagnosis(piece.chart, fault, try look_in(@answers), @count.number().map(it => Int(it)))
 }
 
 // Whatever the session holds, the page can only follow a remedy that's on offer, or a drop that's
@@ -97,7 +68,7 @@ pub fn Session.repair(self, diagnosis: Diagnosis) -> Repair? {
   }
 
   // None is followed on a count that she typed and the page couldn't read.
-  spec is_count_known = @counted is not none or unicode.trim(@typed_count).is_empty()
+  spec is_count_known = @count.reading() is :number(_) or unicode.trim(@count.text).is_empty()
   claim if not is_count_known { result is none }
 
   // None is followed unless she has chosen it. On any other count, one that's chosen and on offer
@@ -116,7 +87,7 @@ pub fn Session.repair(self, diagnosis: Diagnosis) -> Repair? {
   }
 
   progress = try @progress
-  if @has_unread_count() { return none }
+  if @count.reading() is :unreadable { return none }
   if not diagnosis.allows(progress.remedy) { return none }
   if not diagnosis.offers(progress.remedy) and not progress.is_overruled { return none }
   steps = steps_for(diagnosis, progress.remedy)
@@ -138,14 +109,14 @@ pub fn Session.set_rows(edit self, rows: Int) {
   claim @progress is none
 
   @rows = rows
-  (@counted, @typed_count) = (none, "")
+  @count = Count {}
   @progress = none
 }
 
 pub fn Session.set_count(edit self, typed: Str) {
-  claim @progress is none and @typed_count == typed
+  claim @progress is none and @count.text == typed
 
-  (@counted, @typed_count) = (read_count(typed), typed)
+  @count = Count { text: typed }
   @progress = none
 }
 
@@ -200,8 +171,8 @@ pub fn Session.use_pattern(edit self, text: Str) {
     @is_own
       and @pattern == text
       and @rows is none
-      and @counted is none
-      and @typed_count.is_empty()
+      and @count.reading() is :blank
+      and @count.text.is_empty()
       and @answers.is_empty()
       and @progress is none
   }

@@ -12,6 +12,7 @@ import ./own_pattern { read_pattern }
 import ./piece { Piece }
 import ./refusal { Refusal }
 import ./samples { Sample }
+import ./saved_form { SavedSession, saved_form_of }
 import ./session { Progress, Session }
 
 pub const own_label = "My own pattern"
@@ -27,9 +28,9 @@ var last_refusal: Refusal? = none
 var is_editing = false
 
 // A repair can take an hour, so her place in it outlasts a reload.
-live saved = storage.slot("session", Session {})
+live saved = storage.slot("session", SavedSession {})
 
-pub live session = @saved.value
+pub live session = @saved.value.opened()
 live sample = @session.sample
 pub live is_own = @session.is_own
 live pattern = @session.pattern
@@ -65,17 +66,21 @@ fn refusal_of(pattern: Str) -> Refusal? {
   none
 }
 
+// Changes the newest session that any tab has saved.
+fn change<E>(make_change: pure fn(edit Session) fails E) fails E {
+  @saved.change(it => {
+    var newest = it.opened()
+    make_change(edit newest)
+    it = saved_form_of(newest)
+  })
+}
+
 pub fn set_style(style: Style) { @style = style }
 
 // With no sample, she's knitting her own pattern.
 pub fn choose(sample: Sample?) {
   if sample == if @is_own { none } else { some(@sample) } { return }
-  @saved.change(it => if sample is some(chosen) {
-    it.choose_sample(chosen)
-  } else {
-    it.choose_own()
-  })
-
+  change(it => if sample is some(chosen) { it.choose_sample(chosen) } else { it.choose_own() })
   @is_editing = false
 }
 
@@ -93,7 +98,7 @@ pub fn set_draft(draft: Str) { @typed = draft }
 
 pub fn use_draft() {
   text = @draft
-  @saved.change(it => it.use_pattern(text)) catch refused {
+  change(it => it.use_pattern(text)) catch refused {
     @last_refusal = refused
     Window.focus("refusal")
     return
@@ -102,19 +107,19 @@ pub fn use_draft() {
   close_editor()
 }
 
-pub fn set_rows(rows: Int) { @saved.change(it => it.set_rows(rows)) }
+pub fn set_rows(rows: Int) { change(it => it.set_rows(rows)) }
 
-pub fn set_count(typed: Str) { @saved.change(it => it.set_count(typed)) }
+pub fn set_count(typed: Str) { change(it => it.set_count(typed)) }
 
 pub fn preview(choice: Int?) { @previewed = choice }
 
 pub fn answer(answer: Answer) {
-  @saved.change(it => it.answer(answer))
+  change(it => it.answer(answer))
   turn_page()
 }
 
 pub fn reconsider(position: Int) {
-  @saved.change(it => it.reconsider(position))
+  change(it => it.reconsider(position))
   turn_page()
 }
 
@@ -122,7 +127,7 @@ pub fn pin(place: Place) {
   // A stray tap mustn't lose her place in a repair.
   if @repair is not none { return }
   knitted = @piece
-  @saved.change(it => it.pin(knitted, place))
+  change(it => it.pin(knitted, place))
   @previewed = none
 }
 
@@ -133,11 +138,11 @@ pub fn nudge(arrow: Arrow) {
 }
 
 pub fn begin(remedy: Remedy, is_overruled: Bool = false) {
-  @saved.change(it => it.progress = Progress { remedy, is_overruled })
+  change(it => it.progress = Progress { remedy, is_overruled })
   turn_page()
 }
 
-pub fn go_to(step: Int) { @saved.change(it => it.go_to(step)) }
+pub fn go_to(step: Int) { change(it => it.go_to(step)) }
 
 pub fn jump_to(step: Int) {
   go_to(step)
@@ -169,12 +174,12 @@ pub action leave_repair() {
   skip if running
 
   if not await may_leave() { return }
-  @saved.change(it => it.progress = none)
+  change(it => it.progress = none)
   turn_page()
 }
 
 pub fn try_example(example: Example) {
-  @saved.change(it => example.set_up(edit it))
+  change(it => example.set_up(edit it))
   turn_page()
 }
 
@@ -182,7 +187,7 @@ pub action start_over() {
   skip if running
 
   if not await may_leave() { return }
-  @saved.change(it => it.start_over())
+  change(it => it.start_over())
   turn_page()
 }
 

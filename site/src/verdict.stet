@@ -10,6 +10,9 @@ pub view Verdict(diagnosis: Diagnosis) {
   (chart, fault, stitch) = (diagnosis.chart, diagnosis.patch.fault, diagnosis.stitch())
   rows_above = diagnosis.rows_to_redo() - 1
 
+  // Until her count can be read, nothing is advised and no repair can be begun.
+  awaits_count = state.session.count.reading() is :unreadable
+
   <div class="found">
     <h2 id="heading" tabindex="-1">"Row {fault.row + 1}, {stitch_numbers(chart, fault)}"</h2>
     <Nudges diagnosis={diagnosis}/>
@@ -23,10 +26,10 @@ pub view Verdict(diagnosis: Diagnosis) {
     <div><dt>"Columns wide"</dt><dd>"{diagnosis.patch.width(chart)}"</dd></div>
     <div><dt>"Stitches in the patch"</dt><dd>"{diagnosis.patch.loop_count(chart)}"</dd></div>
   </dl>
-  <CountField diagnosis={diagnosis}/>
+  <CountField diagnosis={diagnosis} awaits_count={awaits_count}/>
   <ul class="remedies">
     for remedy in Remedy.all.sorted_by(it => (it != diagnosis.advice(), not diagnosis.offers(it))) {
-      <RemedyCard diagnosis={diagnosis} remedy={remedy}/>
+      <RemedyCard diagnosis={diagnosis} remedy={remedy} awaits_count={awaits_count}/>
     }
   </ul>
 }
@@ -53,30 +56,28 @@ view Nudges(diagnosis: Diagnosis) {
 
 // The count is taken at each key. If that waited until she left the field, the cards would move
 // under the very press or Tab that she left it by.
-view CountField(diagnosis: Diagnosis) {
-  is_unread = state.session.has_unread_count()
+view CountField(diagnosis: Diagnosis, awaits_count: Bool) {
   is_off = diagnosis.counted != diagnosis.expected_count()
 
   <div class="count">
     <span>
       <label for="count">"Count the stitches on your needle"</label>
-      <small class.danger={is_unread or is_off} aria-live="polite">
-        if is_unread { {words.unread_count} } else { {words.count_verdict(diagnosis)} }
+      <small class.danger={awaits_count or is_off} aria-live="polite">
+        if awaits_count { {words.unread_count} } else { {words.count_verdict(diagnosis)} }
       </small>
     </span>
     <input
       inputmode="numeric"
       id="count"
       placeholder="{diagnosis.expected_count()}"
-      aria-invalid={is_unread}
-      value={state.session.count_text()}
+      aria-invalid={awaits_count}
+      value={state.session.count.text}
       on.input={state.set_count(value)}
     />
   </div>
 }
 
-view RemedyCard(diagnosis: Diagnosis, remedy: Remedy) {
-  awaits_count = state.session.has_unread_count()
+view RemedyCard(diagnosis: Diagnosis, remedy: Remedy, awaits_count: Bool) {
   is_advised = remedy == diagnosis.advice() and not awaits_count
 
   <li class="remedy" class.advised={is_advised} class.ruled-out={not diagnosis.offers(remedy)}>

@@ -1,5 +1,6 @@
 // Puts things the way that a knitter would say them.
 import ./advice { Diagnosis, Obstacle, Remedy, most_columns_to_drop }
+import ./count { most_counted }
 import ./stitch { Family }
 
 pub fn stitch_count(count: Int) -> Text { count.with_noun("stitch", "stitches") }
@@ -31,7 +32,7 @@ pub fn path_upward(diagnosis: Diagnosis) -> Text {
   "Its patch runs up through {listed(met)}."
 }
 
-pub const unread_count = "Give a whole number, up to 999, or leave it blank."
+pub const unread_count = "Give a whole number, up to {most_counted}, or leave it blank."
 
 pub fn count_verdict(diagnosis: Diagnosis) -> Text {
   (charted, expected) = (diagnosis.chart.needle_count(), diagnosis.expected_count())
