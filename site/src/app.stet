@@ -10,6 +10,12 @@ import ./symbol_key { SymbolKey }
 import ./verdict { Verdict }
 import ./walkthrough { Walkthrough }
 
+fn switch_to(sample: Sample?) {
+  if sample == state.chosen_sample { return }
+  state.choose(sample)
+  editor.set_aside()
+}
+
 view Page() {
   <div class="page">
     <header>
@@ -20,18 +26,18 @@ view Page() {
       <select
         aria-label="What you're knitting"
         disabled={state.repair is not none}
-        value={if state.is_own { "own" } else { state.session.sample.name }}
-        on.change={state.choose(Sample.from_name(value))}
+        value={state.chosen_sample?.name else "own"}
+        on.change={switch_to(Sample.from_name(value))}
       >
         for sample in Sample.all { <option value={sample.name}>{sample.label}</option> }
         <option value="own">{state.own_label}</option>
       </select>
-      if state.is_own and not state.shows_editor {
+      if state.is_own and not editor.is_shown {
         <button
           class="ghost"
           aria-label="Edit pattern"
           disabled={state.repair is not none}
-          on.click={state.open_editor()}
+          on.click={editor.open()}
         >
           <Icon name={icons.pencil}/><span class="wide-only">"Edit pattern"</span>
         </button>
@@ -45,7 +51,7 @@ view Page() {
         <Icon name={icons.rotate_ccw}/><span class="wide-only">"Start over"</span>
       </button>
     </header>
-    if state.shows_editor {
+    if editor.is_shown {
       <Editor/>
     } else {
       <main>

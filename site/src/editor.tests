@@ -144,6 +144,20 @@ test "her pattern outlasts a sample, even one that she reloads on" {
   expect size(tab) == ("8", 14)
 }
 
+test "a look at a sample closes an edit, but keeps her text if she has no pattern yet" {
+  tab = knitting("Cast on 3")
+  for label in ["Sleeve", "My own pattern"] { choose(tab, label) }
+  expect tab.value("Your pattern") == "Cast on 3" and refusal(tab).size == 2
+
+  write_pattern(tab, shaped_pattern)
+  tab.click("Edit pattern")
+  write_pattern(tab, "Cast on 3")
+  for label in ["Sleeve", "My own pattern"] { choose(tab, label) }
+  expect heading(tab) == "What does it look like?"
+  tab.click("Edit pattern")
+  expect tab.value("Your pattern") == typed(shaped_pattern) and refusal(tab) == []
+}
+
 test "canceling keeps her answers, and an accepted pattern starts afresh" {
   tab = knitting(cabled_pattern, dropping[..3])
   tab.type("Rows knitted", "10")

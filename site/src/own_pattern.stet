@@ -3,6 +3,7 @@ import unicode
 import ./chart { Chart, Row, is_wrong_side }
 import ./line { Entry, Group, Line, Number, read_cast_on, read_line, says_round }
 import ./terms { term_for }
+import ./piece { Piece }
 import ./refusal { Reason, Refusal, most_rows, most_stitches }
 import ./stitch { Kind, Symbol, Yarn }
 
@@ -31,6 +32,15 @@ type Knitting {
 
 spec fn is_workable(row: [Worked], is_turned: Bool) -> Bool {
   1 <= row.sum(makes) <= 250 and every it in row { term_for(it.kind, is_turned) is not none }
+}
+
+// What comes of the pattern that's saved. One that an older version accepted may now be refused.
+pub type OwnPattern = unwritten | refused(Refusal) | accepted(Piece)
+
+pub fn read_own(text: Str) -> OwnPattern {
+  if text.is_empty() { return :unwritten }
+  chart = read_pattern(text) catch refusal { return :refused(refusal) }
+  :accepted(Piece { chart, motifs: [] })
 }
 
 pub fn read_pattern(text: Str) -> Chart {

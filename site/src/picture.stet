@@ -3,6 +3,7 @@ import page
 import extra/zoomable { Zoom, Zoomable }
 import ./camera { area_in_detail, glide_ms, gliding, magnitude_of, most_zoom, zoom_for }
 import ./chart { Chart, Place, is_wrong_side }
+import ./editor
 import ./fabric { Fabric }
 import ./frame { bounds_of, frame_of, place_at }
 import ./layout { Style, column_width, lay_out, row_y }
@@ -54,7 +55,7 @@ fn lights_patch() -> Bool {
 }
 
 task glide {
-  run while not state.shows_editor
+  run while not editor.is_shown
   restart on @subject
 
   start = await Window.next_frame()
@@ -76,7 +77,7 @@ task glide {
 }
 
 task measure {
-  run while state.is_own and not state.shows_editor
+  run while state.is_own and not editor.is_shown
   restart on @zoom
 
   felt = page.rect(".felt") else return

@@ -8,9 +8,7 @@ import ./clue { Answer }
 import ./examples { Example }
 import ./interview { next_question }
 import ./layout { Style }
-import ./own_pattern { read_pattern }
-import ./piece { Piece }
-import ./refusal { Refusal }
+import ./own_pattern { OwnPattern, read_own }
 import ./samples { Sample }
 import ./saved_form { SavedSession, saved_form_of }
 import ./session { Progress, Session }
@@ -22,49 +20,30 @@ pub var style = Style.knitted
 // The choice that the pointer or the focus is on, whose stitches the picture lights up.
 pub var previewed: Int? = none
 
-// What she has put in the editor's box, and why it was last refused.
-var typed: Text? = none
-var last_refusal: Refusal? = none
-var is_editing = false
-
 // A repair can take an hour, so her place in it outlasts a reload.
 live saved = storage.slot("session", SavedSession {})
 
 pub live session = @saved.value.opened()
 live sample = @session.sample
 pub live is_own = @session.is_own
-live pattern = @session.pattern
-live own = if @is_own { piece_of(@pattern) } else { none }
-pub live has_pattern = @own is not none
 
-// A pattern that an older version accepted may now be refused, and then waits in the editor.
-live lacks_pattern = @is_own and not @has_pattern
-pub live draft = @typed else @pattern
-pub live refusal = @last_refusal else if @lacks_pattern { refusal_of(@pattern) } else { none }
+// With no sample chosen, she's knitting her own pattern.
+pub live chosen_sample: Sample? = if @is_own { none } else { @sample }
+pub live pattern = @session.pattern
+pub live own: OwnPattern? = if @is_own { read_own(@pattern) } else { none }
 
-// Until she has a pattern, the editor is all that's shown, and the sample only stands in for it.
-pub live whole = @own else @sample.piece()
+// Until her own pattern is accepted, the editor is all that's shown, and the sample only stands in
+// for it.
+live is_standing_in = @own is some(:unwritten | :refused(_))
+pub live whole = if @own is some(:accepted(piece)) { piece } else { @sample.piece() }
 pub live title = if @is_own { own_label } else { @sample.label }
 pub live rows = @session.rows_knitted(@whole)
 pub live piece = @whole.first_rows(@rows)
 pub live answers = @session.answers
 pub live suspects = clue.suspects(@piece, @answers)
 pub live question = next_question(@piece, @answers, @suspects)
-pub live diagnosis = if @lacks_pattern { none } else { @session.diagnosis(@piece, @suspects) }
+pub live diagnosis = if @is_standing_in { none } else { @session.diagnosis(@piece, @suspects) }
 pub live repair = if @diagnosis is some(diagnosis) { @session.repair(diagnosis) } else { none }
-
-// A repair that's begun in another tab closes the editor, which could otherwise end it.
-pub live shows_editor = @lacks_pattern or (@is_own and @is_editing and @repair is none)
-
-fn piece_of(pattern: Str) -> Piece? {
-  Piece { chart: read_pattern(pattern) catch _ { return none }, motifs: [] }
-}
-
-fn refusal_of(pattern: Str) -> Refusal? {
-  if pattern.is_empty() { return none }
-  _ = read_pattern(pattern) catch refused { return refused }
-  none
-}
 
 // Changes the newest session that any tab has saved.
 fn change<E>(make_change: pure fn(edit Session) fails E) fails E {
@@ -77,35 +56,11 @@ fn change<E>(make_change: pure fn(edit Session) fails E) fails E {
 
 pub fn set_style(style: Style) { @style = style }
 
-// With no sample, she's knitting her own pattern.
 pub fn choose(sample: Sample?) {
-  if sample == if @is_own { none } else { some(@sample) } { return }
   change(it => if sample is some(chosen) { it.choose_sample(chosen) } else { it.choose_own() })
-  @is_editing = false
 }
 
-pub fn open_editor() {
-  (@typed, @last_refusal, @is_editing) = (@pattern, none, true)
-  turn_page()
-}
-
-pub fn close_editor() {
-  (@last_refusal, @is_editing) = (none, false)
-  turn_page()
-}
-
-pub fn set_draft(draft: Str) { @typed = draft }
-
-pub fn use_draft() {
-  text = @draft
-  change(it => it.use_pattern(text)) catch refused {
-    @last_refusal = refused
-    Window.focus("refusal")
-    return
-  }
-
-  close_editor()
-}
+pub fn use_pattern(text: Str) { change(it => it.use_pattern(text)) }
 
 pub fn set_rows(rows: Int) { change(it => it.set_rows(rows)) }
 
@@ -193,7 +148,7 @@ pub action start_over() {
 
 // The panel shows something new, so the focus moves to its heading, which also scrolls that into
 // view.
-fn turn_page() {
+pub fn turn_page() {
   @previewed = none
   Window.focus("heading")
 }
