@@ -1,4 +1,4 @@
-// Glides the picture's zoom to whatever is being talked about.
+// Works out where the camera goes, and how much of a large chart it can show in detail.
 import extra/zoomable { Zoom }
 import ./chart { Chart }
 import ./frame { Bounds }
