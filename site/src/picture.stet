@@ -1,18 +1,15 @@
-// The picture of the knitting, with its controls.
+// Draws the picture of the knitting, with its controls.
 import ./chart { Chart, Place, is_wrong_side }
 import ./fabric { Fabric }
-import ./frame { place_at }
 import ./layout { Style, column_width, row_y }
 import ./mending { Mending, Pin }
 import ./needle { Needle }
 import ./shown
 import ./state
-import ./taps { Tap, tap_of }
+import ./taps { follow_tap, note_tap }
 import ./tracing { wraps_of }
 import ./viewport { Viewport }
-import ./zones { Zones, choice_under, is_about_places }
-
-var last_tap: Tap? = none
+import ./zones { Zones, is_about_places }
 
 // The rest of the knitting is dimmed for as long as the patch is what matters.
 fn lights_patch() -> Bool {
@@ -20,27 +17,9 @@ fn lights_patch() -> Bool {
   repair.remedy == :drop and not repair.is_finished()
 }
 
-fn follow_tap(event: PointerEvent) {
-  tap = tap_of(event)
-  if @last_tap is some(last) and tap.repeats(last) { return }
-  if state.question is some(question) and choice_under(question, tap) is some(choice) {
-    state.answer(choice.answer)
-  } else {
-    pin_under(event)
-  }
-}
-
-fn pin_under(event: PointerEvent) {
-  point = shown.frame.seen_in(event.width, event.height)
-    .point(event.x / event.width, event.y / event.height)
-  if place_at(shown.chart, shown.layout, point) is some(place) { state.pin(place) }
-}
-
 pub view Picture() {
   <section class="picture" aria-label="Your knitting">
-    // This hears a tap after the knitting does. One on the bare felt counts too, since a double tap
-    // there zooms, which can bring a stitch under its second half.
-    <div class="felt" role="presentation" on.click={@last_tap = tap_of(event)}>
+    <div class="felt" role="presentation" on.click={note_tap(event)}>
       <Viewport>
         <svg
           id="knitting"

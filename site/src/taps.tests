@@ -280,3 +280,14 @@ test "a stray tap or slide doesn't lose her place in a repair" with test_tabs {
   for label in ["Remedies", "Leave"] { tab.click(label) }
   expect heading(tab) == "Row 35, stitches 7–10" and trail(tab).size == 4
 }
+
+test "pressing a zoom button over the knitting pins nothing" with test_tabs {
+  tab = opened_for(:mouse, true)
+  for _ in 0..3 {
+    tab.click("Zoom in")
+    wait(1s)
+  }
+
+  expect tab.bounding_box("Zoom in").overlaps(tab.bounding_box(css("#knitting")))
+  expect trail(tab) == []
+}

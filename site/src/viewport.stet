@@ -21,8 +21,13 @@ pub live stitch_scale = @zoom.scale / @magnitude
 // How much larger the pin and the outlines are drawn, to be seen from far off on a large chart.
 pub live enlargement = max(@magnitude / @zoom.scale, 1.0)
 
-pub live in_detail =
-  area_in_detail(state.piece.chart, state.style, shown.frame, shown.frame.seen_in(@size.0, @size.1), @zoom)
+pub live in_detail = area_in_detail(
+  state.piece.chart,
+  state.style,
+  shown.frame,
+  shown.frame.seen_in(@size.0, @size.1),
+  @zoom,
+)
 
 task glide {
   run while not editor.is_shown
@@ -30,8 +35,8 @@ task glide {
 
   start = await Window.next_frame()
   felt = page.rect(".felt") else return
-  (from, to) =
-    (@zoom, zoom_for(shown.subject, shown.frame, shown.frame.seen_in(felt.width, felt.height), @magnitude))
+  whole = shown.frame.seen_in(felt.width, felt.height)
+  (from, to) = (@zoom, zoom_for(shown.subject, shown.frame, whole, @magnitude))
   var elapsed = if Window.matches_media("(prefers-reduced-motion: reduce)") {
     glide_ms
   } else {

@@ -1,32 +1,13 @@
 // Marks on the picture where each of a question's choices is.
-import page
 import ./chart { Chart }
 import ./frame { bounds_of }
-import ./interview { Choice, Question }
+import ./interview { Question }
 import ./layout { Layout }
-import ./taps { Tap }
 
 pub fn letter(position: Int) -> Text { "{Char(u8(Int('A') + position))}" }
 
 pub fn is_about_places(question: Question) -> Bool {
   question.topic is :figure | :part | :row | :stitch
-}
-
-// A circle's box leaves out its white rim, and a tap's position is rounded to a whole pixel.
-const rim_pixels = 2.0
-
-// The choice whose letter is on top at a tap. A letter has no handler of its own, since a phone
-// would then pull a tap on the stitch beside it onto the letter.
-pub fn choice_under(question: Question, tap: Tap) -> Choice? {
-  if not is_about_places(question) { return none }
-  for i, choice in reverse question.choices {
-    circle = try page.rect("#letter-{i}")
-    radius = circle.width / 2.0
-    distance = (tap.x - circle.x - radius).hypot(tap.y - circle.y - radius)
-    if distance <= radius + rim_pixels { return choice }
-  }
-
-  none
 }
 
 // `scale` is how large the stitches are shown, which the letters shrink by so as to stay the same
