@@ -74,6 +74,7 @@ pub fn Session.repair(self, diagnosis: Diagnosis) -> Repair? {
   // None is followed unless she has chosen it. On any other count, one that's chosen and on offer
   // always is.
   claim if @progress is none { result is none }
+  claim if result is some(repair) { @progress?.remedy == repair.remedy }
   claim if is_count_known and @progress is some(chosen) and diagnosis.offers(chosen.remedy) {
     result is some(repair) and repair.remedy == chosen.remedy
   }
