@@ -63,7 +63,7 @@ your needle. Then answer the questions, tap the stitch in the picture, or try an
 - "A ladder" and "An extra column" fit any stitch, and explain a count that's one short or one over
   **(proved)**.
 - "A missing hole" fits any increase or yarn over, and "A missing decrease" any decrease. Each loop
-  below is taken to have gone on as one loop. No other look changes the count.
+  below is taken to have gone on as one loop. Only these four looks change the count.
 - "Wrong color" fits a plain knit whenever its own row, or a knitted row next to it, has another
   yarn **(proved)**. It also fits every stitch of a row that has several yarns.
 - Either "A stray bump" or "A missing bump" fits any stitch but a yarn over **(proved)**. The
@@ -103,8 +103,8 @@ stitch.
   3. The patch is more than six columns wide.
 - **"Drop anyway"** is possible just when the width alone rules dropping out, however wide the patch
   is **(proved)**. The card then keeps its place and its reason, and gains its figures and that
-  button. Any other card that's ruled out has only its reason. Once begun, it's a repair like any
-  other, and back at the remedies it's ruled out again.
+  button, while any other card that's ruled out has only its reason. Once begun, such a drop is a
+  repair like any other, and back at the remedies it's ruled out again.
 - The advice is the remedy on offer with the least estimated time, so it's never "Drop anyway"
   **(proved)**. The reason given against a remedy is true **(proved)**.
 - The repair that's shown is the one that you chose, and one that's ruled out is shown only if it's
